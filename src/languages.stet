@@ -1,0 +1,45 @@
+// The portal's languages, and the order in which each one borrows from the others.
+import json { Json }
+import ./mistake { Mistake }
+
+// A language's code, such as hi or mni-Mtei. It's also the name of the language's folders.
+pub type Language = Text
+
+// The contents of languages.json.
+pub data Languages { source: Language, substitutes: Map<Language, List<Language>> }
+
+Languages is Json
+
+pub fn parse(bytes: [u8]) -> Languages {
+  languages = json.decode_strict<Languages>(bytes) catch e { fail Mistake { message: "{e}" } }
+  codes = languages.all()
+  if codes.first_where(code => not is_code(code)) is some(code) {
+    fail Mistake { message: "\"{code}\" isn't a language code: use letters, digits, - and _" }
+  }
+
+  for language, substitutes in languages.substitutes {
+    if substitutes.first_where(substitute => not codes.has(substitute)) is some(unknown) {
+      fail Mistake { message: "{language} borrows from {unknown}, which isn't a listed language" }
+    }
+  }
+
+  languages
+}
+
+fn is_code(code: Str) -> Bool {
+  not code.is_empty() and code.bytes.all(c => c.is_letter() or c.is_digit() or c is '-' | '_')
+}
+
+// Returns the source, and then the other languages as they were listed.
+pub fn Languages.all(self) -> List<Language> {
+  [@source] + @substitutes.keys().filter(language => language != @source)
+}
+
+// Returns the languages that this one tries, best first, before it falls back on the source. The
+// source has everything, so a substitute that's listed after it is never needed. Other languages'
+// lists aren't followed, which is why lists can refer to each other.
+pub fn Languages.substitutes_for(self, language: Str) -> List<Language> {
+  if language == @source { return [] }
+  listed = @substitutes.get(language) else return []
+  listed[..listed.find(@source) else listed.size].filter(substitute => substitute != language)
+}

@@ -1,0 +1,63 @@
+fn captioned(page: Str) -> List<Text> { shown_by("tax/pan.html", page).captioned.keys() }
+
+fn in_figure(address: Str) -> List<Text> { captioned("<figure><img src='{address}'></figure>") }
+
+expect is_page("a/index.html") and is_page("OLD.HTM")
+expect not is_page("html") and not is_page("a.html/map.png")
+
+test "only a picture inside a figure is captioned" {
+  page = "<img src=a.png><FIGURE><figure><img src=b.png></figure><IMG SRC=c.png></FIGURE>"
+    + "</figure><img src=d.png><figure><img src=e.png>"
+  found = shown_by("index.html", page)
+  expect found.captioned.keys() == ["b.png", "c.png", "e.png"]
+  expect found.uncaptioned.keys() == ["a.png", "d.png"]
+}
+
+test "comments, scripts and links show no pictures" {
+  expect captioned("<figure><!-- <img src=a.png> --><script>'<img src=b.png>'</script>") == []
+  expect captioned("<figure><a href=c.png>large</a></figure>") == []
+}
+
+test "every way to show a picture counts" {
+  page = "<figure><picture><source srcset='a.webp 1x,b,c.webp 2x, d.webp, e.webp'></picture>"
+    + "<object data=f.svg></object><embed src=g.svg><svg><image href=h.png /></svg>"
+    + "<video src=i.mp4 poster=j.png></video></figure>"
+  expect shown_by("index.html", page).captioned.keys().join(" ")
+    == "a.webp b,c.webp d.webp e.webp f.svg g.svg h.png i.mp4 j.png"
+}
+
+test "an address is read as a browser reads it" {
+  address = each("map.png", "./map.png", " map.png?v=2#top ", "../tax/map.png", "/tax//map.png")
+  expect in_figure(address) == ["tax/map.png"]
+  expect in_figure(`..\img\a%20b&amp;c.png`) == ["img/a b&c.png"]
+  expect in_figure("%E0%A4%95.png") == ["tax/क.png"]
+  expect in_figure("100%.png") == ["tax/100%.png"]
+}
+
+test "an address that leaves the language's folder stays outside it" {
+  expect in_figure("../../en/tax/map.png") == ["../en/tax/map.png"]
+  expect in_figure("../../../map.png") == ["../../map.png"]
+}
+
+test "pictures that aren't in the portal are left out" {
+  expect in_figure(each("https://a.example/m.png", "//a.example/m.png", "data:,x", "", "#")) == []
+}
+
+test "the first base element says where addresses start" {
+  figure = "<figure><img src=map.png></figure>"
+  expect captioned("<base href='../img/'><base href='/'>{figure}") == ["img/map.png"]
+  expect captioned("<base href='..'>{figure}") == ["map.png"]
+  expect captioned("<base href='https://a.example/'>{figure}") == []
+}
+
+test "a page in UTF-16 is read too" {
+  wide = "<figure><img src=map.png>".bytes.flat_map(byte => [byte, 0])
+  expect shown_by("index.html", concat([[0xff, 0xfe], wide])).captioned.keys() == ["map.png"]
+}
+
+test "no address can crash the reader, or leave a dot or a gap in a path" (address: Text) {
+  for picture in captioned("<figure><img src='{address}' srcset='{address}'>") {
+    expect address.contains("%") or not "/{picture}".contains("/./")
+    expect address.contains("%") or not "/{picture}".contains("//")
+  }
+}

@@ -1,0 +1,53 @@
+// What the editors have supplied in one language, and which of it is fit to publish.
+import ./pictures { is_page }
+import ./revisions { Revisions }
+
+// Every path here starts at the top of the language's folder.
+pub type Edition {
+  pub readonly revisions: Revisions,
+  pub readonly files: Set<Text> = Set(),
+  pub readonly captioned: Map<Text, List<Text>> = Map(),  // each page's captioned pictures
+}
+
+// Why a file can't be published.
+pub type Flaw = missing | no_revision | outdated(has: Text, current: Text)
+
+pub fn Edition.new(take revisions: Revisions) -> Edition { Edition { revisions } }
+
+// Adds a file. Only a page has pictures, and a page that's embedded in another isn't one of them.
+pub fn Edition.add(edit self, path: Str, captioned: [Text] = []) {
+  @files.add(path)
+  if is_page(path) {
+    @captioned[path] = captioned.filter(picture => not is_page(picture))
+  }
+}
+
+pub fn Edition.pictures_of(self, path: Str) -> [Text] { @captioned.get(path) else [] }
+
+// A unit is what has to come from one language: a page with its captioned pictures, or any other
+// file by itself. It's named by the path of its first file.
+pub fn Edition.files_of(self, unit: Str) -> List<Text> { [copy unit] + @pictures_of(unit) }
+
+// A file that has no revision in the source, such as a logo, can't be outdated.
+pub fn Edition.flaw_in(self, path: Str, source: Edition) -> Flaw? {
+  if not @files.has(path) { return :missing }
+  current = try source.revisions.get(path)
+  has = @revisions.get(path) else return :no_revision
+  if has == current { none } else { :outdated(has, current) }
+}
+
+// Returns the units that are whole and current. A page has to be one of the source's, and a
+// captioned picture goes only where its page does.
+pub fn Edition.ready_units(self, source: Edition) -> List<Text> {
+  in_pages = @all_captioned()
+  @files.keys().filter(unit => {
+    is_unit = if is_page(unit) { source.files.has(unit) } else { not in_pages.has(unit) }
+    is_unit and @files_of(unit).all(path => @flaw_in(path, source) is none)
+  })
+}
+
+pub fn Edition.all_captioned(self) -> Set<Text> {
+  var all = Set<Text>()
+  for _, pictures in @captioned { all.extend(pictures) }
+  all
+}

@@ -1,0 +1,34 @@
+import ./samples { edition_of }
+
+fn english() -> Edition { edition_of("a.html@2:map.png map.png form.pdf@5 logo.png") }
+
+fn ready(files: Str) -> List<Text> { edition_of(files).ready_units(english()) }
+
+test "a translation has to be of the current revision" {
+  expect edition_of("a.html@2").flaw_in("a.html", english()) is none
+  expect edition_of("").flaw_in("a.html", english()) == :missing
+  expect edition_of("a.html").flaw_in("a.html", english()) == :no_revision
+  expect edition_of("a.html@1").flaw_in("a.html", english()) == :outdated("1", "2")
+  expect edition_of("a.html@3").flaw_in("a.html", english()) == :outdated("3", "2")
+}
+
+test "a page is ready only with all of its captioned pictures" {
+  expect ready("a.html@2:map.png map.png") == ["a.html"]
+  expect ready("a.html@2:map.png,key.png map.png") == []
+  expect ready("a.html@2:form.pdf form.pdf@4") == []
+}
+
+test "an outdated page takes its pictures with it" {
+  expect ready("a.html@1:own.png own.png") == []
+}
+
+test "other files stand alone, and need a revision only if the source gives them one" {
+  expect ready("form.pdf@5 logo.png font.woff2") == ["form.pdf", "logo.png", "font.woff2"]
+  expect ready("form.pdf logo.png@1") == ["logo.png"]
+}
+
+test "a page that the source has dropped isn't published" { expect ready("gone.html@1") == [] }
+
+test "an embedded page isn't a picture" {
+  expect edition_of("a.html:b.html,x.png").files_of("a.html") == ["a.html", "x.png"]
+}

@@ -1,3 +1,4 @@
+import arrays
 import ./samples { edition_of }
 
 // Plans for English and these languages, each given as its code, its substitutes and its files.
@@ -72,4 +73,99 @@ test "a substitute's page is passed over if its picture's name is taken" {
     ("hi", "", "b.html@1:x.png x.png"),
   ])
   expect trees["mr"].shown() == "mr/a.html en/b.html mr/x.png"
+}
+
+// Generated portals are small, so that pages often share a picture and lists often form a loop.
+type Other = hi | mr | ta
+type Page = a | b | c
+type Picture = x | y | z
+type Version = current | outdated | absent
+
+// One language's work. Unless it says otherwise, it has every page current and every picture.
+data Work {
+  substitutes: List<Other>,
+  versions: List<(Page, Version)>,
+  lost_pictures: List<Picture>,
+  figures: List<(Page, Picture)>,
+}
+
+fn Work.version(self, page: Page) -> Version {
+  @versions.first_where(entry => entry.0 == page)?.1 else :current
+}
+
+fn pictures_in(figures: [(Page, Picture)], page: Page) -> List<Picture> {
+  figures.filter(figure => figure.0 == page).map(figure => figure.1)
+}
+
+fn Work.files(self) -> Text {
+  var files = ""
+  for page in Page.all {
+    if @version(page) is :absent { continue }
+    revision = if @version(page) is :current { 2 } else { 1 }
+    pictures = pictures_in(@figures, page).map(picture => picture.name).join(",")
+    files.add("{page.name}.html@{revision}:{pictures} ")
+  }
+
+  files + Picture.all.filter(p => not @lost_pictures.has(p)).map(p => p.name).join(" ")
+}
+
+fn Work.is_ready(self, page: Page) -> Bool {
+  @version(page) is :current and not pictures_in(@figures, page).any(p => @lost_pictures.has(p))
+}
+
+fn source_with(figures: [(Page, Picture)]) -> Work {
+  Work { substitutes: [], versions: [], lost_pictures: [], figures: copy figures }
+}
+
+fn planned_from(source: Work, works: [Work; 3]) -> Map<Language, Tree> {
+  lists = works.map(work => work.substitutes.map(other => other.name).join(" "))
+  files = works.map(work => work.files())
+  planned(source.files(), Other.all.map(o => (o.name, lists[Int(o)][..], files[Int(o)][..])))
+}
+
+// The pages that are tied to this one by a chain of shared pictures.
+fn tied_to(page: Page, figures: [(Page, Picture)]) -> List<Page> {
+  var tied: List<Page> = [page]
+  for _ in Page.all {
+    for (first, picture) in figures {
+      for (second, same) in figures {
+        if picture == same and tied.has(first) { tied.push_unique(second) }
+      }
+    }
+  }
+
+  tied
+}
+
+test "where translations keep the source's figures, the choice matches a plain model" (
+  figures: List<(Page, Picture)>,
+  drawn: [Work; 3],
+) {
+  works = arrays.map(drawn, work => Work { ..work, figures })
+  trees = planned_from(source_with(figures), works)
+  for reader in Other.all {
+    for page in Page.all {
+      order = [reader] + works[Int(reader)].substitutes
+      best = order.first_where(o => tied_to(page, figures).all(p => works[Int(o)].is_ready(p)))
+      expect trees[reader.name].origins["{page.name}.html"] == (best?.name else "en")
+    }
+  }
+}
+
+test "whatever figures translations have, the rules hold" (
+  figures: List<(Page, Picture)>,
+  works: [Work; 3],
+) {
+  source = source_with(figures)
+  trees = planned_from(source, works)
+  for _, tree in trees {
+    for path, origin in tree.origins { expect trees[origin].origins[path] == origin }
+    for picture in Picture.all { expect tree.origins.has(picture.name) }
+    for page in Page.all {
+      origin = tree.origins["{page.name}.html"]
+      work = if Other.from_name(origin) is some(other) { works[Int(other)] } else { source }
+      expect work.is_ready(page)
+      for picture in pictures_in(work.figures, page) { expect tree.origins[picture.name] == origin }
+    }
+  }
 }

@@ -1,0 +1,122 @@
+// Reads the editors' folder, and checks that a complete site can be built from it.
+//
+//     languages.json      the source language, and each other language's substitutes
+//     content/hi/…        a language's pages and other files
+//     revisions/hi.csv    the source revision behind each of them
+import io
+import ./edition { Edition }
+import ./languages { Language, Languages }
+import ./mistake { Mistake }
+import ./pictures { Pictures, is_page }
+import ./revisions { Revisions }
+
+pub type Portal {
+  pub readonly languages: Languages,
+  pub readonly editions: Map<Language, Edition> = Map(),
+  // Hidden names, links and anything else that isn't a plain file, by their paths in the portal.
+  pub readonly ignored: List<Text> = [],
+  folder: io.Folder,
+}
+
+// Everything that's wrong with a portal, so that the editors can mend it all at once.
+pub data Mistakes { messages: List<Text> }
+
+pub fn load(take folder: io.Folder) -> Portal {
+  listed = languages.parse(folder.read("languages.json")) catch Mistake { message } {
+    fail Mistakes { messages: ["languages.json: {message}"] }
+  }
+
+  var portal = Portal { languages: listed, folder }
+  for language in portal.languages.all() { portal.read_edition(language) }
+
+  messages = portal.gaps_in_source() + portal.name_clashes()
+  if not messages.is_empty() { fail Mistakes { messages } }
+  portal
+}
+
+pub fn Portal.source(self) -> read Edition { @editions[@languages.source] }
+
+fn content_path(language: Str, path: Str) -> Text { "content/{language}/{path}" }
+
+fn is_hidden(path: Str) -> Bool { path.starts_with(".") or path.contains("/.") }
+
+// The source has to be read before the others. A language that has no folder has no files yet.
+fn Portal.read_edition(edit self, language: Str) {
+  // Revisions come first, so that a page which is replaced meanwhile can't pass for a newer one.
+  var edition = Edition.new(@read_revisions(language))
+  top = "content/{language}"
+  entries = if @folder.exists(top) { @folder.walk(top, path => not is_hidden(path)) } else { [] }
+  for entry in entries {
+    path = content_path(language, entry.name)
+    if is_hidden(entry.name) or entry.stat.kind is not :file | :folder {
+      @ignored.push(path)
+    } else if entry.stat.kind is :file {
+      edition.add(entry.name, @read_captioned(language, entry.name))
+    }
+  }
+
+  @editions[language] = edition
+}
+
+fn Portal.read_revisions(self, language: Str) -> Revisions {
+  path = "revisions/{language}.csv"
+  bytes = @folder.read(path) catch io.Error { reason: :missing, .. } { return Revisions() }
+  revisions.parse(bytes) catch Mistake { message } {
+    fail Mistakes { messages: ["{path}: {message}"] }
+  }
+}
+
+// A picture that the source's page captions stays captioned if a translator drops its <figure>.
+fn Portal.read_captioned(self, language: Str, path: Str) -> List<Text> {
+  if not is_page(path) { return [] }
+  Pictures { captioned, uncaptioned } =
+    pictures.shown_by(path, @folder.read(content_path(language, path)))
+  if language == @languages.source { return captioned.keys() }
+  captioned.union(uncaptioned.intersection(Set.of(@source().pictures_of(path)))).keys()
+}
+
+// The source is every language's last resort, so it has to be whole.
+fn Portal.gaps_in_source(self) -> List<Text> {
+  source = @source()
+  (top, list) = ("content/{@languages.source}", "revisions/{@languages.source}.csv")
+  var gaps = List<Text>()
+  if source.captioned.is_empty() { gaps.push("{top}: the source has no pages") }
+  for page, captioned in source.captioned {
+    if not source.revisions.has(page) { gaps.push("{list}: {page} has no revision") }
+    for picture in captioned {
+      if not source.files.has(picture) {
+        gaps.push("{top}/{page}: its picture {picture} is missing")
+      }
+    }
+  }
+
+  for path, _ in source.revisions {
+    if not source.files.has(path) { gaps.push("{list}: {path} isn't a file in {top}") }
+  }
+
+  gaps
+}
+
+// Any two languages' files may end up in one tree, where a name can't be both a file and a folder.
+fn Portal.name_clashes(self) -> List<Text> {
+  var folders = Map<Text, Language>()
+  for language, edition in @editions {
+    for path in edition.files {
+      var rest = path[..]
+      while rest.cut_last('/') is (parent, some(_)) and not folders.has(parent) {
+        folders[parent] = language
+        rest = parent
+      }
+    }
+  }
+
+  var clashes = List<Text>()
+  for language, edition in @editions {
+    for path in edition.files {
+      other = folders.get(path) else continue
+      clashes.push("{content_path(language, path)} is a file, but a folder in {other}")
+    }
+  }
+
+  clashes
+}

@@ -1,0 +1,83 @@
+import file_details
+import system { FakeDisk }
+
+const figure = "<figure><img src=map.png></figure>"
+
+fn disk_with_source() -> FakeDisk {
+  var disk = FakeDisk.new()
+  disk.write_file("portal/languages.json", `{"source": "en", "substitutes": {"hi": []}}`)
+  disk.write_file("portal/revisions/en.csv", "path,revision\ntax/pan.html,2\n")
+  disk.write_file("portal/content/en/tax/pan.html", "{figure}<img src=../logo.png>")
+  disk.write_file("portal/content/en/tax/map.png", "map")
+  disk
+}
+
+with Fs, Disk, FileInfo, FileControl = disk_with_source()
+
+fn put(path: Str, contents: Str) { Fs.write_file("portal/{path}", contents) }
+
+fn loaded() -> Portal { load(io.Folder.open_to_read("portal")) }
+
+fn mistakes() -> List<Text> {
+  _ = loaded() catch Mistakes { messages } { return messages }
+  []
+}
+
+test "the source's files, pictures and revisions are read" {
+  portal = loaded()
+  expect portal.source().files.keys() == ["tax/map.png", "tax/pan.html"]
+  expect portal.source().pictures_of("tax/pan.html") == ["tax/map.png"]
+  expect portal.source().revisions["tax/pan.html"] == "2"
+}
+
+test "a language that nobody has started has no files" {
+  expect loaded().editions["hi"].files.is_empty()
+}
+
+test "a folder that can't be read isn't taken for an empty one" {
+  put("content/hi/tax/pan.html", "")
+  put("revisions/hi.csv", "path,revision\n")
+  file_details.chmod(each("portal/content/hi", "portal/content/hi/tax", "portal/revisions"), 0)
+  expect loaded() fails io.Error { reason: :denied, .. }
+}
+
+test "a picture stays captioned if the translator drops its figure" {
+  put("content/hi/tax/pan.html", "<img src=map.png><img src=../logo.png>")
+  expect loaded().editions["hi"].pictures_of("tax/pan.html") == ["tax/map.png"]
+}
+
+test "links and hidden names aren't translations" {
+  put("content/hi/.git/config", "")
+  file_details.make_symlink("../en/tax", "portal/content/hi/tax")
+  portal = loaded()
+  expect portal.editions["hi"].files.is_empty()
+  expect portal.ignored == ["content/hi/.git", "content/hi/tax"]
+}
+
+test "every gap in the source is reported" {
+  put("content/en/new.html", figure)
+  put("revisions/en.csv", "path,revision\ntax/pan.html,2\nfrom.pdf,1\n")
+  expect mistakes() == [
+    "revisions/en.csv: new.html has no revision",
+    "content/en/new.html: its picture map.png is missing",
+    "revisions/en.csv: from.pdf isn't a file in content/en",
+  ]
+}
+
+test "an empty source can't empty the site" {
+  io.remove_tree("portal/content")
+  io.remove_tree("portal/revisions")
+  expect mistakes() == ["content/en: the source has no pages"]
+}
+
+test "a name can't be a file in one language and a folder in another" {
+  put("content/hi/tax", "")
+  expect mistakes() == ["content/hi/tax is a file, but a folder in en"]
+}
+
+test "a damaged list is named" {
+  put("revisions/hi.csv", "path,revision\na.html,1\na.html,1\n")
+  expect mistakes() == ["revisions/hi.csv: a.html has two revisions"]
+  put("languages.json", `{"source": "en", "substitutes": {"hi": ["xx"]}}`)
+  expect mistakes() == ["languages.json: hi borrows from xx, which isn't a listed language"]
+}

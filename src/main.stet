@@ -3,10 +3,12 @@
 import cli
 import io
 import system
-import ./languages
-import ./mistake { Mistake }
+import ./languages { Language }
+import ./plan { Tree }
+import ./portal { Mistakes, Portal }
+import ./report
 
-// Prints the order in which each language borrows.
+// Reports what each language lacks.
 data Options {
   portal: cli.File,  // the editors' folder, which is only read
 }
@@ -14,22 +16,36 @@ data Options {
 Options is cli.Cli { portal as "PORTAL" }
 
 fn run(portal_path: Path) {
-  listed = languages.parse(io.Folder.open_to_read(portal_path).read("languages.json"))
-  for language in listed.all()[1..] {
-    Console.print("{language}: {(listed.substitutes_for(language) + [listed.source]).join(" ")}")
-  }
+  supplied = portal.load(io.Folder.open_to_read(portal_path))
+  trees = plan.trees_for(supplied.languages, supplied.editions)
+  print_report(supplied, trees)
 }
 
-fn stop(exit_code: u8, message: Str) -> u8 {
-  io.report(exit_code, "fill-translations: {system.unquoted_line(message)}")
+fn print_report(supplied: Portal, trees: Map<Language, Tree>) {
+  var lines = List<Text>()
+  for language, edition in supplied.editions {
+    if language == supplied.languages.source { continue }
+    lines.append(report.describe(language, trees[language], edition, supplied.source()))
+  }
+
+  lines.append(supplied.ignored.map(path => "ignored: {path} (hidden, or not a plain file)"))
+  io.with_stdout(print => print(report.to_text(lines)))
+}
+
+fn stop(exit_code: u8, messages: [Text]) -> u8 {
+  for message in messages {
+    Log.line("fill-translations: {system.unquoted_line(message)}")
+  }
+
+  exit_code
 }
 
 fn main() -> u8 {
   options = cli.read<Options>("fill-translations") catch e { return cli.report(e) }
   run(options.portal.path()) catch e {
     return match e {
-      Mistake(mistake) => stop(1, mistake.message)
-      io.Error(failure) => stop(3, failure.unquoted())
+      Mistakes(mistakes) => stop(1, mistakes.messages)
+      io.Error(failure) => stop(3, [failure.unquoted()])
     }
   }
 

@@ -1,0 +1,50 @@
+import ./languages { Languages }
+import ./plan
+import ./samples { edition_of }
+
+fn hindi_report(english: Str, hindi: Str) -> List<Text> {
+  languages = Languages { source: "en", substitutes: Map() }
+  editions: Map<Text, Edition> =
+    Map.of_pairs([("en", edition_of(english)), ("hi", edition_of(hindi))])
+  describe("hi", plan.trees_for(languages, editions)["hi"], editions["hi"], editions["en"])
+}
+
+test "each borrowed page has its reason" {
+  expect hindi_report(
+    "a.html@2 b.html@2 c.html@2 d.html@2 e.html@2:x.png x.png f.html@2:y.png y.png@7",
+    "a.html@2 c.html d.html@1 e.html@2:x.png f.html@2:y.png y.png@6",
+  )
+    == [
+      "hi: 1 of 6 translated",
+      "  b.html: missing; using en",
+      "  c.html: not in the revisions file; using en",
+      "  d.html: outdated (from revision 1, now 2); using en",
+      "  e.html: its picture x.png is missing; using en",
+      "  f.html: its picture y.png is outdated (from revision 6, now 7); using en",
+    ]
+}
+
+test "a page that's held back names the one that it waits for" {
+  expect hindi_report("a.html@1:x.png b.html@1:x.png x.png", "a.html@1:x.png x.png") == [
+    "hi: 0 of 2 translated",
+    "  a.html: shares a picture with b.html, and waits for it; using en",
+    "  b.html: missing; using en",
+  ]
+}
+
+test "another file is lacking only if the source gives it a revision" {
+  expect hindi_report("a.html@1 form.pdf@1 logo.png", "a.html@1")
+    == ["hi: 1 of 2 translated", "  form.pdf: missing; using en"]
+}
+
+test "a file that only the translation captions goes with its page" {
+  expect hindi_report("a.html@2 form.pdf@1", "a.html@1:form.pdf form.pdf@1").last()
+    == "  form.pdf: goes with a page that's borrowed; using en"
+}
+
+test "a page that the source doesn't have is pointed out" {
+  expect hindi_report("a.html@1", "a.html@1 b.html@1")
+    == ["hi: 1 of 1 translated", "  b.html: not in the source, so not published"]
+}
+
+expect to_text(["a\nb", "हिन्दी"]) == "a\u{fffd}b\nहिन्दी\n"

@@ -7,21 +7,35 @@ import ./languages { Language }
 import ./plan { Tree }
 import ./portal { Mistakes, Portal }
 import ./report
+import ./site
 
-// Reports what each language lacks.
+// Builds a complete tree for each language, and reports what each one has had to borrow.
 data Options {
   portal: cli.File,  // the editors' folder, which is only read
+  site: cli.File,    // where to build, which has to be new, empty or from an earlier run
 }
 
-Options is cli.Cli { portal as "PORTAL" }
+Options is cli.Cli { portal as "PORTAL", site as "SITE" }
 
-fn run(portal_path: Path) {
-  supplied = portal.load(io.Folder.open_to_read(portal_path))
+// One of the two folders is inside the other.
+data Overlap {}
+
+// Builds the site, and returns the report.
+fn build(portal_path: Path, site_path: Path) -> Text {
+  portal_folder = io.Folder.open_to_read(portal_path)
+  if io.is_within(site_path, portal_path) or io.is_within(portal_path, site_path) {
+    fail Overlap {}
+  }
+
+  // The lock comes before the reading, so that a run which had to wait can't publish older work.
+  output = site.open(site_path)
+  supplied = portal.load(portal_folder)
   trees = plan.trees_for(supplied.languages, supplied.editions)
-  print_report(supplied, trees)
+  output.publish(trees, supplied)
+  whole_report(supplied, trees)
 }
 
-fn print_report(supplied: Portal, trees: Map<Language, Tree>) {
+fn whole_report(supplied: Portal, trees: Map<Language, Tree>) -> Text {
   var lines = List<Text>()
   for language, edition in supplied.editions {
     if language == supplied.languages.source { continue }
@@ -29,7 +43,7 @@ fn print_report(supplied: Portal, trees: Map<Language, Tree>) {
   }
 
   lines.append(supplied.ignored.map(path => "ignored: {path} (hidden, or not a plain file)"))
-  io.with_stdout(print => print(report.to_text(lines)))
+  report.to_text(lines)
 }
 
 fn stop(exit_code: u8, messages: [Text]) -> u8 {
@@ -42,11 +56,18 @@ fn stop(exit_code: u8, messages: [Text]) -> u8 {
 
 fn main() -> u8 {
   options = cli.read<Options>("fill-translations") catch e { return cli.report(e) }
-  run(options.portal.path()) catch e {
+  text = build(options.portal.path(), options.site.path()) catch e {
     return match e {
       Mistakes(mistakes) => stop(1, mistakes.messages)
+      Overlap(_) => stop(2, ["neither PORTAL nor SITE may be inside the other"])
+      site.NotOurs(_) =>
+        stop(2, ["{options.site.text()} has other files in it: name an empty folder"])
       io.Error(failure) => stop(3, [failure.unquoted()])
     }
+  }
+
+  io.with_stdout(print => print(text)) catch e {
+    return stop(3, ["the site is built, but the report was lost: {e}"])
   }
 
   0

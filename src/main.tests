@@ -1,5 +1,9 @@
 // These tests run the real main on a simulated machine.
-import server/scenarios { CommandResult, remove_file, run_command, write_file }
+import file_details
+import io
+import server/scenarios {
+  CommandResult, main_host, read_file, remove_file, run_command, write_file,
+}
 
 const figure = "<figure><img src=map.png></figure>"
 
@@ -23,10 +27,109 @@ fn with_portal(scene: fn()) {
 
 fn put(path: Str, contents: Str) { write_file("portal/{path}", contents) }
 
+fn build_site() { expect run_command("portal site").exit_code == 0 }
+
+// Lists a folder's files with their contents, and its links with their targets.
+fn listing(top: Path) -> List<Text> {
+  main_host().run_function(() => {
+    {
+      io.walk(top, _ => true).filter_map(entry => match entry.stat.kind {
+        :folder => none
+        :link => "{entry.name} -> {file_details.link_target(entry.path).utf8_lossy()}"
+        else => "{entry.name}: {io.read_text(entry.path)}"
+      })
+    } catch e {
+      ["{e}"]
+    }
+  })
+}
+
+fn site_names() -> List<Text> {
+  main_host().run_function(() => io.list_names("site") catch e { ["{e}"] })
+}
+
+// Marathi catches up, and the home page changes, which leaves Hindi's outdated.
+fn update_portal() {
+  put("content/en/index.html", "en news")
+  put("content/mr/index.html", "mr news")
+  put("content/mr/tax/pan.html", "mr pan {figure}")
+  put("content/mr/tax/map.png", "mr map")
+  put("revisions/en.csv", "path,revision\nindex.html,3\ntax/pan.html,1\n")
+  put("revisions/mr.csv", "path,revision\nindex.html,3\ntax/pan.html,1\n")
+}
+
+test "current translations are copied, and the rest is linked" with scenarios {
+  with_portal(() => {
+    build_site()
+    expect listing("site/live") == [
+      "en/index.html: en home",
+      "en/tax/map.png: en map",
+      "en/tax/pan.html: en pan {figure}",
+      "hi/index.html: hi home",
+      "hi/tax/map.png: hi map",
+      "hi/tax/pan.html: hi pan {figure}",
+      "mr/index.html -> ../hi/index.html",
+      "mr/tax/map.png -> ../../hi/tax/map.png",
+      "mr/tax/pan.html -> ../../hi/tax/pan.html",
+      "ta/index.html -> ../en/index.html",
+      "ta/tax/map.png -> ../../en/tax/map.png",
+      "ta/tax/pan.html -> ../../en/tax/pan.html",
+    ]
+  })
+}
+
+test "a later run replaces links without writing through them" with scenarios {
+  with_portal(() => {
+    build_site()
+    update_portal()
+    supplied = listing("portal")
+    build_site()
+    expect listing("site/live/mr")
+      == ["index.html: mr news", "tax/map.png: mr map", "tax/pan.html: mr pan {figure}"]
+    expect listing("site/live/hi")
+      == ["index.html -> ../mr/index.html", "tax/map.png: hi map", "tax/pan.html: hi pan {figure}"]
+    expect listing("portal") == supplied
+    expect site_names() == [".fill-translations", "live"]
+  })
+}
+
+test "a page or a language that's dropped leaves the site" with scenarios {
+  with_portal(() => {
+    build_site()
+    remove_file("portal/content/en/index.html")
+    put("revisions/en.csv", "path,revision\ntax/pan.html,1\n")
+    put("languages.json", `{"source": "en", "substitutes": {"hi": []}}`)
+    build_site()
+    expect listing("site/live").map(line => copy line.cut(':').0)
+      == ["en/tax/map.png", "en/tax/pan.html", "hi/tax/map.png", "hi/tax/pan.html"]
+  })
+}
+
+test "someone else's folder is left alone" with scenarios {
+  with_portal(() => {
+    write_file("site/live/notes.txt", "mine")
+    expect run_command("portal site") == CommandResult {
+      exit_code: 2,
+      stderr: "fill-translations: site has other files in it: name an empty folder\n",
+    }
+
+    expect listing("site") == ["live/notes.txt: mine"]
+  })
+}
+
+test "the two folders can't overlap" with scenarios {
+  with_portal(() => {
+    expect run_command("portal {each("portal", "portal/content/en/out", ".")}") == CommandResult {
+      exit_code: 2,
+      stderr: "fill-translations: neither PORTAL nor SITE may be inside the other\n",
+    }
+  })
+}
+
 test "the report says what each language lacks" with scenarios {
   with_portal(() => {
     put("content/ta/.draft.html", "")
-    expect run_command("portal") == CommandResult {
+    expect run_command("portal site") == CommandResult {
       stdout: """
         hi: 2 of 2 translated
         mr: 0 of 2 translated
@@ -42,11 +145,12 @@ test "the report says what each language lacks" with scenarios {
   })
 }
 
-test "mistakes in the portal are listed" with scenarios {
+test "mistakes in the portal are listed, and the site stays as it was" with scenarios {
   with_portal(() => {
+    build_site()
     remove_file("portal/content/en/index.html")
     remove_file("portal/content/en/tax/map.png")
-    expect run_command("portal") == CommandResult {
+    expect run_command("portal site") == CommandResult {
       exit_code: 1,
       stderr: """
         fill-translations: content/en/tax/pan.html: its picture tax/map.png is missing
@@ -54,12 +158,14 @@ test "mistakes in the portal are listed" with scenarios {
 
         """,
     }
+
+    expect read_file("site/live/en/index.html") == "en home"
   })
 }
 
 test "a portal that isn't there is reported" with scenarios {
   with_portal(() => {
-    expect run_command("nowhere") == CommandResult {
+    expect run_command("nowhere site") == CommandResult {
       exit_code: 3,
       stderr: "fill-translations: nowhere: no such file or folder\n",
     }

@@ -36,6 +36,10 @@ pub fn load(take folder: io.Folder) -> Portal {
 
 pub fn Portal.source(self) -> read Edition { @editions[@languages.source] }
 
+pub fn Portal.open(self, language: Str, path: Str) -> io.File {
+  @folder.open(content_path(language, path))
+}
+
 fn content_path(language: Str, path: Str) -> Text { "content/{language}/{path}" }
 
 fn is_hidden(path: Str) -> Bool { path.starts_with(".") or path.contains("/.") }

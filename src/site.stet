@@ -1,0 +1,85 @@
+// Writes the trees. Each run builds a whole new site beside the live one, and swaps the two in one
+// step. No file that exists is ever opened for writing, so nothing can be written through a link.
+//
+//     live/hi/…    what the web server serves
+//     draft/       the next site while it's built, and then the old one until it's removed
+import file_changes
+import file_details
+import io
+import ./languages { Language }
+import ./plan { Tree }
+import ./portal { Portal }
+
+const live = "live"
+const draft = "draft"
+
+// The site's folder. Other runs wait for as long as this is held.
+pub type Site { folder: io.Folder, lock: io.Lock }
+
+// The folder has other things in it, which a run might destroy.
+pub data NotOurs {}
+
+// Creates the folder if it's missing, and marks it as this program's if it's empty.
+pub fn open(path: Path) -> Site {
+  folder = io.Folder.open_or_create(path)
+  lock = folder.lock()
+  file_changes.claim_folder(
+    path,
+    ".fill-translations",
+    "built by fill-translations",
+  ) catch io.Error { reason: :not_empty, .. } {
+    fail NotOurs {}
+  }
+
+  Site { folder, lock }
+}
+
+pub fn Site.publish(self, trees: Map<Language, Tree>, supplied: Portal) {
+  // A run that was killed may have swapped without syncing. A power cut would then make its draft
+  // live again, so the swap has to be on the disk before the draft is touched.
+  @folder.sync()
+  @folder.remove_tree(draft)
+
+  @write_draft(trees, supplied) catch failure {
+    @folder.remove_tree(draft) catch _ {}  // The next run tries again.
+    fail failure
+  }
+
+  @make_draft_live()
+  @folder.remove_tree(draft)
+}
+
+fn Site.write_draft(self, trees: Map<Language, Tree>, supplied: Portal) {
+  for language, tree in trees {
+    var folders = Set<Text>()
+    for path, origin in tree.origins {
+      at = "{draft}/{language}/{path}"
+      parent = at.cut_last('/').0
+      if folders.add(parent) { @folder.make_folders(parent, durable: false) }
+      if origin == language {
+        @copy_in(supplied, language, path)
+      } else {
+        file_details.make_symlink_below(@folder, at, link_target(path, origin))
+      }
+    }
+  }
+
+  @folder.sync_tree(draft)
+}
+
+// Links are relative, so that they hold when the draft goes live or the site is moved.
+fn link_target(path: Str, origin: Str) -> Text {
+  "{"../".repeat(path.count("/") + 1)}{origin}/{path}"
+}
+
+fn Site.copy_in(self, supplied: Portal, language: Str, path: Str) {
+  original = supplied.open(language, path)
+  file = @folder.create_new("{draft}/{language}/{path}", replacing: none)
+  original.read_with(chunk => file.add(chunk))
+  file.close()
+}
+
+fn Site.make_draft_live(self) {
+  if not @folder.exists(live) { return @folder.rename_new(draft, live) }
+  if not @folder.swap(draft, live) { fail @folder.error(live, :unsupported) }
+}

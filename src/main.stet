@@ -62,6 +62,7 @@ fn main() -> u8 {
       Overlap(_) => stop(2, ["neither PORTAL nor SITE may be inside the other"])
       site.NotOurs(_) =>
         stop(2, ["{options.site.text()} has other files in it: name an empty folder"])
+      site.CantSwap(_) => stop(3, ["SITE has to be on a disk that can swap two folders at once"])
       io.Error(failure) => stop(3, [failure.unquoted()])
     }
   }

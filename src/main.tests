@@ -2,7 +2,8 @@
 import file_details
 import io
 import server/scenarios {
-  CommandResult, main_host, read_file, remove_file, run_command, write_file,
+  CommandResult, check_concurrent, main_host, power_loss, read_file, remove_file, run_command,
+  write_file,
 }
 
 const figure = "<figure><img src=map.png></figure>"
@@ -169,5 +170,71 @@ test "a portal that isn't there is reported" with scenarios {
       exit_code: 3,
       stderr: "fill-translations: nowhere: no such file or folder\n",
     }
+  })
+}
+
+test "whatever fails, the site is the old one or the new one" (is_first_run: Bool) with scenarios {
+  with_portal(() => {
+    if not is_first_run { build_site() }
+    before = listing("site/live")
+    update_portal()
+    expect run_command("portal wanted").exit_code == 0
+    wanted = listing("wanted/live")
+
+    outcome = simulate(() => run_command("portal site"))
+    found = listing("site/live")
+    expect found == wanted or (found == before and outcome.exit_code != 0)
+
+    // The next run finishes the work and tidies up, and that lasts.
+    build_site()
+    power_loss()
+    expect listing("site/live") == wanted
+    expect site_names() == [".fill-translations", "live"]
+  })
+}
+
+test "two runs at once act as if one ran after the other" (is_first_run: Bool) with scenarios {
+  with_portal(() => {
+    write_file("other/languages.json", `{"source": "hi", "substitutes": {"mr": []}}`)
+    write_file("other/revisions/hi.csv", "path,revision\nindex.html,1\n")
+    write_file("other/content/hi/index.html", "another home")
+    if not is_first_run { build_site() }
+    check_concurrent("portal site", "other site")
+  })
+}
+
+test "a disk that can't swap keeps the old site" with scenarios {
+  with_portal(() => {
+    build_site()
+    before = listing("site/live")
+    update_portal()
+    main_host().edit_disk(disk => disk.supports_swaps = false)
+    expect run_command("portal site") == CommandResult {
+      exit_code: 3,
+      stderr: "fill-translations: SITE has to be on a disk that can swap two folders at once\n",
+    }
+
+    expect listing("site/live") == before
+  })
+}
+
+test "links that were planted in the site aren't written through" with scenarios {
+  with_portal(() => {
+    build_site()
+    write_file("site/elsewhere/index.html", "untouched")
+    main_host().run_function(() => {
+      {
+        io.remove_tree("site/live/mr")
+        file_details.make_symlink("../elsewhere", "site/live/mr")
+        file_details.make_symlink("elsewhere", "site/draft")
+      } catch e {
+        panic("{e}")
+      }
+    })
+
+    update_portal()
+    build_site()
+    expect read_file("site/live/mr/index.html") == "mr news"
+    expect listing("site/elsewhere") == ["index.html: untouched"]
   })
 }

@@ -19,6 +19,9 @@ pub type Site { folder: io.Folder, lock: io.Lock }
 // The folder has other things in it, which a run might destroy.
 pub data NotOurs {}
 
+// The disk can't exchange two folders in one step, as NFS can't.
+pub data CantSwap {}
+
 // Creates the folder if it's missing, and marks it as this program's if it's empty.
 pub fn open(path: Path) -> Site {
   folder = io.Folder.open_or_create(path)
@@ -81,5 +84,5 @@ fn Site.copy_in(self, supplied: Portal, language: Str, path: Str) {
 
 fn Site.make_draft_live(self) {
   if not @folder.exists(live) { return @folder.rename_new(draft, live) }
-  if not @folder.swap(draft, live) { fail @folder.error(live, :unsupported) }
+  if not @folder.swap(draft, live) { fail CantSwap {} }
 }

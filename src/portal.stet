@@ -16,6 +16,7 @@ pub type Portal {
   // Hidden names, links and anything else that isn't a plain file, by their paths in the portal.
   pub readonly ignored: List<Text> = [],
   folder: io.Folder,
+  stats: Map<Text, io.Stat> = Map(),  // each file as it was first seen, by its path in the portal
 }
 
 // Everything that's wrong with a portal, so that the editors can mend it all at once.
@@ -36,8 +37,12 @@ pub fn load(take folder: io.Folder) -> Portal {
 
 pub fn Portal.source(self) -> read Edition { @editions[@languages.source] }
 
-pub fn Portal.open(self, language: Str, path: Str) -> io.File {
-  @folder.open(content_path(language, path))
+// Passes one of a language's files to `use`, a piece at a time. It fails if the file has changed
+// since the portal was loaded, as a page might now be half written or have other pictures.
+pub fn Portal.read_with<E>(self, language: Str, path: Str, use: fn([u8]) fails E | io.Error) {
+  file = @folder.open(content_path(language, path))
+  file.read_with(use)
+  if file.stat() != @stats[content_path(language, path)] { fail file.error(:changed) }
 }
 
 fn content_path(language: Str, path: Str) -> Text { "content/{language}/{path}" }
@@ -55,6 +60,7 @@ fn Portal.read_edition(edit self, language: Str) {
     if is_hidden(entry.name) or entry.stat.kind is not :file | :folder {
       @ignored.push(path)
     } else if entry.stat.kind is :file {
+      @stats[path] = entry.stat
       edition.add(entry.name, @read_captioned(language, entry.name))
     }
   }

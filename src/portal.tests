@@ -81,3 +81,19 @@ test "a damaged list is named" {
   put("languages.json", `{"source": "en", "substitutes": {"hi": ["xx"]}}`)
   expect mistakes() == ["languages.json: hi borrows from xx, which isn't a listed language"]
 }
+
+test "a file that an editor saves during a run isn't passed off as the one that was planned" {
+  portal = loaded()
+  var contents = List<u8>()
+  portal.read_with("en", "tax/map.png", chunk => contents.extend(chunk))
+  expect contents == "map".bytes
+
+  io.save("portal/content/en/tax/map.png", "new")
+  expect portal.read_with("en", "tax/map.png", _ => {}) fails io.Error { reason: :changed, .. }
+}
+
+test "nor is one that changes while it's being read" {
+  expect loaded().read_with("en", "tax/map.png", _ => {
+    io.open_to_write("portal/content/en/tax/map.png").add("more")
+  }) fails io.Error { reason: :changed, .. }
+}

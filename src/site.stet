@@ -76,9 +76,8 @@ fn link_target(path: Str, origin: Str) -> Text {
 }
 
 fn Site.copy_in(self, supplied: Portal, language: Str, path: Str) {
-  original = supplied.open(language, path)
   file = @folder.create_new("{draft}/{language}/{path}", replacing: none)
-  original.read_with(chunk => file.add(chunk))
+  supplied.read_with(language, path, chunk => file.add(chunk))
   file.close()
 }
 

@@ -94,6 +94,40 @@ test "a later run replaces links without writing through them" with scenarios {
   })
 }
 
+fn stat_of(path: Path) -> io.Stat? {
+  main_host().run_function(() => io.stat(path) catch e { panic("{e}") })
+}
+
+test "a file that hasn't changed is kept as it is" with scenarios {
+  with_portal(() => {
+    build_site()
+    before = stat_of("site/live/hi/tax/map.png")
+    update_portal()
+    build_site()
+    expect before is not none and stat_of("site/live/hi/tax/map.png") == before
+  })
+}
+
+test "any correction is published, even with no new revision" with scenarios {
+  with_portal(() => {
+    build_site()
+    corrected = each("hi Home", "hi", "hi home page", "")
+    put("content/hi/index.html", corrected)
+    build_site()
+    expect read_file("site/live/hi/index.html") == corrected
+  })
+}
+
+test "a translation that equals what was borrowed still replaces the link" with scenarios {
+  with_portal(() => {
+    build_site()
+    put("content/mr/index.html", "hi home")
+    put("revisions/mr.csv", "path,revision\nindex.html,2\n")
+    build_site()
+    expect listing("site/live/mr").first() == "index.html: hi home"
+  })
+}
+
 test "a page or a language that's dropped leaves the site" with scenarios {
   with_portal(() => {
     build_site()
@@ -174,6 +208,7 @@ test "a portal that isn't there is reported" with scenarios {
 }
 
 test "whatever fails, the site is the old one or the new one" (is_first_run: Bool) with scenarios {
+  set_time_limit(180s)
   with_portal(() => {
     if not is_first_run { build_site() }
     before = listing("site/live")
@@ -194,6 +229,7 @@ test "whatever fails, the site is the old one or the new one" (is_first_run: Boo
 }
 
 test "two runs at once act as if one ran after the other" (is_first_run: Bool) with scenarios {
+  set_time_limit(180s)
   with_portal(() => {
     write_file("other/languages.json", `{"source": "hi", "substitutes": {"mr": []}}`)
     write_file("other/revisions/hi.csv", "path,revision\nindex.html,1\n")

@@ -59,10 +59,10 @@ fn Site.write_draft(self, trees: Map<Language, Tree>, supplied: Portal) {
       at = "{draft}/{language}/{path}"
       parent = at.cut_last('/').0
       if folders.add(parent) { @folder.make_folders(parent, durable: false) }
-      if origin == language {
-        @copy_in(supplied, language, path)
-      } else {
+      if origin != language {
         file_details.make_symlink_below(@folder, at, link_target(path, origin))
+      } else if not @carry_over(supplied, language, path) {
+        @copy_in(supplied, language, path)
       }
     }
   }
@@ -73,6 +73,35 @@ fn Site.write_draft(self, trees: Map<Language, Tree>, supplied: Portal) {
 // Links are relative, so that they hold when the draft goes live or the site is moved.
 fn link_target(path: Str, origin: Str) -> Text {
   "{"../".repeat(path.count("/") + 1)}{origin}/{path}"
+}
+
+// Gives the draft a hard link to the live copy of a file that hasn't changed. That saves writing
+// it, and keeps its date, so readers' caches stay valid. Returns false if it has to be copied.
+fn Site.carry_over(self, supplied: Portal, language: Str, path: Str) -> Bool {
+  previous = "{live}/{language}/{path}"
+  file = @folder.open(previous) catch failure {
+    if failure.reason is :missing | :link | :is_folder | :not_folder | :not_file | :denied {
+      return false
+    }
+
+    fail failure
+  }
+
+  var compared = 0, is_same = true
+  supplied.read_with(language, path, chunk => {
+    is_same = is_same and file.read_exact(compared, chunk.size) == chunk
+    compared += chunk.size
+  })
+
+  if not is_same or compared != file.size() { return false }
+
+  file_details.make_hard_link_in(@folder, previous, "{draft}/{language}/{path}") catch failure {
+    // Linux may refuse a link to another user's file.
+    if failure.reason is :denied | :unsupported { return false }
+    fail failure
+  }
+
+  true
 }
 
 fn Site.copy_in(self, supplied: Portal, language: Str, path: Str) {

@@ -8,6 +8,10 @@ pub type Edition {
   pub readonly files: Set<Text> = Set(),
   pub readonly captioned: Map<Text, List<Text>> = Map(),  // each page's captioned pictures
 }
+  // Only pages have pictures, and no picture is a page.
+  claim every page, pictures in @captioned {
+    is_page(page) and every picture in pictures { not is_page(picture) }
+  }
 
 // Why a file can't be published.
 pub type Flaw = missing | no_revision | outdated(has: Text, current: Text)
@@ -36,14 +40,28 @@ pub fn Edition.flaw_in(self, path: Str, source: Edition) -> Flaw? {
   if has == current { none } else { :outdated(has, current) }
 }
 
+// The file is here, and was made from the source's present revision if that has one.
+pub spec fn Edition.has_current(self, path: Str, source: Edition) -> Bool {
+  @files.has(path)
+    and (not source.revisions.has(path) or @revisions.get(path) == source.revisions.get(path))
+}
+
 // Returns the units that are whole and current. A page has to be one of the source's, and a
 // captioned picture goes only where its page does.
 pub fn Edition.ready_units(self, source: Edition) -> List<Text> {
+  claim every unit in result {
+    every path in @files_of(unit) { @has_current(path, source) }
+  }
+
   in_pages = @all_captioned()
   @files.keys().filter(unit => {
     is_unit = if is_page(unit) { source.files.has(unit) } else { not in_pages.has(unit) }
     is_unit and @files_of(unit).all(path => @flaw_in(path, source) is none)
   })
+}
+
+pub fn Edition.has_its_pictures(self) -> Bool {
+  @captioned.all((_, pictures) => pictures.all(picture => @files.has(picture)))
 }
 
 pub fn Edition.all_captioned(self) -> Set<Text> {

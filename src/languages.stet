@@ -35,10 +35,19 @@ pub fn Languages.all(self) -> List<Language> {
   [@source] + @substitutes.keys().filter(language => language != @source)
 }
 
+// Whether a reader of `language` may be shown something in `origin`.
+pub spec fn Languages.accepts(self, language: Str, origin: Str) -> Bool {
+  origin == language
+    or origin == @source
+    or (language != @source and @substitutes.has(language) and @substitutes[language].has(origin))
+}
+
 // Returns the languages that this one tries, best first, before it falls back on the source. The
 // source has everything, so a substitute that's listed after it is never needed. Other languages'
 // lists aren't followed, which is why lists can refer to each other.
 pub fn Languages.substitutes_for(self, language: Str) -> List<Language> {
+  claim every substitute in result { @accepts(language, substitute) }
+
   if language == @source { return [] }
   listed = @substitutes.get(language) else return []
   listed[..listed.find(@source) else listed.size].filter(substitute => substitute != language)

@@ -15,44 +15,246 @@ pub data Tree {
 // The units that a tree takes from one language, and those that it has to pass over.
 data Choice { units: List<Text>, held_back: Map<Text, Text> }
 
+// Each page in the tree has its captioned pictures there too, from its own language.
+spec fn keeps_units_whole(origins: Origins, editions: Map<Language, Edition>) -> Bool {
+  every path, origin in origins {
+    editions.has(origin)
+      and every picture in editions[origin].pictures_of(path) { origins.get(picture) == origin }
+  }
+}
+
+// Any page that the tree lacks can still come from the source, as its pictures' names are free.
+spec fn leaves_room_for(origins: Origins, source: Edition) -> Bool {
+  every page, pictures in source.captioned {
+    origins.has(page) or every picture in pictures { not origins.has(picture) }
+  }
+}
+
+spec fn is_among(path: Str, units: [Text], edition: Edition) -> Bool {
+  any unit in units { edition.files_of(unit).has(path) }
+}
+
 // Returns every language's tree. `editions` has an entry for each language.
 pub fn trees_for(languages: Languages, editions: Map<Language, Edition>) -> Map<Language, Tree> {
+  require editions.has(languages.source) and editions[languages.source].has_its_pictures()
+
+  // Every language has every file of the source.
+  claim every language, _ in editions {
+    result.has(language)
+      and every path in editions[languages.source].files { result[language].origins.has(path) }
+  }
+
+  // A page and its captioned pictures come from the same language.
+  claim every _, tree in result { keeps_units_whole(tree.origins, editions) }
+
+  // What's borrowed is a real file in the lender's tree, and not borrowed there too.
+  claim every _, tree in result {
+    every path, origin in tree.origins {
+      result.has(origin) and result[origin].origins.get(path) == origin
+    }
+  }
+
+  // Nobody is shown an outdated translation, or one that wasn't supplied.
+  claim every _, tree in result {
+    every path, origin in tree.origins {
+      editions.has(origin) and editions[origin].has_current(path, editions[languages.source])
+    }
+  }
+
+  // Nobody is shown a language that isn't their own, the source or on their own list.
+  claim every language, tree in result {
+    every _, origin in tree.origins { languages.accepts(language, origin) }
+  }
+
   source = editions[languages.source]
 
   // A language lends only what its own tree has as real files, so no link leads to another link.
   var own = Map<Language, Choice>()
   for language, edition in editions {
+    invariant every done, _ in editions { _rest.has(done) or own.has(done) }
+    invariant every done, choice in own {
+      editions.has(done)
+        and fits(choice.units, editions[done], source, Origins())
+        and every unit in choice.units {
+          every path in editions[done].files_of(unit) { editions[done].has_current(path, source) }
+        }
+    }
+
     own[language] = choose(edition.ready_units(source), edition, source, Origins())
   }
 
   var trees = Map<Language, Tree>()
   for language, choice in own {
-    var origins = Origins()
-    place(edit origins, choice.units, editions[language], language)
-    for lender in languages.substitutes_for(language) {
-      borrowed = choose(own[lender].units, editions[lender], source, origins)
-      place(edit origins, borrowed.units, editions[lender], lender)
+    invariant every done, _ in own { _rest.has(done) or trees.has(done) }
+    invariant every done, tree in trees {
+      own.has(done) and is_tree_for(done, tree.origins, languages, editions, own)
     }
 
-    for path in source.files {
-      if not origins.has(path) { origins[path] = languages.source }
-    }
-
+    origins = origins_for(language, languages, editions, own)
     trees[language] = Tree { origins, held_back: choice.held_back }
   }
 
   trees
 }
 
-fn place(edit origins: Origins, units: [Text], edition: Edition, language: Str) {
-  for unit in units {
-    for path in edition.files_of(unit) { origins[path] = language }
+// What `origins_for` promises of one tree, from which the rules about all of them follow.
+spec fn is_tree_for(
+  language: Str,
+  origins: Origins,
+  languages: Languages,
+  editions: Map<Language, Edition>,
+  own: Map<Language, Choice>,
+) -> Bool {
+  editions.has(languages.source)
+    and editions.has(language)
+    and own.has(language)
+    and keeps_units_whole(origins, editions)
+    and (every path in editions[languages.source].files { origins.has(path) })
+    and (every path: Text {
+      if is_among(path, own[language].units, editions[language]) { origins.get(path) == language }
+    })
+    and every path, origin in origins {
+      languages.accepts(language, origin)
+        and ((origin == languages.source and editions[origin].files.has(path))
+          or is_lent(path, origin, editions, own))
+    }
+}
+
+spec fn is_lent(
+  path: Str,
+  lender: Str,
+  editions: Map<Language, Edition>,
+  own: Map<Language, Choice>,
+) -> Bool {
+  own.has(lender) and editions.has(lender) and is_among(path, own[lender].units, editions[lender])
+}
+
+// Fills one tree with the language's own units, then each substitute's, and then the source's.
+fn origins_for(
+  language: Str,
+  languages: Languages,
+  editions: Map<Language, Edition>,
+  own: Map<Language, Choice>,
+) -> Origins {
+  proved require editions.has(languages.source) and editions[languages.source].has_its_pictures()
+  proved require own.has(language) and editions.has(language)
+  proved require fits(
+    own[language].units,
+    editions[language],
+    editions[languages.source],
+    Origins(),
+  )
+  claim is_tree_for(language, result, languages, editions, own)
+
+  source = editions[languages.source]
+  var origins = Origins()
+  place(edit origins, own[language].units, language, editions, source)
+  for lender in languages.substitutes_for(language) {
+    invariant keeps_units_whole(origins, editions) and leaves_room_for(origins, source)
+    invariant every path: Text {
+      if is_among(path, own[language].units, editions[language]) { origins.get(path) == language }
+    }
+
+    invariant every path, origin in origins {
+      languages.accepts(language, origin) and is_lent(path, origin, editions, own)
+    }
+
+    borrowed = choose(own[lender].units, editions[lender], source, origins)
+    place(edit origins, borrowed.units, lender, editions, source)
   }
+
+  fill_gaps(edit origins, source.files, languages.source)
+  origins
+}
+
+fn fill_gaps(edit origins: Origins, paths: Set<Text>, language: Str) {
+  claim every path: Text {
+    if paths.has(path) and not (old origins).has(path) {
+      origins.get(path) == language
+    } else {
+      origins.get(path) == (old origins).get(path)
+    }
+  }
+
+  for path in paths {
+    if not origins.has(path) { origins[path] = language }
+  }
+}
+
+// The units take no name that's in use, and no name of a picture that a page which is still lacking
+// after them has in the source.
+spec fn fits(units: [Text], edition: Edition, source: Edition, origins: Origins) -> Bool {
+  every unit in units {
+    every path in edition.files_of(unit) {
+      not origins.has(path) and every page, pictures in source.captioned {
+        origins.has(page) or units.has(page) or not pictures.has(path)
+      }
+    }
+  }
+}
+
+fn place(
+  edit origins: Origins,
+  units: [Text],
+  language: Str,
+  editions: Map<Language, Edition>,
+  source: Edition,
+) {
+  proved require editions.has(language) and fits(units, editions[language], source, origins)
+  proved require keeps_units_whole(origins, editions) and leaves_room_for(origins, source)
+  claim keeps_units_whole(origins, editions) and leaves_room_for(origins, source)
+  claim every path: Text {
+    if is_among(path, units, editions[language]) {
+      origins.get(path) == language
+    } else {
+      origins.get(path) == (old origins).get(path)
+    }
+  }
+
+  for at, unit in units {
+    invariant every path: Text {
+      if is_among(path, units[..at], editions[language]) {
+        origins.get(path) == language
+      } else {
+        origins.get(path) == (old origins).get(path)
+      }
+    }
+
+    assign(edit origins, editions[language].files_of(unit), language)
+  }
+
+  prove every unit in units {
+    every path in editions[language].files_of(unit) {
+      origins.get(path) == language and every picture in editions[language].pictures_of(path) {
+        editions[language].files_of(unit).has(picture)
+      }
+    }
+  }
+
+  prove every path, origin in old origins { origins.get(path) == origin }
+  prove keeps_units_whole(origins, editions)
+  prove every unit in units { origins.has(unit) }
+  prove leaves_room_for(origins, source)
+}
+
+fn assign(edit origins: Origins, paths: [Text], language: Str) {
+  claim every path: Text {
+    if paths.has(path) {
+      origins.get(path) == language
+    } else {
+      origins.get(path) == (old origins).get(path)
+    }
+  }
+
+  for path in paths { origins[path] = language }
 }
 
 // Chooses as many of the offered units as can join the files that a tree has so far. Whatever is
 // still lacking afterward can be taken from the source, with the source's pictures.
 fn choose(offered: [Text], edition: Edition, source: Edition, origins: Origins) -> Choice {
+  claim every unit in result.units { offered.has(unit) }
+  claim fits(result.units, edition, source, origins)
+
   wanted = offered.filter(unit => edition.files_of(unit).all(path => not origins.has(path)))
   supplied = Set.of(wanted)
   lacking = source.captioned.keys().filter(page => not origins.has(page) and not supplied.has(page))
@@ -68,22 +270,83 @@ fn hold_back(
   edition: Edition,
   source: Edition,
 ) -> Map<Text, Text> {
+  claim every page: Text {
+    if (old lacking).has(page) or result.has(page) {
+      every unit in units {
+        result.has(unit)
+          or every path in edition.files_of(unit) { not source.pictures_of(page).has(path) }
+      }
+    }
+  }
+
   var units_by_file = group_by_file(units, edition), held_back = Map<Text, Text>()
   while lacking.pop() is some(page) {
-    for picture in source.pictures_of(page) {
-      // A picture is settled once, however many pages show it.
-      for unit in units_by_file.swap_remove(picture) else [] {
-        if held_back.has(unit) { continue }
-        held_back[unit] = page
-        lacking.push(unit)
+    invariant lists_the_rest(units_by_file, units, edition, held_back)
+    invariant every other: Text {
+      if (old lacking).has(other) or held_back.has(other) {
+        lacking.has(other) or is_settled(other, source, units_by_file)
       }
+    }
+
+    for at, picture in source.pictures_of(page) {
+      invariant lists_the_rest(units_by_file, units, edition, held_back)
+      invariant every done in source.pictures_of(page)[..at] { not units_by_file.has(done) }
+      invariant every other: Text {
+        if (old lacking).has(other) or held_back.has(other) {
+          other == page or lacking.has(other) or is_settled(other, source, units_by_file)
+        }
+      }
+
+      // A picture is settled once, however many pages show it.
+      sharers = units_by_file.swap_remove(picture) else continue
+      hold_for(page, sharers, edit held_back, edit lacking)
     }
   }
 
   held_back
 }
 
+fn hold_for(page: Str, units: [Text], edit held_back: Map<Text, Text>, edit lacking: List<Text>) {
+  claim every unit: Text {
+    held_back.has(unit) == ((old held_back).has(unit) or units.has(unit))
+  }
+
+  claim every unit: Text {
+    if (old lacking).has(unit) or (held_back.has(unit) and not (old held_back).has(unit)) {
+      lacking.has(unit)
+    }
+  }
+
+  for unit in units {
+    if held_back.has(unit) { continue }
+    held_back[unit] = page
+    lacking.push(unit)
+  }
+}
+
+// Each unit that isn't held back is listed under each of its files.
+spec fn lists_the_rest(
+  units_by_file: Map<Text, List<Text>>,
+  units: [Text],
+  edition: Edition,
+  held_back: Map<Text, Text>,
+) -> Bool {
+  every unit in units {
+    held_back.has(unit) or every path in edition.files_of(unit) {
+      units_by_file.has(path) and units_by_file[path].has(unit)
+    }
+  }
+}
+
+spec fn is_settled(page: Str, source: Edition, units_by_file: Map<Text, List<Text>>) -> Bool {
+  every picture in source.pictures_of(page) { not units_by_file.has(picture) }
+}
+
 fn group_by_file(units: [Text], edition: Edition) -> Map<Text, List<Text>> {
+  claim every unit in units {
+    every path in edition.files_of(unit) { result.has(path) and result[path].has(unit) }
+  }
+
   var groups = Map<Text, List<Text>>()
   for unit in units {
     for path in edition.files_of(unit) { groups.get_or_insert(path, []).push(unit) }

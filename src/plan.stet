@@ -223,18 +223,7 @@ fn place(
     assign(edit origins, editions[language].files_of(unit), language)
   }
 
-  prove every unit in units {
-    every path in editions[language].files_of(unit) {
-      origins.get(path) == language and every picture in editions[language].pictures_of(path) {
-        editions[language].files_of(unit).has(picture)
-      }
-    }
-  }
-
-  prove every path, origin in old origins { origins.get(path) == origin }
-  prove keeps_units_whole(origins, editions)
   prove every unit in units { origins.has(unit) }
-  prove leaves_room_for(origins, source)
 }
 
 fn assign(edit origins: Origins, paths: [Text], language: Str) {

@@ -1,9 +1,7 @@
 // Decides which language each file of each tree comes from.
+import ./choice { Choice, Origins, choose, fits }
 import ./edition { Edition }
 import ./languages { Language, Languages }
-
-// The language that each file of a tree comes from, by the file's path.
-pub type Origins = Map<Text, Language>
 
 // One language's part of the site. Its own files are copies, and the others are links.
 pub data Tree {
@@ -11,9 +9,6 @@ pub data Tree {
   // Units that are ready but can't be used, each with the page that it shares a picture with.
   held_back: Map<Text, Text>,
 }
-
-// The units that a tree takes from one language, and those that it has to pass over.
-data Choice { units: List<Text>, held_back: Map<Text, Text> }
 
 // Each page in the tree has its captioned pictures there too, from its own language.
 spec fn keeps_units_whole(origins: Origins, editions: Map<Language, Edition>) -> Bool {
@@ -72,10 +67,10 @@ pub fn trees_for(languages: Languages, editions: Map<Language, Edition>) -> Map<
   var own = Map<Language, Choice>()
   for language, edition in editions {
     invariant every done, _ in editions { _rest.has(done) or own.has(done) }
-    invariant every done, choice in own {
+    invariant every done, chosen in own {
       editions.has(done)
-        and fits(choice.units, editions[done], source, Origins())
-        and every unit in choice.units {
+        and fits(chosen.units, editions[done], source, Origins())
+        and every unit in chosen.units {
           every path in editions[done].files_of(unit) { editions[done].has_current(path, source) }
         }
     }
@@ -84,14 +79,14 @@ pub fn trees_for(languages: Languages, editions: Map<Language, Edition>) -> Map<
   }
 
   var trees = Map<Language, Tree>()
-  for language, choice in own {
+  for language, chosen in own {
     invariant every done, _ in own { _rest.has(done) or trees.has(done) }
     invariant every done, tree in trees {
       own.has(done) and is_tree_for(done, tree.origins, languages, editions, own)
     }
 
     origins = origins_for(language, languages, editions, own)
-    trees[language] = Tree { origins, held_back: choice.held_back }
+    trees[language] = Tree { origins, held_back: chosen.held_back }
   }
 
   trees
@@ -130,6 +125,7 @@ spec fn is_lent(
 }
 
 // Fills one tree with the language's own units, then each substitute's, and then the source's.
+// `own` has the units that each language keeps as real files.
 fn origins_for(
   language: Str,
   languages: Languages,
@@ -181,18 +177,6 @@ fn fill_gaps(edit origins: Origins, paths: Set<Text>, language: Str) {
   }
 }
 
-// The units take no name that's in use, and no name of a picture that a page which is still lacking
-// after them has in the source.
-spec fn fits(units: [Text], edition: Edition, source: Edition, origins: Origins) -> Bool {
-  every unit in units {
-    every path in edition.files_of(unit) {
-      not origins.has(path) and every page, pictures in source.captioned {
-        origins.has(page) or units.has(page) or not pictures.has(path)
-      }
-    }
-  }
-}
-
 fn place(
   edit origins: Origins,
   units: [Text],
@@ -236,110 +220,4 @@ fn assign(edit origins: Origins, paths: [Text], language: Str) {
   }
 
   for path in paths { origins[path] = language }
-}
-
-// Chooses as many of the offered units as can join the files that a tree has so far. Whatever is
-// still lacking afterward can be taken from the source, with the source's pictures.
-fn choose(offered: [Text], edition: Edition, source: Edition, origins: Origins) -> Choice {
-  claim every unit in result.units { offered.has(unit) }
-  claim fits(result.units, edition, source, origins)
-
-  wanted = offered.filter(unit => edition.files_of(unit).all(path => not origins.has(path)))
-  supplied = Set.of(wanted)
-  lacking = source.captioned.keys().filter(page => not origins.has(page) and not supplied.has(page))
-  held_back = hold_back(wanted, lacking, edition, source)
-  Choice { units: wanted.filter(unit => not held_back.has(unit)), held_back }
-}
-
-// Finds each unit that would take the name of a picture which a lacking page has in the source,
-// and returns it with that page. A page that's held back is then lacking too, and may hold others.
-fn hold_back(
-  units: [Text],
-  take lacking: List<Text>,
-  edition: Edition,
-  source: Edition,
-) -> Map<Text, Text> {
-  claim every page: Text {
-    if (old lacking).has(page) or result.has(page) {
-      every unit in units {
-        result.has(unit)
-          or every path in edition.files_of(unit) { not source.pictures_of(page).has(path) }
-      }
-    }
-  }
-
-  var units_by_file = group_by_file(units, edition), held_back = Map<Text, Text>()
-  while lacking.pop() is some(page) {
-    invariant lists_the_rest(units_by_file, units, edition, held_back)
-    invariant every other: Text {
-      if (old lacking).has(other) or held_back.has(other) {
-        lacking.has(other) or is_settled(other, source, units_by_file)
-      }
-    }
-
-    for at, picture in source.pictures_of(page) {
-      invariant lists_the_rest(units_by_file, units, edition, held_back)
-      invariant every done in source.pictures_of(page)[..at] { not units_by_file.has(done) }
-      invariant every other: Text {
-        if (old lacking).has(other) or held_back.has(other) {
-          other == page or lacking.has(other) or is_settled(other, source, units_by_file)
-        }
-      }
-
-      // A picture is settled once, however many pages show it.
-      sharers = units_by_file.swap_remove(picture) else continue
-      hold_for(page, sharers, edit held_back, edit lacking)
-    }
-  }
-
-  held_back
-}
-
-fn hold_for(page: Str, units: [Text], edit held_back: Map<Text, Text>, edit lacking: List<Text>) {
-  claim every unit: Text {
-    held_back.has(unit) == ((old held_back).has(unit) or units.has(unit))
-  }
-
-  claim every unit: Text {
-    if (old lacking).has(unit) or (held_back.has(unit) and not (old held_back).has(unit)) {
-      lacking.has(unit)
-    }
-  }
-
-  for unit in units {
-    if held_back.has(unit) { continue }
-    held_back[unit] = page
-    lacking.push(unit)
-  }
-}
-
-// Each unit that isn't held back is listed under each of its files.
-spec fn lists_the_rest(
-  units_by_file: Map<Text, List<Text>>,
-  units: [Text],
-  edition: Edition,
-  held_back: Map<Text, Text>,
-) -> Bool {
-  every unit in units {
-    held_back.has(unit) or every path in edition.files_of(unit) {
-      units_by_file.has(path) and units_by_file[path].has(unit)
-    }
-  }
-}
-
-spec fn is_settled(page: Str, source: Edition, units_by_file: Map<Text, List<Text>>) -> Bool {
-  every picture in source.pictures_of(page) { not units_by_file.has(picture) }
-}
-
-fn group_by_file(units: [Text], edition: Edition) -> Map<Text, List<Text>> {
-  claim every unit in units {
-    every path in edition.files_of(unit) { result.has(path) and result[path].has(unit) }
-  }
-
-  var groups = Map<Text, List<Text>>()
-  for unit in units {
-    for path in edition.files_of(unit) { groups.get_or_insert(path, []).push(unit) }
-  }
-
-  groups
 }

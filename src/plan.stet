@@ -14,7 +14,9 @@ pub data Tree {
 spec fn keeps_units_whole(origins: Origins, editions: Map<Language, Edition>) -> Bool {
   every path, origin in origins {
     editions.has(origin)
-      and every picture in editions[origin].pictures_of(path) { origins.get(picture) == origin }
+      and if editions[origin].captioned.get(path) is some(pictures) {
+        every picture in pictures { origins.get(picture) == origin }
+      }
   }
 }
 

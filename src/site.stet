@@ -38,6 +38,41 @@ pub fn open(path: Path) -> Site {
 }
 
 pub fn Site.publish(self, trees: Map<Language, Tree>, supplied: Portal) {
+  // These are the only ways in which it changes anything. None of them follows a link, and the only
+  // files that it can write to are those that it has just created.
+  claim never uses files except [
+    files.read,
+    io.Folder.make_folders,
+    io.Folder.create_new,
+    io.File.add,
+    io.File.close,
+    file_details.make_symlink_below,
+    file_details.make_hard_link_in,
+    io.Folder.sync,
+    io.Folder.sync_tree,
+    io.Folder.remove_tree,
+    io.Folder.rename_new,
+    io.Folder.swap,
+  ]
+  claim before io.File.add(file, _) {
+    any io.Folder.create_new(_, _, _, _, _) returned created { created.name == file.name }
+  }
+
+  // All that it creates or removes is in the draft.
+  claim before io.Folder.create_new(_, at, _, _, _) { at.starts_with("draft/") }
+  claim before file_details.make_symlink_below(_, at, _) { at.starts_with("draft/") }
+  claim before file_details.make_hard_link_in(_, _, at) { at.starts_with("draft/") }
+  claim before io.Folder.remove_tree(_, at, _) { at == "draft" }
+
+  // The draft goes live only once it has all been written and synced.
+  claim before io.Folder.swap(_, _, _, _) {
+    io.Folder.sync_tree(_, "draft") returned _ and Site.write_draft returned _
+  }
+
+  claim before io.Folder.rename_new(_, _, _, _, _) {
+    io.Folder.sync_tree(_, "draft") returned _ and Site.write_draft returned _
+  }
+
   // A run that was killed may have swapped without syncing. A power cut would then make its draft
   // live again, so the swap has to be on the disk before the draft is touched.
   @folder.sync()

@@ -1,0 +1,1 @@
+body { font-family: sans-serif; margin: 2em; }

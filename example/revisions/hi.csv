@@ -1,0 +1,3 @@
+path,revision
+index.html,2
+ration.html,1

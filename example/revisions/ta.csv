@@ -1,0 +1,2 @@
+path,revision
+index.html,1

@@ -1,0 +1,92 @@
+#!/usr/bin/env python3
+# Runs the built program on a large portal, kills it partway, and runs two copies at once. After
+# each, the site on the real disk is checked against what the portal should give.
+import json
+import os
+import random
+import subprocess
+import time
+
+PAGES = 1500
+CHAINED = 500  # This many of them each share a picture with the next, so they move together.
+LANGUAGES = "en hi bn mr te ta gu ur kn or ml pa".split()
+COMMAND = [os.environ["PROGRAM"], "portal", "site"]
+
+random.seed(1)
+SUBSTITUTES = {language: random.sample(LANGUAGES[1:], 4) for language in LANGUAGES[1:]}
+
+
+def write(path, text):
+    os.makedirs(os.path.dirname(path), exist_ok=True)
+    with open(path, "w") as file:
+        file.write(text)
+
+
+def files_of(page):
+    pictures = [page, page + 1] if page < CHAINED - 1 else [page]
+    return [f"s{page % 30}/{page}.html"] + [f"img/{picture}.png" for picture in pictures]
+
+
+def supply(revision):
+    """Writes a portal, and returns the language that each file of each tree should be in."""
+    ready = {}
+    for language in LANGUAGES:
+        ready[language] = {
+            page for page in range(PAGES)
+            if language == "en" or random.random() < (0.998 if page < CHAINED else 0.4)
+        }
+        rows = ["path,revision"]
+        for page in ready[language]:
+            path, *pictures = files_of(page)
+            images = "".join(f"<img src=../{picture}>" for picture in pictures)
+            write(f"portal/content/{language}/{path}", f"{language} {revision} <figure>{images}")
+            for picture in pictures:
+                write(f"portal/content/{language}/{picture}", f"{language} {revision} ")
+            rows.append(f"{path},{revision}")
+        write(f"portal/revisions/{language}.csv", "\n".join(rows))
+
+    expected = {}
+    for language in LANGUAGES:
+        order = [language] + SUBSTITUTES.get(language, []) + ["en"]
+        for pages in [set(range(CHAINED))] + [{page} for page in range(CHAINED, PAGES)]:
+            origin = next(other for other in order if pages <= ready[other])
+            for path in (path for page in pages for path in files_of(page)):
+                expected[language, path] = origin
+    return expected
+
+
+def check(expected, revision):
+    assert sum(len(names) for _, _, names in os.walk("site/live")) == len(expected)
+    for (language, path), origin in expected.items():
+        at = f"site/live/{language}/{path}"
+        with open(at) as file:
+            assert file.read().startswith(f"{origin} {revision} "), at
+        if origin == language:
+            assert not os.path.islink(at), at
+        else:
+            assert os.readlink(at) == f"../../{origin}/{path}", at
+            assert not os.path.islink(f"site/live/{origin}/{path}"), at
+
+
+def start():
+    return subprocess.Popen(COMMAND, stdout=subprocess.DEVNULL)
+
+
+write("portal/languages.json", json.dumps({"source": "en", "substitutes": SUBSTITUTES}))
+first = supply(1)
+assert start().wait() == 0
+check(first, 1)
+
+second = supply(2)
+run = start()
+while run.poll() is None and not os.path.exists("site/draft/hi"):
+    time.sleep(0.001)
+run.kill()
+run.wait()
+with open("site/live/en/img/0.png") as marker:
+    was_swapped = marker.read() == "en 2 "
+check(second, 2) if was_swapped else check(first, 1)
+
+assert [run.wait() for run in [start(), start()]] == [0, 0]
+check(second, 2)
+assert sorted(os.listdir("site")) == [".fill-translations", "live"]

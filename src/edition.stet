@@ -46,8 +46,13 @@ pub spec fn Edition.has_current(self, path: Str, source: Edition) -> Bool {
     and (not source.revisions.has(path) or @revisions.get(path) == source.revisions.get(path))
 }
 
-// Returns the units that are whole and current. A page has to be one of the source's, and a
-// captioned picture goes only where its page does.
+// Whether the file translates something that the source doesn't have, or no longer has. Any other
+// file may be the language's own addition, such as a font.
+pub fn Edition.is_orphan(self, path: Str, source: Edition) -> Bool {
+  (is_page(path) or @revisions.has(path)) and not source.files.has(path)
+}
+
+// Returns the units that are whole and current. A captioned picture goes only where its page does.
 pub fn Edition.ready_units(self, source: Edition) -> List<Text> {
   claim every unit in result {
     every path in @files_of(unit) { @has_current(path, source) }
@@ -55,8 +60,9 @@ pub fn Edition.ready_units(self, source: Edition) -> List<Text> {
 
   in_pages = @all_captioned()
   @files.keys().filter(unit => {
-    is_unit = if is_page(unit) { source.files.has(unit) } else { not in_pages.has(unit) }
-    is_unit and @files_of(unit).all(path => @flaw_in(path, source) is none)
+    not in_pages.has(unit)
+      and not @is_orphan(unit, source)
+      and @files_of(unit).all(path => @flaw_in(path, source) is none)
   })
 }
 

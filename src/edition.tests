@@ -29,6 +29,8 @@ test "other files stand alone, and need a revision only if the source gives them
 
 test "a page that the source has dropped isn't published" { expect ready("gone.html@1") == [] }
 
+test "nor is any other translation of what it has dropped" { expect ready("old-form.pdf@1") == [] }
+
 test "an embedded page isn't a picture" {
   expect edition_of("a.html:b.html,x.png").files_of("a.html") == ["a.html", "x.png"]
 }

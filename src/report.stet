@@ -15,8 +15,10 @@ pub fn describe(language: Str, tree: Tree, edition: Edition, source: Edition) ->
     lines.push("  {unit}: {why_borrowed(unit, tree, edition, source)}; using {tree.origins[unit]}")
   }
 
-  for page, _ in edition.captioned {
-    if not source.files.has(page) { lines.push("  {page}: not in the source, so not published") }
+  for path in edition.files {
+    if edition.is_orphan(path, source) and not tree.origins.has(path) {
+      lines.push("  {path}: not in the source, so not published")
+    }
   }
 
   lines

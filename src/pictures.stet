@@ -37,7 +37,7 @@ pub fn shown_by(path: Str, contents: [u8]) -> Pictures {
 // The attributes that may name a picture in each element.
 fn picture_attributes(element: Str) -> List<Str> {
   match element {
-    "img" | "source" => ["src", "srcset"]
+    "img" | "source" => ["src", "srcset", "data-src", "data-srcset"]  // Lazy loaders use data-.
     "video" => ["src", "poster"]
     "embed" => ["src"]
     "object" => ["data"]
@@ -50,7 +50,11 @@ fn picture_addresses(tag: html.Tag) -> List<Text> {
   var addresses = List<Text>()
   for name in picture_attributes(tag.name) {
     value = tag.get(name) else continue
-    if name == "srcset" { addresses.append(srcset_addresses(value)) } else { addresses.push(value) }
+    if name.ends_with("srcset") {
+      addresses.append(srcset_addresses(value))
+    } else {
+      addresses.push(value)
+    }
   }
 
   addresses

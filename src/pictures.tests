@@ -26,6 +26,11 @@ test "every way to show a picture counts" {
     == "a.webp b,c.webp d.webp e.webp f.svg g.svg h.png i.mp4 j.png"
 }
 
+test "so does a picture that a script loads later" {
+  expect captioned("<figure><img data-src=a.png data-srcset='b.png 2x'>")
+    == ["tax/a.png", "tax/b.png"]
+}
+
 test "an address is read as a browser reads it" {
   address = each("map.png", "./map.png", " map.png?v=2#top ", "../tax/map.png", "/tax//map.png")
   expect in_figure(address) == ["tax/map.png"]

@@ -20,3 +20,33 @@
    language's list that is.
 6. Updating one language never writes through a link into another, or into the editors' folders.
 7. A run that fails or is cut off leaves the old site or the new one, never a mixture.
+
+## Other rules
+- A page is a file that ends in .html or .htm. Other files stand alone, unless a page captions them.
+- A file with no revision in the source, such as a logo or a style sheet, is never outdated or
+  reported as lacking. Each tree gets the first one along its order.
+- A translation with no revision, or a blank one, isn't current.
+- A translation may caption pictures that the source doesn't have, and add files such as fonts.
+  Languages that borrow from it get those too.
+- A page, or a file with a recorded revision, isn't published if the source doesn't have it, and the
+  report says so.
+- A picture that the source's page captions stays captioned where the translated page shows it
+  outside a figure.
+- Pictures are found in img, source, video, embed, object and SVG image elements, including
+  data-src and data-srcset. Those in style sheets, in scripts or on other sites aren't captioned.
+- In a picture's address, / is the top of the language's tree. A captioned picture outside that tree
+  counts as missing.
+- A substitute's page is passed over if the tree already has a file under one of its pictures' names.
+- A translation that's waiting for a page with which it shares a picture isn't lent either.
+- Substitutes that are listed after the source are never used.
+- A language with no folder or no revisions file has no current pages yet. One that can't be read
+  stops the run, and so does a link in its place.
+- Hidden names, links, pipes and devices in a language's folder aren't published, and the report
+  lists them.
+- These stop the run and leave the site as it was: a damaged list, an unknown substitute, a source
+  with no pages, a source page with no revision or a missing captioned picture, a source revision
+  for a file that isn't there, and a name that's a file in one language and a folder in another.
+- A run fails if an editor changes a file under it. Run it again.
+- SITE has to be new, empty or made by this program, and neither folder may be inside the other.
+- A second run on the same site waits for the first.
+- A file whose contents haven't changed keeps its date. New files get the umask's permissions.

@@ -1,4 +1,3 @@
-import arrays
 import ./samples { edition_of }
 
 // Plans for English and these languages, each given as its code, its substitutes and its files.
@@ -117,7 +116,7 @@ fn source_with(figures: [(Page, Picture)]) -> Work {
   Work { substitutes: [], versions: [], lost_pictures: [], figures: copy figures }
 }
 
-fn planned_from(source: Work, works: [Work; 3]) -> Map<Language, Tree> {
+fn planned_from(source: Work, works: [Work]) -> Map<Language, Tree> {
   lists = works.map(work => work.substitutes.map(other => other.name).join(" "))
   files = works.map(work => work.files())
   planned(source.files(), Other.all.map(o => (o.name, lists[Int(o)][..], files[Int(o)][..])))
@@ -141,7 +140,7 @@ test "where translations keep the source's figures, the choice matches a plain m
   figures: List<(Page, Picture)>,
   drawn: [Work; 3],
 ) {
-  works = arrays.map(drawn, work => Work { ..work, figures })
+  works = drawn.map(work => Work { ..work, figures })
   trees = planned_from(source_with(figures), works)
   for reader in Other.all {
     for page in Page.all {

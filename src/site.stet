@@ -58,7 +58,7 @@ pub fn Site.publish(self, trees: Map<Language, Tree>, supplied: Portal) {
     any io.Folder.create_new(_, _, _, _, _) returned created { created.name == file.name }
   }
 
-  // All that it creates or removes is in the draft.
+  // Every file or link that it makes or removes is in the draft.
   claim before io.Folder.create_new(_, at, _, _, _) { at.starts_with("draft/") }
   claim before file_details.make_symlink_below(_, at, _) { at.starts_with("draft/") }
   claim before file_details.make_hard_link_in(_, _, at) { at.starts_with("draft/") }

@@ -30,7 +30,15 @@ pub fn Edition.pictures_of(self, path: Str) -> [Text] { @captioned.get(path) els
 
 // A unit is what has to come from one language: a page with its captioned pictures, or any other
 // file by itself. It's named by the path of its first file.
-pub fn Edition.files_of(self, unit: Str) -> List<Text> { [copy unit] + @pictures_of(unit) }
+pub fn Edition.files_of(self, unit: Str) -> List<Text> {
+  claim every path: Text { result.has(path) == (path == unit or @captions(unit, path)) }
+
+  [copy unit] + @pictures_of(unit)
+}
+
+pub spec fn Edition.captions(self, page: Str, picture: Str) -> Bool {
+  @captioned.get(page) is some(pictures) and pictures.has(picture)
+}
 
 // A file that has no revision in the source, such as a logo, can't be outdated.
 pub fn Edition.flaw_in(self, path: Str, source: Edition) -> Flaw? {
@@ -52,11 +60,21 @@ pub fn Edition.is_orphan(self, path: Str, source: Edition) -> Bool {
   (is_page(path) or @revisions.has(path)) and not source.files.has(path)
 }
 
+// The unit is whole and current, isn't part of a page, and isn't something that the source dropped.
+pub spec fn Edition.has_ready(self, unit: Str, source: Edition) -> Bool {
+  @has_current(unit, source)
+    and (every picture in @pictures_of(unit) { @has_current(picture, source) })
+    and (every _, pictures in @captioned { not pictures.has(unit) })
+    and (source.files.has(unit) or not (is_page(unit) or @revisions.has(unit)))
+}
+
 // Returns the units that are whole and current. A captioned picture goes only where its page does.
 pub fn Edition.ready_units(self, source: Edition) -> List<Text> {
   claim every unit in result {
     every path in @files_of(unit) { @has_current(path, source) }
   }
+
+  claim every unit: Text { result.has(unit) == @has_ready(unit, source) }
 
   in_pages = @all_captioned()
   @files.keys().filter(unit => {
@@ -71,6 +89,10 @@ pub fn Edition.has_its_pictures(self) -> Bool {
 }
 
 pub fn Edition.all_captioned(self) -> Set<Text> {
+  claim every path: Text {
+    result.has(path) == any _, pictures in @captioned { pictures.has(path) }
+  }
+
   var all = Set<Text>()
   for _, pictures in @captioned { all.extend(pictures) }
   all

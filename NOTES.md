@@ -38,7 +38,8 @@
   counts as missing.
 - A substitute's page is passed over if the tree already has a file under one of its pictures' names.
 - A translation that's waiting for a page with which it shares a picture isn't lent either.
-- Substitutes that are listed after the source are never used.
+- Substitutes that are listed after the source are never used. One that's listed twice counts where
+  it's first listed.
 - A language with no folder or no revisions file has no current pages yet. One that can't be read
   stops the run, and so does a link in its place.
 - Hidden names, links, pipes and devices in a language's folder aren't published, and the report

@@ -42,13 +42,47 @@ pub spec fn Languages.accepts(self, language: Str, origin: Str) -> Bool {
     or (language != @source and @substitutes.has(language) and @substitutes[language].has(origin))
 }
 
+// How far down a reader of `language` puts `origin`. Their own language is 0, and then come those
+// on their list, the source if it isn't listed, and all the others.
+pub spec fn Languages.rank(self, language: Str, origin: Str) -> Int {
+  claim result >= 0 and (result == 0) == (origin == language)
+
+  listed = @substitutes.get(language) else []
+  if origin == language { return 0 }
+  if listed.find_where(other => other == origin) is some(at) { return at + 1 }
+  if origin == @source { listed.size + 1 } else { listed.size + 2 }
+}
+
 // Returns the languages that this one tries, best first, before it falls back on the source. The
 // source has everything, so a substitute that's listed after it is never needed. Other languages'
 // lists aren't followed, which is why lists can refer to each other.
 pub fn Languages.substitutes_for(self, language: Str) -> List<Language> {
   claim every substitute in result { @accepts(language, substitute) }
+  claim every other: Text {
+    result.has(other) == (0 < @rank(language, other) < @rank(language, @source))
+  }
+
+  claim every later in 0..result.size {
+    every earlier in 0..later {
+      @rank(language, result[earlier]) < @rank(language, result[later])
+    }
+  }
 
   if language == @source { return [] }
   listed = @substitutes.get(language) else return []
-  listed[..listed.find(@source) else listed.size].filter(substitute => substitute != language)
+  var substitutes = List<Language>()
+  for at, substitute in listed {
+    invariant @rank(language, @source) > at
+    invariant every other: Text { substitutes.has(other) == (0 < @rank(language, other) <= at) }
+    invariant every later in 0..substitutes.size {
+      every earlier in 0..later {
+        @rank(language, substitutes[earlier]) < @rank(language, substitutes[later])
+      }
+    }
+
+    if substitute == @source { break }
+    if substitute != language and not substitutes.has(substitute) { substitutes.push(substitute) }
+  }
+
+  substitutes
 }

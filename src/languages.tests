@@ -19,6 +19,11 @@ test "a list ends at the source, and leaves out the language itself" {
   expect languages.substitutes_for("en").is_empty()
 }
 
+test "a substitute that's listed twice counts where it's first listed" {
+  languages = with_substitutes(`"mr": ["hi", "ur", "hi"], "hi": [], "ur": []`)
+  expect languages.substitutes_for("mr") == ["hi", "ur"]
+}
+
 test "a substitute has to be a listed language" {
   expect with_substitutes(`"mr": ["hindi"]`) fails Mistake {
     message: "mr borrows from hindi, which isn't a listed language",

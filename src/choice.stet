@@ -13,7 +13,7 @@ pub data Choice { units: List<Text>, held_back: Map<Text, Text> }
 // after them has in the source.
 pub spec fn fits(units: [Text], edition: Edition, source: Edition, origins: Origins) -> Bool {
   every unit in units {
-    every path in edition.files_of(unit) {
+    every path in edition.paths_in(unit) {
       not origins.has(path) and every page, pictures in source.captioned {
         origins.has(page) or units.has(page) or not pictures.has(path)
       }
@@ -76,7 +76,7 @@ fn hold_back(
     if (old lacking).has(page) or result.has(page) {
       every unit in units {
         result.has(unit)
-          or every path in edition.files_of(unit) { not source.pictures_of(page).has(path) }
+          or every path in edition.paths_in(unit) { not source.pictures_of(page).has(path) }
       }
     }
   }
@@ -111,7 +111,7 @@ fn hold_back(
       // A picture is settled once, however many pages show it.
       sharers = units_by_file.swap_remove(picture) else continue
       prove source.captions(page, picture)
-      prove every unit in sharers { units.has(unit) and edition.files_of(unit).has(picture) }
+      prove every unit in sharers { units.has(unit) and edition.paths_in(unit).has(picture) }
       prove every group: List<Text> {
         if waits_for_none(group, units, old lacking, edition, source) {
           every unit in sharers { not group.has(unit) }
@@ -152,7 +152,7 @@ spec fn lists_the_rest(
   held_back: Map<Text, Text>,
 ) -> Bool {
   every unit in units {
-    held_back.has(unit) or every path in edition.files_of(unit) {
+    held_back.has(unit) or every path in edition.paths_in(unit) {
       units_by_file.has(path) and units_by_file[path].has(unit)
     }
   }
@@ -161,7 +161,7 @@ spec fn lists_the_rest(
 // A unit is listed only under its own files.
 spec fn lists_only(units_by_file: Map<Text, List<Text>>, units: [Text], edition: Edition) -> Bool {
   every path, listed in units_by_file {
-    every unit in listed { units.has(unit) and edition.files_of(unit).has(path) }
+    every unit in listed { units.has(unit) and edition.paths_in(unit).has(path) }
   }
 }
 
@@ -174,7 +174,7 @@ spec fn waits_for_none(
   source: Edition,
 ) -> Bool {
   every unit in group {
-    every path in edition.files_of(unit) {
+    every path in edition.paths_in(unit) {
       every page, pictures in source.captioned {
         if pictures.has(path) {
           not lacking.has(page) and (group.has(page) or not units.has(page))
@@ -204,7 +204,7 @@ spec fn is_settled(page: Str, source: Edition, units_by_file: Map<Text, List<Tex
 
 fn group_by_file(units: [Text], edition: Edition) -> Map<Text, List<Text>> {
   claim every unit in units {
-    every path in edition.files_of(unit) { result.has(path) and result[path].has(unit) }
+    every path in edition.paths_in(unit) { result.has(path) and result[path].has(unit) }
   }
 
   claim lists_only(result, units, edition)

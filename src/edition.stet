@@ -31,9 +31,16 @@ pub fn Edition.pictures_of(self, path: Str) -> [Text] { @captioned.get(path) els
 // A unit is what has to come from one language: a page with its captioned pictures, or any other
 // file by itself. It's named by the path of its first file.
 pub fn Edition.files_of(self, unit: Str) -> List<Text> {
-  claim every path: Text { result.has(path) == (path == unit or @captions(unit, path)) }
+  claim result == @paths_in(unit)
 
   [copy unit] + @pictures_of(unit)
+}
+
+// The same, for claims, so that a slip in the code can't change them too.
+pub spec fn Edition.paths_in(self, unit: Str) -> [Text] {
+  claim every path: Text { result.has(path) == (path == unit or @captions(unit, path)) }
+
+  if @captioned.get(unit) is some(pictures) { [copy unit] + pictures } else { [copy unit] }
 }
 
 pub spec fn Edition.captions(self, page: Str, picture: Str) -> Bool {
@@ -71,7 +78,7 @@ pub spec fn Edition.has_ready(self, unit: Str, source: Edition) -> Bool {
 // Returns the units that are whole and current. A captioned picture goes only where its page does.
 pub fn Edition.ready_units(self, source: Edition) -> List<Text> {
   claim every unit in result {
-    every path in @files_of(unit) { @has_current(path, source) }
+    every path in @paths_in(unit) { @has_current(path, source) }
   }
 
   claim every unit: Text { result.has(unit) == @has_ready(unit, source) }

@@ -1,4 +1,6 @@
 // Decides which language each file of each tree comes from.
+part proofs/plan
+
 import ./choice { Choice, Origins, choose, fits }
 import ./edition { Edition }
 import ./languages { Language, Languages }
@@ -28,7 +30,74 @@ spec fn leaves_room_for(origins: Origins, source: Edition) -> Bool {
 }
 
 spec fn is_among(path: Str, units: [Text], edition: Edition) -> Bool {
-  any unit in units { edition.files_of(unit).has(path) }
+  any unit in units { edition.paths_in(unit).has(path) }
+}
+
+// Whether the reader's tree has this file from a language that they put above `other`.
+spec fn is_from_better(
+  path: Str,
+  origins: Origins,
+  reader: Str,
+  other: Str,
+  languages: Languages,
+) -> Bool {
+  origins.get(path) is some(origin)
+    and languages.rank(reader, origin) < languages.rank(reader, other)
+}
+
+// Nothing stands in the way of the lender's group of units. No better language has supplied a file
+// under one of their names, and they share no picture with a page that's left to a worse one.
+spec fn is_free(
+  group: [Text],
+  lender: Str,
+  origins: Origins,
+  reader: Str,
+  languages: Languages,
+  editions: Map<Language, Edition>,
+) -> Bool {
+  editions.has(lender) and editions.has(languages.source) and every unit in group {
+    every path in editions[lender].paths_in(unit) {
+      not is_from_better(path, origins, reader, lender, languages)
+        and every page, pictures in editions[languages.source].captioned {
+          is_from_better(page, origins, reader, lender, languages)
+            or group.has(page)
+            or not pictures.has(path)
+        }
+    }
+  }
+}
+
+// The tree has every group of the language's own ready units that shares no picture with a page
+// outside the group.
+spec fn uses_its_own(language: Str, origins: Origins, edition: Edition, source: Edition) -> Bool {
+  opaque
+  every group: List<Text> {
+    if (every unit in group { edition.has_ready(unit, source) })
+        and fits(group, edition, source, Origins()) {
+      every unit in group { origins.get(unit) == language }
+    }
+  }
+}
+
+// The reader's tree has every group of units that's ready and in use in the lender's tree, and that
+// nothing stands in the way of.
+spec fn borrows_all_it_can(
+  reader: Str,
+  origins: Origins,
+  lender: Str,
+  lenders_origins: Origins,
+  languages: Languages,
+  editions: Map<Language, Edition>,
+) -> Bool {
+  opaque
+  every group: List<Text> {
+    if is_free(group, lender, origins, reader, languages, editions) and every unit in group {
+      editions[lender].has_ready(unit, editions[languages.source])
+        and lenders_origins.get(unit) == lender
+    } {
+      every unit in group { origins.get(unit) == lender }
+    }
+  }
 }
 
 // Returns every language's tree. `editions` has an entry for each language.
@@ -63,6 +132,21 @@ pub fn trees_for(languages: Languages, editions: Map<Language, Edition>) -> Map<
     every _, origin in tree.origins { languages.accepts(language, origin) }
   }
 
+  // A reader gets their own language wherever it's ready,
+  claim every language, tree in result {
+    editions.has(language)
+      and uses_its_own(language, tree.origins, editions[language], editions[languages.source])
+  }
+
+  // and otherwise the first substitute on their list that can supply it.
+  claim every reader, tree in result {
+    every lender, lenders_tree in result {
+      if 0 < languages.rank(reader, lender) < languages.rank(reader, languages.source) {
+        borrows_all_it_can(reader, tree.origins, lender, lenders_tree.origins, languages, editions)
+      }
+    }
+  }
+
   source = editions[languages.source]
 
   // A language lends only what its own tree has as real files, so no link leads to another link.
@@ -73,11 +157,13 @@ pub fn trees_for(languages: Languages, editions: Map<Language, Edition>) -> Map<
       editions.has(done)
         and fits(chosen.units, editions[done], source, Origins())
         and every unit in chosen.units {
-          every path in editions[done].files_of(unit) { editions[done].has_current(path, source) }
+          every path in editions[done].paths_in(unit) { editions[done].has_current(path, source) }
         }
     }
 
-    own[language] = choose(edition.ready_units(source), edition, source, Origins())
+    invariant every done, chosen in own { is_own_choice(chosen.units, editions[done], source) }
+
+    own[language] = choose_own(edition, source)
   }
 
   var trees = Map<Language, Tree>()
@@ -87,11 +173,43 @@ pub fn trees_for(languages: Languages, editions: Map<Language, Edition>) -> Map<
       own.has(done) and is_tree_for(done, tree.origins, languages, editions, own)
     }
 
+    invariant every done, tree in trees {
+      is_best_for(done, tree.origins, languages, editions, own)
+    }
+
     origins = origins_for(language, languages, editions, own)
     trees[language] = Tree { origins, held_back: chosen.held_back }
   }
 
+  prove every language, tree in trees {
+    uses_its_own(language, tree.origins, editions[language], source)
+  } by {
+    own_comes_first(language, tree.origins, languages, editions, own)
+  }
+
+  prove every reader, tree in trees {
+    every lender, lenders_tree in trees {
+      if 0 < languages.rank(reader, lender) < languages.rank(reader, languages.source) {
+        borrows_all_it_can(reader, tree.origins, lender, lenders_tree.origins, languages, editions)
+      }
+    }
+  } by {
+    lends_all_it_uses(reader, tree.origins, lender, lenders_tree.origins, languages, editions, own)
+  }
+
   trees
+}
+
+// Chooses the units that a language keeps as real files.
+fn choose_own(edition: Edition, source: Edition) -> Choice {
+  claim fits(result.units, edition, source, Origins())
+  claim every unit in result.units {
+    every path in edition.paths_in(unit) { edition.has_current(path, source) }
+  }
+
+  claim is_own_choice(result.units, edition, source)
+
+  choose(edition.ready_units(source), edition, source, Origins())
 }
 
 // What `origins_for` promises of one tree, from which the rules about all of them follow.
@@ -135,7 +253,7 @@ fn origins_for(
   own: Map<Language, Choice>,
 ) -> Origins {
   proved require editions.has(languages.source) and editions[languages.source].has_its_pictures()
-  proved require own.has(language) and editions.has(language)
+  proved require own.has(language) and every lender, _ in own { editions.has(lender) }
   proved require fits(
     own[language].units,
     editions[language],
@@ -143,11 +261,13 @@ fn origins_for(
     Origins(),
   )
   claim is_tree_for(language, result, languages, editions, own)
+  claim is_best_for(language, result, languages, editions, own)
 
   source = editions[languages.source]
   var origins = Origins()
   place(edit origins, own[language].units, language, editions, source)
-  for lender in languages.substitutes_for(language) {
+  substitutes = languages.substitutes_for(language)
+  for at, lender in substitutes {
     invariant keeps_units_whole(origins, editions) and leaves_room_for(origins, source)
     invariant every path: Text {
       if is_among(path, own[language].units, editions[language]) { origins.get(path) == language }
@@ -157,12 +277,78 @@ fn origins_for(
       languages.accepts(language, origin) and is_lent(path, origin, editions, own)
     }
 
-    borrowed = choose(own[lender].units, editions[lender], source, origins)
-    place(edit origins, borrowed.units, lender, editions, source)
+    invariant every _, origin in origins { origin == language or substitutes[..at].has(origin) }
+    invariant every done in substitutes[..at] {
+      own.has(done)
+        and takes_all_it_can(own[done].units, done, origins, language, languages, editions)
+    }
+
+    spec earlier = origins
+    prove every _, origin in origins {
+      languages.rank(language, origin) < languages.rank(language, lender)
+    }
+
+    borrow(edit origins, own[lender].units, lender, language, languages, editions)
+    prove every done in substitutes[..at] {
+      takes_all_it_can(own[done].units, done, origins, language, languages, editions)
+    } by {
+      prove languages.rank(language, done) < languages.rank(language, lender)
+      stays_best(own[done].units, done, earlier, origins, language, languages, editions)
+    }
   }
 
+  spec borrowed = origins
   fill_gaps(edit origins, source.files, languages.source)
+  prove every done in substitutes {
+    takes_all_it_can(own[done].units, done, origins, language, languages, editions)
+  } by {
+    stays_best(own[done].units, done, borrowed, origins, language, languages, editions)
+  }
+
   origins
+}
+
+// Adds all that it can of the units that the lender offers.
+fn borrow(
+  edit origins: Origins,
+  offered: [Text],
+  lender: Str,
+  reader: Str,
+  languages: Languages,
+  editions: Map<Language, Edition>,
+) {
+  proved require editions.has(languages.source) and editions.has(lender)
+  proved require keeps_units_whole(origins, editions)
+    and leaves_room_for(origins, editions[languages.source])
+  proved require every _, origin in origins {
+    languages.rank(reader, origin) < languages.rank(reader, lender)
+  }
+
+  claim keeps_units_whole(origins, editions)
+    and leaves_room_for(origins, editions[languages.source])
+  claim every path: Text {
+    origins.get(path) == (old origins).get(path)
+      or (not (old origins).has(path)
+        and origins.get(path) == lender
+        and is_among(path, offered, editions[lender]))
+  }
+
+  claim takes_all_it_can(offered, lender, origins, reader, languages, editions)
+
+  source = editions[languages.source]
+  borrowed = choose(offered, editions[lender], source, origins)
+  place(edit origins, borrowed.units, lender, editions, source)
+  prove every path: Text {
+    is_from_better(path, origins, reader, lender, languages) == (old origins).has(path)
+  }
+
+  prove every group: List<Text> {
+    if is_free(group, lender, origins, reader, languages, editions) {
+      fits(group, editions[lender], source, old origins)
+    }
+  }
+
+  prove every unit in borrowed.units { origins.get(unit) == lender }
 }
 
 fn fill_gaps(edit origins: Origins, paths: Set<Text>, language: Str) {

@@ -12,6 +12,7 @@ pub type Edition {
   claim every page, pictures in @captioned {
     is_page(page) and every picture in pictures { not is_page(picture) }
   }
+  claim every page, _ in @captioned { @files.has(page) }
 
 // Why a file can't be published.
 pub type Flaw = missing | no_revision | outdated(has: Text, current: Text)

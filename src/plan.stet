@@ -4,6 +4,7 @@ part proofs/plan
 import ./choice { Choice, Origins, choose, fits }
 import ./edition { Edition }
 import ./languages { Language, Languages }
+import ./pictures { is_page }
 
 // One language's part of the site. Its own files are copies, and the others are links.
 pub data Tree {
@@ -26,6 +27,25 @@ spec fn keeps_units_whole(origins: Origins, editions: Map<Language, Edition>) ->
 spec fn leaves_room_for(origins: Origins, source: Edition) -> Bool {
   every page, pictures in source.captioned {
     origins.has(page) or every picture in pictures { not origins.has(picture) }
+  }
+}
+
+// A source page comes from a language that's at least as good as its source pictures' are.
+spec fn pages_lead(origins: Origins, reader: Str, languages: Languages, source: Edition) -> Bool {
+  opaque
+  every page, pictures in source.captioned {
+    every picture in pictures {
+      if origins.get(picture) is some(other) {
+        origins.get(page) is some(origin)
+          and languages.rank(reader, origin) <= languages.rank(reader, other)
+      }
+    }
+  }
+}
+
+spec fn is_in_ready_unit(path: Str, edition: Edition, source: Edition) -> Bool {
+  any unit in edition.files {
+    edition.has_ready(unit, source) and edition.paths_in(unit).has(path)
   }
 }
 
@@ -127,9 +147,30 @@ pub fn trees_for(languages: Languages, editions: Map<Language, Edition>) -> Map<
     }
   }
 
+  // Every translated file belongs to a ready unit, so nothing that the source dropped stays up.
+  claim every _, tree in result {
+    every path, origin in tree.origins {
+      origin == languages.source
+        or (editions.has(origin)
+          and is_in_ready_unit(path, editions[origin], editions[languages.source]))
+    }
+  }
+
+  // A picture that the source captions never gets into a tree ahead of its page.
+  claim every reader, tree in result {
+    pages_lead(tree.origins, reader, languages, editions[languages.source])
+  }
+
   // Nobody is shown a language that isn't their own, the source or on their own list.
   claim every language, tree in result {
     every _, origin in tree.origins { languages.accepts(language, origin) }
+  }
+
+  // Nor one that they put below the source.
+  claim every language, tree in result {
+    every _, origin in tree.origins {
+      languages.rank(language, origin) <= languages.rank(language, languages.source)
+    }
   }
 
   // A reader gets their own language wherever it's ready,
@@ -177,8 +218,30 @@ pub fn trees_for(languages: Languages, editions: Map<Language, Edition>) -> Map<
       is_best_for(done, tree.origins, languages, editions, own)
     }
 
+    invariant every done, tree in trees { pages_lead(tree.origins, done, languages, source) }
+
     origins = origins_for(language, languages, editions, own)
     trees[language] = Tree { origins, held_back: chosen.held_back }
+  }
+
+  prove every language, tree in trees {
+    every path, origin in tree.origins {
+      trees.has(origin)
+        and trees[origin].origins.get(path) == origin
+        and (origin == languages.source or is_in_ready_unit(path, editions[origin], source))
+    }
+  } by {
+    prove own.has(origin)
+    lender_has_it(
+      path,
+      language,
+      tree.origins,
+      origin,
+      trees[origin].origins,
+      languages,
+      editions,
+      own,
+    )
   }
 
   prove every language, tree in trees {
@@ -200,6 +263,50 @@ pub fn trees_for(languages: Languages, editions: Map<Language, Edition>) -> Map<
   trees
 }
 
+// What that comes to for an ordinary page, which shares no picture with another in the source. If
+// any language has it ready, with the source's pictures or fewer, nobody gets it in a language that
+// they put lower.
+pub proof fn nobody_gets_a_worse_language(
+  languages: Languages,
+  editions: Map<Language, Edition>,
+  reader: Text,
+  lender: Text,
+  page: Text,
+) {
+  require editions.has(languages.source) and editions[languages.source].has_its_pictures()
+  require editions.has(reader) and editions.has(lender)
+  require is_ordinary(page, editions[lender], editions[languages.source])
+  require editions[lender].has_ready(page, editions[languages.source])
+  claim if trees_for(languages, editions) returns trees {
+    trees[reader].origins.get(page) is some(origin)
+      and languages.rank(reader, origin) <= languages.rank(reader, lender)
+  }
+
+  if trees_for(languages, editions) returns trees {
+    source = editions[languages.source]
+    origins = trees[reader].origins
+    group: [Text] = [page]
+    prove fits(group, editions[lender], source, Origins())
+    prove trees[lender].origins.get(page) == lender
+    prove origins.has(page)
+    if 0 < languages.rank(reader, lender) < languages.rank(reader, languages.source)
+        and not is_from_better(page, origins, reader, lender, languages) {
+      prove pages_lead(origins, reader, languages, source)
+      prove is_free(group, lender, origins, reader, languages, editions)
+      prove borrows_all_it_can(reader, origins, lender, trees[lender].origins, languages, editions)
+      prove origins.get(page) == lender
+    }
+  }
+}
+
+spec fn is_ordinary(page: Str, edition: Edition, source: Edition) -> Bool {
+  is_page(page)
+    and (every picture in edition.pictures_of(page) { source.captions(page, picture) })
+    and every other, pictures in source.captioned {
+      other == page or every picture in pictures { not source.captions(page, picture) }
+    }
+}
+
 // Chooses the units that a language keeps as real files.
 fn choose_own(edition: Edition, source: Edition) -> Choice {
   claim fits(result.units, edition, source, Origins())
@@ -210,38 +317,6 @@ fn choose_own(edition: Edition, source: Edition) -> Choice {
   claim is_own_choice(result.units, edition, source)
 
   choose(edition.ready_units(source), edition, source, Origins())
-}
-
-// What `origins_for` promises of one tree, from which the rules about all of them follow.
-spec fn is_tree_for(
-  language: Str,
-  origins: Origins,
-  languages: Languages,
-  editions: Map<Language, Edition>,
-  own: Map<Language, Choice>,
-) -> Bool {
-  editions.has(languages.source)
-    and editions.has(language)
-    and own.has(language)
-    and keeps_units_whole(origins, editions)
-    and (every path in editions[languages.source].files { origins.has(path) })
-    and (every path: Text {
-      if is_among(path, own[language].units, editions[language]) { origins.get(path) == language }
-    })
-    and every path, origin in origins {
-      languages.accepts(language, origin)
-        and ((origin == languages.source and editions[origin].files.has(path))
-          or is_lent(path, origin, editions, own))
-    }
-}
-
-spec fn is_lent(
-  path: Str,
-  lender: Str,
-  editions: Map<Language, Edition>,
-  own: Map<Language, Choice>,
-) -> Bool {
-  own.has(lender) and editions.has(lender) and is_among(path, own[lender].units, editions[lender])
 }
 
 // Fills one tree with the language's own units, then each substitute's, and then the source's.
@@ -262,6 +337,7 @@ fn origins_for(
   )
   claim is_tree_for(language, result, languages, editions, own)
   claim is_best_for(language, result, languages, editions, own)
+  claim pages_lead(result, language, languages, editions[languages.source])
 
   source = editions[languages.source]
   var origins = Origins()
@@ -282,6 +358,8 @@ fn origins_for(
       own.has(done)
         and takes_all_it_can(own[done].units, done, origins, language, languages, editions)
     }
+
+    invariant pages_lead(origins, language, languages, source)
 
     spec earlier = origins
     prove every _, origin in origins {

@@ -1,5 +1,39 @@
-// The steps of the proof that each page comes from the best language that can supply it.
+// What the plan's helpers promise, and the lemmas that lead from there to the claims of
+// `trees_for`.
 part of plan
+
+// What `origins_for` promises of one tree, from which the rules about all of them follow.
+spec fn is_tree_for(
+  language: Str,
+  origins: Origins,
+  languages: Languages,
+  editions: Map<Language, Edition>,
+  own: Map<Language, Choice>,
+) -> Bool {
+  editions.has(languages.source)
+    and editions.has(language)
+    and own.has(language)
+    and keeps_units_whole(origins, editions)
+    and (every path in editions[languages.source].files { origins.has(path) })
+    and (every path: Text {
+      if is_among(path, own[language].units, editions[language]) { origins.get(path) == language }
+    })
+    and every path, origin in origins {
+      languages.accepts(language, origin)
+        and languages.rank(language, origin) <= languages.rank(language, languages.source)
+        and ((origin == languages.source and editions[origin].files.has(path))
+          or is_lent(path, origin, editions, own))
+    }
+}
+
+spec fn is_lent(
+  path: Str,
+  lender: Str,
+  editions: Map<Language, Edition>,
+  own: Map<Language, Choice>,
+) -> Bool {
+  own.has(lender) and editions.has(lender) and is_among(path, own[lender].units, editions[lender])
+}
 
 // The units are all ready, and include every group of ready units that fits an empty tree.
 spec fn is_own_choice(units: [Text], edition: Edition, source: Edition) -> Bool {
@@ -123,4 +157,22 @@ proof fn lends_all_it_uses(
       own[lender].units.has(unit)
     }
   }
+}
+
+proof fn lender_has_it(
+  path: Text,
+  reader: Str,
+  origins: Origins,
+  lender: Str,
+  lenders_origins: Origins,
+  languages: Languages,
+  editions: Map<Language, Edition>,
+  own: Map<Language, Choice>,
+) {
+  require is_tree_for(reader, origins, languages, editions, own) and origins.get(path) == lender
+  require is_tree_for(lender, lenders_origins, languages, editions, own)
+  require is_own_choice(own[lender].units, editions[lender], editions[languages.source])
+  claim lenders_origins.get(path) == lender
+  claim lender == languages.source
+    or is_in_ready_unit(path, editions[lender], editions[languages.source])
 }

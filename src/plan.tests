@@ -1,3 +1,4 @@
+import ./model { Change, Code, Pictures, Sample }
 import ./samples { edition_of }
 
 // Plans for English and these languages, each given as its code, its substitutes and its files.
@@ -165,6 +166,38 @@ test "whatever figures translations have, the rules hold" (
       work = if Other.from_name(origin) is some(other) { works[Int(other)] } else { source }
       expect work.is_ready(page)
       for picture in pictures_in(work.figures, page) { expect tree.origins[picture.name] == origin }
+    }
+  }
+}
+
+// One language's files, as `edition_of` takes them.
+fn files_in(sample: Sample, code: Code) -> Text {
+  sample.names_in(code)
+    .map(name => {
+      revision = if name.has_revision { "@{sample.made_from[(code, name)]}" } else { "" }
+      "{name.path}{revision}:{sample.captioned(code, name).map(picture => picture.path).join(",")}"
+    })
+    .join(" ")
+}
+
+test "whatever figures translations have, the choice matches a plain model" (
+  figures: [Pictures; 3],
+  changes: List<Change>,
+) {
+  var sample = Sample.new(figures)
+  for change in changes {
+    sample.apply(change)
+    if not sample.has_whole_source() { continue }
+    others = [Code.hi, :mr, :ta]
+    lists = others.map(code => sample.substitutes[code].map(other => other.name).join(" "))
+    files = others.map(code => files_in(sample, code))
+    trees = planned(
+      files_in(sample, :en),
+      [0, 1, 2].map(at => (others[at].name, lists[at][..], files[at][..])),
+    )
+    for reader in Code.all {
+      expected = sample.tree(reader).map((name, origin) => (copy name.path, copy origin.name))
+      expect trees[reader.name].origins == Map.of_pairs(expected)
     }
   }
 }

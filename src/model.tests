@@ -1,0 +1,135 @@
+// A small portal that tests can generate and edit, and a slow, plain account of the site that it
+// should give. It's written from NOTES.md, and uses none of the program's code.
+
+// There are few languages and names, so that pages often share a picture and lists often loop.
+pub type Code = en | hi | mr | ta
+
+pub table Name | path: Str       | is_page: Bool | has_revision: Bool {
+  a            | "a.html"        | true          | true
+  b            | "tax/b.html"    | true          | true
+  c            | "tax/old/c.htm" | true          | true
+  x            | "x.png"         | false         | false
+  y            | "tax/y.png"     | false         | false
+  z            | "img/z.png"     | false         | true
+  form         | "tax/form.pdf"  | false         | true
+}
+
+pub table Picture | file: Name {
+  x               | :x
+  y               | :y
+  z               | :z
+}
+
+// A file may be corrected with no new revision, or have the same bytes in several languages.
+pub type Wording = first | corrected | common
+
+// What an editor wrote. Only a page shows its pictures.
+pub data Work { wording: Wording = :first, pictures: Pictures = [], has_figure: Bool = true }
+pub type Pictures = List<Picture> where it.size <= 2
+
+pub type Change =
+  | save(Code, Name, Work)  // a translation of the present revision, or a correction of the source
+  | remove(Code, Name)
+  | revise(Name)    // The source moves on, and leaves the translations outdated.
+  | catch_up(Code)  // A language translates all of the source, with its figures.
+  | reorder(Code, List<Code>)
+
+pub data Sample {
+  substitutes: Map<Code, List<Code>> = Map(),
+  files: Map<(Code, Name), Work> = Map(),
+  made_from: Map<(Code, Name), Int> = Map(),
+}
+
+// Starts with a source that has these figures and every file, all of which hi and mr have too.
+pub fn Sample.new(figures: [Pictures; 3]) -> Sample {
+  var sample = Sample {
+    substitutes: Map.of_pairs([(:hi, [:mr]), (:mr, [:hi, :ta]), (:ta, [:mr, :hi])]),
+  }
+
+  for name in Name.all {
+    sample.apply(:save(:en, name, Work {
+      pictures: if name.is_page { figures[Int(name)] } else { [] },
+    }))
+  }
+
+  for code in [Code.hi, :mr] { sample.apply(:catch_up(code)) }
+  sample
+}
+
+pub fn Sample.apply(edit self, change: Change) {
+  match change {
+    :save(code, name, work) => {
+      @files[(code, name)] = work
+      @made_from[(code, name)] = @made_from.get((:en, name)) else 1
+    }
+    :remove(code, name) => _ = @files.swap_remove((code, name))
+    :revise(name) => @made_from.get_or_insert((:en, name), 1) += 1
+    :catch_up(code) => for name in @names_in(:en) { @apply(:save(code, name, @files[(:en, name)])) }
+    :reorder(code, list) => @substitutes[code] = list
+  }
+}
+
+pub fn Sample.names_in(self, code: Code) -> List<Name> {
+  Name.all.filter(name => @files.has((code, name)))
+}
+
+// The page's captioned pictures. Those that the source captions count even outside a figure.
+pub fn Sample.captioned(self, code: Code, page: Name) -> List<Name> {
+  work = @files.get((code, page)) else return []
+  shown = if page.is_page { work.pictures.map(picture => picture.file) } else { [] }
+  if work.has_figure { return shown }
+  if code is :en { [] } else { shown.filter(name => @captioned(:en, page).has(name)) }
+}
+
+// Whether a site can be built at all.
+pub fn Sample.has_whole_source(self) -> Bool {
+  names = @names_in(:en)
+  names.any(name => name.is_page)
+    and names.all(name => @captioned(:en, name).all(picture => names.has(picture)))
+}
+
+fn Sample.unit(self, code: Code, name: Name) -> List<Name> { [name] + @captioned(code, name) }
+
+fn Sample.is_current(self, code: Code, name: Name) -> Bool {
+  if not @files.has((code, name)) { return false }
+  if not name.has_revision or not @files.has((:en, name)) { return true }
+  @made_from[(code, name)] == @made_from[(:en, name)]
+}
+
+fn Sample.is_ready(self, code: Code, name: Name) -> Bool {
+  is_withdrawn = name.has_revision and not @files.has((:en, name))
+  is_in_a_page = Name.all.any(page => @captioned(code, page).has(name))
+  not is_withdrawn and not is_in_a_page and @unit(code, name).all(file => @is_current(code, file))
+}
+
+// Drops units until none has a name that's taken, or a picture of a page that's still lacking.
+fn Sample.usable(self, code: Code, offered: [Name], tree: Map<Name, Code>) -> List<Name> {
+  var units = offered.filter(name => not @unit(code, name).any(file => tree.has(file)))
+  for _ in Name.all {
+    lacking = Name.all.filter(page => not tree.has(page) and not units.has(page))
+    reserved = lacking.flat_map(page => @captioned(:en, page))
+    units.retain(name => not @unit(code, name).any(file => reserved.has(file)))
+  }
+
+  units
+}
+
+// The language that each file of the reader's tree should be in.
+pub fn Sample.tree(self, reader: Code) -> Map<Name, Code> {
+  var tree = Map<Name, Code>(), tried = List<Code>()
+  for lender in [reader] + (@substitutes.get(reader) else []) {
+    if lender is :en { break }
+    if tried.has(lender) { continue }
+    tried.push(lender)
+    in_use = @usable(lender, Name.all.filter(name => @is_ready(lender, name)), Map())
+    for name in @usable(lender, in_use, tree) {
+      for file in @unit(lender, name) { tree[file] = lender }
+    }
+  }
+
+  for name in @names_in(:en) {
+    if not tree.has(name) { tree[name] = :en }
+  }
+
+  tree
+}

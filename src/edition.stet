@@ -1,4 +1,5 @@
 // What the editors have supplied in one language, and which of it is fit to publish.
+import ./names { leads_down }
 import ./pictures { is_page }
 import ./revisions { Revisions }
 
@@ -13,6 +14,8 @@ pub type Edition {
     is_page(page) and every picture in pictures { not is_page(picture) }
   }
   claim every page, _ in @captioned { @files.has(page) }
+  // No file's path leads out of the language's folder.
+  claim every path in @files { leads_down(path) }
 
 // Why a file can't be published.
 pub type Flaw = missing | no_revision | outdated(has: Text, current: Text)
@@ -21,6 +24,8 @@ pub fn Edition.new(take revisions: Revisions) -> Edition { Edition { revisions }
 
 // Adds a file. Only a page has pictures, and a page that's embedded in another isn't one of them.
 pub fn Edition.add(edit self, path: Str, captioned: [Text] = []) {
+  proved require leads_down(path)
+
   @files.add(path)
   if is_page(path) {
     @captioned[path] = captioned.filter(picture => not is_page(picture))

@@ -1,6 +1,7 @@
 // The portal's languages, and the order in which each one borrows from the others.
 import json { Json }
 import ./mistake { Mistake }
+import ./names { is_name }
 
 // A language's code, such as hi or mni-Mtei. It's also the name of the language's folders.
 pub type Language = Text
@@ -11,6 +12,10 @@ pub data Languages { source: Language, substitutes: Map<Language, List<Language>
 Languages is Json
 
 pub fn parse(bytes: [u8]) -> Languages {
+  claim if succeeds {
+    every code in result.all() { is_name(code) }
+  }
+
   languages = json.decode_strict<Languages>(bytes) catch e { fail Mistake { message: "{e}" } }
   codes = languages.all()
   if codes.first_where(code => not is_code(code)) is some(code) {
@@ -27,6 +32,8 @@ pub fn parse(bytes: [u8]) -> Languages {
 }
 
 fn is_code(code: Str) -> Bool {
+  claim if result { is_name(code) }
+
   not code.is_empty() and code.bytes.all(c => c.is_letter() or c.is_digit() or c is '-' | '_')
 }
 

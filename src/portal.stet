@@ -7,6 +7,7 @@ import io
 import ./edition { Edition }
 import ./languages { Language, Languages }
 import ./mistake { Mistake }
+import ./names { is_name, is_plain }
 import ./pictures { Pictures, is_page }
 import ./revisions { Revisions }
 
@@ -18,6 +19,8 @@ pub type Portal {
   folder: io.Folder,
   stats: Map<Text, io.Stat> = Map(),  // each file as it was first seen, by its path in the portal
 }
+  // Each language's code is the name of one folder.
+  claim every language, _ in @editions { is_name(language) }
 
 // Everything that's wrong with a portal, so that the editors can mend it all at once.
 pub data Mistakes { messages: List<Text> }
@@ -47,17 +50,17 @@ pub fn Portal.read_with<E>(self, language: Str, path: Str, use: fn([u8]) fails E
 
 fn content_path(language: Str, path: Str) -> Text { "content/{language}/{path}" }
 
-fn is_hidden(path: Str) -> Bool { path.starts_with(".") or path.contains("/.") }
-
 // The source has to be read before the others. A language that has no folder has no files yet.
 fn Portal.read_edition(edit self, language: Str) {
+  proved require is_name(language)
+
   // Revisions come first, so that a page which is replaced meanwhile can't pass for a newer one.
   var edition = Edition.new(@read_revisions(language))
   top = "content/{language}"
-  entries = if @folder.exists(top) { @folder.walk(top, path => not is_hidden(path)) } else { [] }
+  entries = if @folder.exists(top) { @folder.walk(top, path => is_plain(path)) } else { [] }
   for entry in entries {
     path = content_path(language, entry.name)
-    if is_hidden(entry.name) or entry.stat.kind is not :file | :folder {
+    if not is_plain(entry.name) or entry.stat.kind is not :file | :folder {
       @ignored.push(path)
     } else if entry.stat.kind is :file {
       @stats[path] = entry.stat

@@ -1,0 +1,28 @@
+// Paths in a language's folder and in the site, and where they lead.
+
+// One step down. It isn't empty or hidden, so it isn't . or .. either.
+pub spec fn is_name(name: [u8]) -> Bool { name.size > 0 and name[0] != '.' and not name.has('/') }
+
+// The path leads only downward from the folder that it starts in.
+pub spec fn leads_down(path: [u8]) -> Bool {
+  every name in path.parts('/') { is_name(name) }
+}
+
+// Whether a file may be published under this path.
+pub fn is_plain(path: Str) -> Bool {
+  claim result == leads_down(path)
+
+  path.split('/').all(name => not name.is_empty() and not name.starts_with("."))
+}
+
+test is_plain {
+  "a.html"        => true
+  "tax/a..b."     => true
+  ""              => false
+  ".git"          => false
+  "tax/.a.html"   => false
+  "../hi/a.html"  => false
+  "tax/../a.html" => false
+  "tax//a.html"   => false
+  "/a.html"       => false
+}

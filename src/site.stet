@@ -7,6 +7,7 @@ import file_changes
 import file_details
 import io
 import ./languages { Language }
+import ./names { is_name, joins_down, leads_down, parent_leads_down }
 import ./plan { Tree }
 import ./portal { Portal }
 
@@ -37,7 +38,25 @@ pub fn open(path: Path) -> Site {
   Site { folder, lock }
 }
 
+// The path starts in the draft, and has no .. by which to leave it.
+spec fn is_in_draft(path: Str) -> Bool { path.starts_with("draft/") and leads_down(path) }
+
+// The draft has all been written and synced, and hasn't been removed since.
+spec fn is_draft_finished() -> Bool {
+  Site.write_draft returned _
+    and io.Folder.sync_tree(_, "draft") returned _
+    and after Site.write_draft(_, _, _) returned _ { io.Folder.remove_tree never called }
+}
+
+spec fn has_plain_names(trees: Map<Language, Tree>) -> Bool {
+  every language, tree in trees {
+    is_name(language) and every path, _ in tree.origins { leads_down(path) }
+  }
+}
+
 pub fn Site.publish(self, trees: Map<Language, Tree>, supplied: Portal) {
+  proved require has_plain_names(trees)
+
   // These are the only ways in which it changes anything. None of them follows a link, and the only
   // files that it can write to are those that it has just created.
   claim never uses files except [
@@ -58,19 +77,45 @@ pub fn Site.publish(self, trees: Map<Language, Tree>, supplied: Portal) {
     any io.Folder.create_new(_, _, _, _, _) returned created { created.name == file.name }
   }
 
-  // Every file or link that it makes or removes is in the draft.
-  claim before io.Folder.create_new(_, at, _, _, _) { at.starts_with("draft/") }
-  claim before file_details.make_symlink_below(_, at, _) { at.starts_with("draft/") }
-  claim before file_details.make_hard_link_in(_, _, at) { at.starts_with("draft/") }
-  claim before io.Folder.remove_tree(_, at, _) { at == "draft" }
+  // Every folder, file or link that it makes or removes is in this site's draft.
+  claim before io.Folder.make_folders(top, at, _, _) { top == @folder and is_in_draft(at) }
+  claim before io.Folder.create_new(top, at, _, _, _) { top == @folder and is_in_draft(at) }
+  claim before file_details.make_symlink_below(top, at, _) { top == @folder and is_in_draft(at) }
+  claim before file_details.make_hard_link_in(top, _, at) { top == @folder and is_in_draft(at) }
+  claim before io.Folder.remove_tree(top, at, _) { top == @folder and at == "draft" }
 
-  // The draft goes live only once it has all been written and synced.
-  claim before io.Folder.swap(_, _, _, _) {
-    io.Folder.sync_tree(_, "draft") returned _ and Site.write_draft returned _
+  // The only names that it moves are the draft and the live site, and it syncs that move.
+  claim before io.Folder.swap(top, from, to, durable) {
+    top == @folder and from == "draft" and to == "live" and durable and is_draft_finished()
   }
 
-  claim before io.Folder.rename_new(_, _, _, _, _) {
-    io.Folder.sync_tree(_, "draft") returned _ and Site.write_draft returned _
+  claim before io.Folder.rename_new(top, from, to, durable, into) {
+    top == @folder
+      and into is none
+      and from == "draft"
+      and to == "live"
+      and durable
+      and is_draft_finished()
+  }
+
+  // It moves them once, and doesn't report success without that.
+  claim io.Folder.swap.calls.size + io.Folder.rename_new.calls.size <= 1
+  claim if succeeds {
+    io.Folder.swap returned true or io.Folder.rename_new returned _
+  }
+
+  // It writes one draft, after it has synced any earlier swap and removed any earlier draft.
+  claim Site.write_draft.calls.size <= 1
+  claim before io.Folder.remove_tree(_, _, _) { io.Folder.sync(_, "") returned _ }
+  claim before Site.write_draft(_, _, _) { io.Folder.remove_tree returned _ }
+
+  // Nothing is added to the draft once it has been synced.
+  claim after io.Folder.sync_tree(_, _) returned _ {
+    io.Folder.make_folders never called
+      and io.Folder.create_new never called
+      and io.File.add never called
+      and file_details.make_symlink_below never called
+      and file_details.make_hard_link_in never called
   }
 
   // A run that was killed may have swapped without syncing. A power cut would then make its draft
@@ -88,21 +133,37 @@ pub fn Site.publish(self, trees: Map<Language, Tree>, supplied: Portal) {
 }
 
 fn Site.write_draft(self, trees: Map<Language, Tree>, supplied: Portal) {
+  proved require has_plain_names(trees)
+
   for language, tree in trees {
     var folders = Set<Text>()
     for path, origin in tree.origins {
-      at = "{draft}/{language}/{path}"
+      at = draft_path(language, path)
       parent = at.cut_last('/').0
       if folders.add(parent) { @folder.make_folders(parent, durable: false) }
       if origin != language {
         file_details.make_symlink_below(@folder, at, link_target(path, origin))
-      } else if not @carry_over(supplied, language, path) {
-        @copy_in(supplied, language, path)
+      } else if not @carry_over(supplied, language, path, at) {
+        @copy_in(supplied, language, path, at)
       }
     }
   }
 
   @folder.sync_tree(draft)
+}
+
+fn draft_path(language: Str, path: Str) -> Text {
+  proved require is_name(language) and leads_down(path)
+  claim result == "draft/{language}/{path}"
+  claim is_in_draft(result) and is_in_draft(result.cut_last('/').0)
+
+  at = "{draft}/{language}/{path}"
+  proof joins_down(language, path)
+  proof joins_down(draft, "{language}/{path}")
+  prove at == draft + "/" + "{language}/{path}"
+  proof parent_leads_down(at)
+  prove at[6 + language.size] == '/'
+  at
 }
 
 // Links are relative, so that they hold when the draft goes live or the site is moved.
@@ -112,7 +173,7 @@ fn link_target(path: Str, origin: Str) -> Text {
 
 // Gives the draft a hard link to the live copy of a file that hasn't changed. That saves writing
 // it, and keeps its date, so readers' caches stay valid. Returns false if it has to be copied.
-fn Site.carry_over(self, supplied: Portal, language: Str, path: Str) -> Bool {
+fn Site.carry_over(self, supplied: Portal, language: Str, path: Str, at: Str) -> Bool {
   previous = "{live}/{language}/{path}"
   file = @folder.open(previous) catch failure {
     if failure.reason is :missing | :link | :is_folder | :not_folder | :not_file | :denied {
@@ -130,7 +191,7 @@ fn Site.carry_over(self, supplied: Portal, language: Str, path: Str) -> Bool {
 
   if not is_same or compared != file.size() { return false }
 
-  file_details.make_hard_link_in(@folder, previous, "{draft}/{language}/{path}") catch failure {
+  file_details.make_hard_link_in(@folder, previous, at) catch failure {
     // Linux may refuse a link to another user's file.
     if failure.reason is :denied | :unsupported { return false }
     fail failure
@@ -139,8 +200,8 @@ fn Site.carry_over(self, supplied: Portal, language: Str, path: Str) -> Bool {
   true
 }
 
-fn Site.copy_in(self, supplied: Portal, language: Str, path: Str) {
-  file = @folder.create_new("{draft}/{language}/{path}", replacing: none)
+fn Site.copy_in(self, supplied: Portal, language: Str, path: Str, at: Str) {
+  file = @folder.create_new(at, replacing: none)
   supplied.read_with(language, path, chunk => file.add(chunk))
   file.close()
 }

@@ -1,4 +1,4 @@
-// Paths in a language's folder and in the site, and where they lead.
+// Paths in a language's folder and in the site.
 
 // One step down. It isn't empty or hidden, so it isn't . or .. either.
 pub spec fn is_name(name: [u8]) -> Bool { name.size > 0 and name[0] != '.' and not name.has('/') }

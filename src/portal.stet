@@ -40,6 +40,8 @@ pub fn load(take folder: io.Folder) -> Portal {
 
 pub fn Portal.source(self) -> read Edition { @editions[@languages.source] }
 
+pub spec fn Portal.is_in(self, folder: io.Folder) -> Bool { @folder == folder }
+
 // Passes one of a language's files to `use`, a piece at a time. It fails if the file has changed
 // since the portal was loaded, as a page might now be half written or have other pictures.
 pub fn Portal.read_with<E>(self, language: Str, path: Str, use: fn([u8]) fails E | io.Error) {

@@ -7,6 +7,7 @@ import file_changes
 import file_details
 import io
 import ./languages { Language }
+import ./links { leads_to, link_target }
 import ./names { is_name, joins_down, leads_down, parent_leads_down }
 import ./plan { Tree }
 import ./portal { Portal }
@@ -54,8 +55,27 @@ spec fn has_plain_names(trees: Map<Language, Tree>) -> Bool {
   }
 }
 
+// The plan has this file as a real one in this language's tree.
+spec fn is_own(trees: Map<Language, Tree>, language: Str, path: Str) -> Bool {
+  trees.get(language) is some(tree) and tree.origins.get(path) == language
+}
+
+spec fn lends_only_own(trees: Map<Language, Tree>) -> Bool {
+  every _, tree in trees {
+    every path, origin in tree.origins { is_own(trees, origin, path) }
+  }
+}
+
+// The file that was opened last is the one that the editors supplied for this language and path.
+spec fn has_opened(supplied: Portal, language: Str, path: Str) -> Bool {
+  last io.Folder.open(top, at) returned _
+    and supplied.is_in(top)
+    and at == "content/{language}/{path}"
+}
+
 pub fn Site.publish(self, trees: Map<Language, Tree>, supplied: Portal) {
   proved require has_plain_names(trees)
+  proved require lends_only_own(trees)
 
   // These are the only ways in which it changes anything. None of them follows a link, and the only
   // files that it can write to are those that it has just created.
@@ -83,6 +103,49 @@ pub fn Site.publish(self, trees: Map<Language, Tree>, supplied: Portal) {
   claim before file_details.make_symlink_below(top, at, _) { top == @folder and is_in_draft(at) }
   claim before file_details.make_hard_link_in(top, _, at) { top == @folder and is_in_draft(at) }
   claim before io.Folder.remove_tree(top, at, _) { top == @folder and at == "draft" }
+
+  // Each link is one that the plan has, and leads straight to the lender's own file of that name.
+  claim before file_details.make_symlink_below(_, at, target) {
+    any language, tree in trees {
+      any path, origin in tree.origins {
+        at == "draft/{language}/{path}"
+          and origin != language
+          and leads_to("{language}/{path}", target, "{origin}/{path}")
+          and is_own(trees, origin, path)
+      }
+    }
+  }
+
+  // A real file is made only where the plan has one. It's written while that same language's file
+  // is being read, or else is a hard link to that same language's live file.
+  claim before io.Folder.create_new(_, at, _, _, _) {
+    any language, tree in trees {
+      any path, origin in tree.origins { origin == language and at == "draft/{language}/{path}" }
+    }
+  }
+
+  claim before io.File.add(file, _) {
+    any io.Folder.create_new(_, at, _, _, _) returned created {
+      created.name == file.name and any language, tree in trees {
+        any path, origin in tree.origins {
+          origin == language
+            and at == "draft/{language}/{path}"
+            and has_opened(supplied, language, path)
+        }
+      }
+    }
+  }
+
+  claim before file_details.make_hard_link_in(_, from, at) {
+    any language, tree in trees {
+      any path, origin in tree.origins {
+        origin == language
+          and from == "live/{language}/{path}"
+          and at == "draft/{language}/{path}"
+          and has_opened(supplied, language, path)
+      }
+    }
+  }
 
   // The only names that it moves are the draft and the live site, and it syncs that move.
   claim before io.Folder.swap(top, from, to, durable) {
@@ -134,6 +197,7 @@ pub fn Site.publish(self, trees: Map<Language, Tree>, supplied: Portal) {
 
 fn Site.write_draft(self, trees: Map<Language, Tree>, supplied: Portal) {
   proved require has_plain_names(trees)
+  proved require lends_only_own(trees)
 
   for language, tree in trees {
     var folders = Set<Text>()
@@ -164,11 +228,6 @@ fn draft_path(language: Str, path: Str) -> Text {
   proof parent_leads_down(at)
   prove at[6 + language.size] == '/'
   at
-}
-
-// Links are relative, so that they hold when the draft goes live or the site is moved.
-fn link_target(path: Str, origin: Str) -> Text {
-  "{"../".repeat(path.count("/") + 1)}{origin}/{path}"
 }
 
 // Gives the draft a hard link to the live copy of a file that hasn't changed. That saves writing

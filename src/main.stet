@@ -20,6 +20,20 @@ Options is cli.Cli { portal as "PORTAL", site as "SITE" }
 // One of the two folders is inside the other.
 data Overlap {}
 
+// All that the program changes, it changes by opening the site and publishing to it.
+claim never uses files except [files.read, site.open, site.Site.publish]
+
+// It publishes the plan that was made from the portal, which it read once it had the site's lock.
+claim before portal.load(_) { site.open returned _ }
+
+claim before site.Site.publish(_, trees, supplied) {
+  any plan.trees_for(languages, editions) returned planned {
+    identical(planned, trees)
+      and identical(languages, supplied.languages)
+      and identical(editions, supplied.editions)
+  }
+}
+
 // Builds the site, and returns the report.
 fn build(portal_path: Path, site_path: Path) -> Text {
   portal_folder = io.Folder.open_to_read(portal_path)
@@ -55,6 +69,9 @@ fn stop(exit_code: u8, messages: [Text]) -> u8 {
 }
 
 fn main() -> u8 {
+  // Unless it only printed its help, an exit code of 0 means that the site is published.
+  claim if result == 0 { site.Site.publish returned _ or cli.report called }
+
   options = cli.read<Options>("fill-translations") catch e { return cli.report(e) }
   text = build(options.portal.path(), options.site.path()) catch e {
     return match e {

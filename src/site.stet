@@ -26,6 +26,15 @@ pub data CantSwap {}
 
 // Creates the folder if it's missing, and marks it as this program's if it's empty.
 pub fn open(path: Path) -> Site {
+  claim never uses files except [
+    io.Folder.open_or_create,
+    io.Folder.lock,
+    file_changes.claim_folder,
+  ]
+  claim if succeeds {
+    io.Folder.lock(shared: false) returned _ and file_changes.claim_folder returned _
+  }
+
   folder = io.Folder.open_or_create(path)
   lock = folder.lock()
   file_changes.claim_folder(
@@ -71,6 +80,20 @@ spec fn has_opened(supplied: Portal, language: Str, path: Str) -> Bool {
   last io.Folder.open(top, at) returned _
     and supplied.is_in(top)
     and at == "content/{language}/{path}"
+}
+
+// The draft has been given a real file or a link for everything in this tree, as the plan says.
+spec fn has_made_all(language: Str, tree: Tree) -> Bool {
+  every path, origin in tree.origins { has_made("draft/{language}/{path}", origin == language) }
+}
+
+spec fn has_made(path: [u8], is_real: Bool) -> Bool {
+  if is_real {
+    (any io.Folder.create_new(_, at, _, _, _) returned _ { at == path })
+      or any file_details.make_hard_link_in(_, _, at) returned _ { at == path }
+  } else {
+    any file_details.make_symlink_below(_, at, _) returned _ { at == path }
+  }
 }
 
 pub fn Site.publish(self, trees: Map<Language, Tree>, supplied: Portal) {
@@ -147,6 +170,13 @@ pub fn Site.publish(self, trees: Map<Language, Tree>, supplied: Portal) {
     }
   }
 
+  // Nothing that's planned is left out, and no failed write is passed over.
+  claim before io.Folder.sync_tree(_, _) {
+    (every language, tree in trees { has_made_all(language, tree) })
+      and io.File.add never failed
+      and io.File.close never failed
+  }
+
   // The only names that it moves are the draft and the live site, and it syncs that move.
   claim before io.Folder.swap(top, from, to, durable) {
     top == @folder and from == "draft" and to == "live" and durable and is_draft_finished()
@@ -200,20 +230,34 @@ fn Site.write_draft(self, trees: Map<Language, Tree>, supplied: Portal) {
   proved require lends_only_own(trees)
 
   for language, tree in trees {
-    var folders = Set<Text>()
-    for path, origin in tree.origins {
-      at = draft_path(language, path)
-      parent = at.cut_last('/').0
-      if folders.add(parent) { @folder.make_folders(parent, durable: false) }
-      if origin != language {
-        file_details.make_symlink_below(@folder, at, link_target(path, origin))
-      } else if not @carry_over(supplied, language, path, at) {
-        @copy_in(supplied, language, path, at)
-      }
-    }
+    invariant every done, its_tree in trees { _rest.has(done) or has_made_all(done, its_tree) }
+
+    @write_tree(language, tree, supplied)
   }
 
   @folder.sync_tree(draft)
+}
+
+fn Site.write_tree(self, language: Str, tree: Tree, supplied: Portal) {
+  proved require is_name(language)
+    and every path, origin in tree.origins { is_name(origin) and leads_down(path) }
+  claim if succeeds { has_made_all(language, tree) }
+
+  var folders = Set<Text>()
+  for path, origin in tree.origins {
+    invariant every done, its_origin in tree.origins {
+      _rest.has(done) or has_made("draft/{language}/{done}", its_origin == language)
+    }
+
+    at = draft_path(language, path)
+    parent = at.cut_last('/').0
+    if folders.add(parent) { @folder.make_folders(parent, durable: false) }
+    if origin != language {
+      file_details.make_symlink_below(@folder, at, link_target(path, origin))
+    } else if not @carry_over(supplied, language, path, at) {
+      @copy_in(supplied, language, path, at)
+    }
+  }
 }
 
 fn draft_path(language: Str, path: Str) -> Text {

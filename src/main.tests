@@ -5,6 +5,8 @@ import server/scenarios {
   CommandResult, check_concurrent, main_host, power_loss, read_file, remove_file, run_command,
   write_file,
 }
+import sim
+import ./model { Change, Code, Name, Pictures, Sample }
 
 const figure = "<figure><img src=map.png></figure>"
 
@@ -272,5 +274,157 @@ test "links that were planted in the site aren't written through" with scenarios
     build_site()
     expect read_file("site/live/mr/index.html") == "mr news"
     expect listing("site/elsewhere") == ["index.html: untouched"]
+  })
+}
+
+// What the editors' folder holds for a generated portal, by each file's path.
+fn portal_files(sample: Sample) -> Map<Text, Text> {
+  var files = Map<Text, Text>()
+  lists = sample.substitutes.map((code, list) => {
+    "\"{code.name}\": [{list.map(other => "\"{other.name}\"").join(", ")}]"
+  })
+
+  files["languages.json"] = `{"source": "en", "substitutes": {` + lists.join(", ") + "}}"
+  for code in Code.all {
+    var rows = "path,revision\n"
+    for name in sample.names_in(code) {
+      files["content/{code.name}/{name.path}"] = contents_of(sample, code, name)
+      if name.has_revision { rows.add("{name.path},{sample.made_from[(code, name)]}\n") }
+    }
+
+    files["revisions/{code.name}.csv"] = rows
+  }
+
+  files
+}
+
+fn contents_of(sample: Sample, code: Code, name: Name) -> Text {
+  work = sample.files[(code, name)]
+  words = match work.wording {
+    :first => "{code.name} {name.name} 1"
+    :corrected => "{code.name} {name.name} 2"
+    :common => "the same everywhere"
+  }
+
+  if not name.is_page { return words }
+  images = work.pictures.map(picture => "<img src={way_up(name)}{picture.file.path}>").join("")
+  if work.has_figure { "{words} <figure>{images}</figure>" } else { "{words} {images}" }
+}
+
+// The way from a file's folder to the top of its tree.
+fn way_up(name: Name) -> Text { name.path.split('/').list()[1..].map(_ => "../").join("") }
+
+// What `listing` should say of the live site, in sorted order.
+fn expected_listing(sample: Sample) -> List<Text> {
+  Code.all
+    .flat_map(reader => sample.tree(reader).map((name, origin) => {
+      if origin == reader {
+        "{reader.name}/{name.path}: {contents_of(sample, reader, name)}"
+      } else {
+        "{reader.name}/{name.path} -> {way_up(name)}../{origin.name}/{name.path}"
+      }
+    }))
+    .sorted()
+}
+
+// The real files below a folder, by the lines that `listing` has for them.
+fn real_files(top: Path) -> Map<Text, io.Stat> {
+  main_host().run_function(() => {
+    {
+      entries = if io.exists(top) { io.walk(top, _ => true) } else { [] }
+      Map.of(entries.filter(entry => entry.stat.kind is :file), entry => {
+        ("{entry.name}: {io.read_text(entry.path)}", entry.stat)
+      })
+    } catch e {
+      panic("{e}")
+    }
+  })
+}
+
+// Runs the program on the sample, which is on the disk, and checks all that it leaves there.
+fn check_run(sample: Sample) {
+  (supplied, before, kept) = (real_files("portal"), listing("site/live"), real_files("site/live"))
+  outcome = run_command("portal site")
+  expect real_files("portal") == supplied
+  if not sample.has_whole_source() {
+    expect outcome.exit_code == 1 and listing("site/live") == before
+    return
+  }
+
+  expect outcome.exit_code == 0
+  expect listing("site/live").sorted() == expected_listing(sample)
+  expect site_names() == [".fill-translations", "live"]
+
+  // An unchanged file is kept with its date, and any other is new, so none was written over.
+  published = real_files("site/live")
+  for line, stat in published {
+    if kept.get(line) is some(earlier) {
+      expect stat == earlier
+    } else {
+      expect not kept.any((_, earlier) => earlier.is_same_file(stat))
+    }
+  }
+
+  // No file is shared between two languages, or with the editors.
+  inodes = (published.values() + supplied.values()).map(stat => stat.inode)
+  expect Set.of(inodes).size == inodes.size
+
+  // The report names the language that each borrowed page is really in.
+  for reader in [Code.hi, :mr, :ta] {
+    section = outcome.stdout.cut_text("{reader.name}: ").1 else panic("a language isn't reported")
+    lines = section.cut_text("\n").1?.cut_text(" translated\n").0 else ""
+    for page in sample.names_in(:en).filter(name => name.is_page) {
+      origin = sample.tree(reader)[page]
+      said = lines.lines().first_where(line => line.starts_with("  {page.path}: "))
+      expect said?.cut_last(' ').1 == if origin == reader { none } else { origin.name }
+    }
+  }
+}
+
+// The editors make some changes, and the program is run. It may be killed at a file operation.
+data Round { changes: List<Change>, killed_at: Operation? }
+type Operation = Int where 1 <= it <= 800  // A whole run takes about 700.
+type Rounds = List<Round> where it.size <= 4
+
+test "run after run, the site on the disk matches a plain model" (
+  figures: [Pictures; 3],
+  rounds: Rounds,
+) with scenarios {
+  set_time_limit(180s)
+  scenarios.run(main, autostart: false, () => {
+    var sample = Sample.new(figures)
+    for path, contents in portal_files(sample) { put(path, contents) }
+    check_run(sample)
+
+    for round in rounds {
+      earlier = portal_files(sample)
+      for change in round.changes { sample.apply(change) }
+      files = portal_files(sample)
+      for path, _ in earlier {
+        if not files.has(path) { remove_file("portal/{path}") }
+      }
+
+      for path, contents in files {
+        if earlier.get(path) != contents { put(path, contents) }
+      }
+
+      some(operation) = round.killed_at else {
+        check_run(sample)
+        continue
+      }
+
+      // The next round finds whatever this run left, and a portal that has changed again.
+      before = listing("site/live").sorted()
+      _ = sim.pause_at_file_operation(
+        operation,
+        1m,
+        () => run_command("portal site"),
+        _ => scenarios.kill(),
+      )
+      found = listing("site/live").sorted()
+      expect found == before or (sample.has_whole_source() and found == expected_listing(sample))
+    }
+
+    check_run(sample)
   })
 }

@@ -428,3 +428,70 @@ test "run after run, the site on the disk matches a plain model" (
     check_run(sample)
   })
 }
+
+test "a name that was a file can become a folder, and a file again" with scenarios {
+  with_portal(() => {
+    put("content/en/forms", "one form")
+    build_site()
+    before = listing("site/live")
+
+    remove_file("portal/content/en/forms")
+    put("content/en/forms/pan.pdf", "pan form")
+    build_site()
+    expect listing("site/live/ta/forms") == ["pan.pdf -> ../../en/forms/pan.pdf"]
+
+    main_host()
+      .run_function(() => io.remove_tree("portal/content/en/forms") catch e { panic("{e}") })
+    put("content/en/forms", "one form")
+    build_site()
+    expect listing("site/live") == before
+  })
+}
+
+test "an unchanged file is copied again if the disk refuses a hard link" with scenarios {
+  with_portal(() => {
+    put("languages.json", `{"source": "en", "substitutes": {"hi": []}}`)
+    build_site()
+    before = listing("site/live")
+    main_host().edit_disk(disk => disk.supports_links = false)
+    build_site()
+    expect listing("site/live") == before
+  })
+}
+
+test "a page that's saved during a run is never published without its new picture" with scenarios {
+  set_time_limit(180s)
+  scenarios.run(main, autostart: false, () => {
+    put("languages.json", `{"source": "en", "substitutes": {"hi": []}}`)
+    for language in ["en", "hi"] {
+      put("revisions/{language}.csv", "path,revision\nindex.html,1\n")
+      put("content/{language}/index.html", "{language} home")
+    }
+
+    put("content/en/map.png", "en map")
+    build_site()
+    before = listing("site/live")
+
+    // Hindi has no map, so its new page would be shown with the English one.
+    operation = each(1..=200)
+    (outcome, save) = sim.pause_at_file_operation(
+      operation,
+      1m,
+      () => run_command("portal site"),
+      _ => put("content/hi/index.html", "hi home {figure}"),
+    )
+
+    if operation == 200 { expect save is none }  // So no operation was left out.
+
+    // The save came before the page was read, between that and its copying, or after both.
+    found = listing("site/live")
+    if found == before {
+      expect outcome.exit_code == 0
+        or (outcome.exit_code == 3 and outcome.stderr.contains("changed"))
+    } else {
+      expect outcome.exit_code == 0
+      expect listing("site/live/hi")
+        == ["index.html -> ../en/index.html", "map.png -> ../en/map.png"]
+    }
+  })
+}

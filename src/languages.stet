@@ -81,11 +81,6 @@ pub fn Languages.substitutes_for(self, language: Str) -> List<Language> {
   for at, substitute in listed {
     invariant @rank(language, @source) > at
     invariant every other: Text { substitutes.has(other) == (0 < @rank(language, other) <= at) }
-    invariant every later in 0..substitutes.size {
-      every earlier in 0..later {
-        @rank(language, substitutes[earlier]) < @rank(language, substitutes[later])
-      }
-    }
 
     if substitute == @source { break }
     if substitute != language and not substitutes.has(substitute) { substitutes.push(substitute) }

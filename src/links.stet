@@ -1,5 +1,5 @@
 // The links by which one language's tree borrows a file from another's.
-import ./names { is_name, joins_down, leads_down }
+import ./names { is_name, leads_down }
 
 // The place that these steps lead to from a folder, or none if they climb above the top.
 spec fn follow(folder: [[u8]], steps: [[u8]]) -> [[u8]]? {
@@ -27,15 +27,9 @@ pub fn link_target(path: Str, origin: Str) -> Text {
   }
 
   target = "{"../".repeat(path.count("/") + 1)}{origin}/{path}"
-  prove target == "../".repeat(path.count("/") + 1) + "{origin}/{path}"
-  prove "{origin}/{path}" == origin.bytes + ['/'] + path.bytes
-  proof joins_down(origin, path)
-  proof count_is_parts(path)
   prove every language: Text {
     if is_name(language) { leads_to("{language}/{path}", target, "{origin}/{path}") }
   } by {
-    prove "{language}/{path}" == language.bytes + ['/'] + path.bytes
-    parts_join(language, '/', path)
     spec steps = "{language}/{path}".parts('/')
     climbs(steps[..steps.size - 1], "{origin}/{path}")
   }
@@ -43,8 +37,7 @@ pub fn link_target(path: Str, origin: Str) -> Text {
   target
 }
 
-proof fn count_is_parts(path: Str) { claim path.parts('/').size == path.count("/") + 1 }
-
+// One ../ for each of a folder's names climbs to the top, and the path then leads down from there.
 proof fn climbs(folder: [[u8]], path: [u8]) {
   require leads_down(path)
   claim follow(folder, ("../".repeat(folder.size) + path).parts('/')) == path.parts('/')
@@ -52,10 +45,7 @@ proof fn climbs(folder: [[u8]], path: [u8]) {
   if folder.size == 0 {
     descends([], path.parts('/'))
   } else {
-    rest = "../".repeat(folder.size - 1) + path
     repeats_join_("../", 1, folder.size - 1)
-    prove "../".repeat(folder.size) + path == "..".bytes + ['/'] + rest
-    parts_join("..", '/', rest)
     climbs(folder[..folder.size - 1], path)
   }
 }

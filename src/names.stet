@@ -15,21 +15,11 @@ pub fn is_plain(path: Str) -> Bool {
   path.split('/').all(name => not name.is_empty() and not name.starts_with("."))
 }
 
-pub proof fn joins_down(name: [u8], path: [u8]) {
-  require is_name(name) and leads_down(path)
-  claim leads_down(name + ['/'] + path)
-
-  parts_join(name, '/', path)
-}
-
 pub proof fn parent_leads_down(path: [u8]) {
   require leads_down(path)
   claim leads_down(path.cut_last('/').0)
 
-  if path.cut_last('/') is (parent, some(name)) {
-    prove path == parent + ['/'] + name
-    parts_join(parent, '/', name)
-  }
+  if path.cut_last('/') is (parent, some(name)) { prove path == parent + ['/'] + name }
 }
 
 test is_plain {

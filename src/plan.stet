@@ -294,7 +294,6 @@ pub proof fn nobody_gets_a_worse_language(
       prove pages_lead(origins, reader, languages, source)
       prove is_free(group, lender, origins, reader, languages, editions)
       prove borrows_all_it_can(reader, origins, lender, trees[lender].origins, languages, editions)
-      prove origins.get(page) == lender
     }
   }
 }

@@ -8,7 +8,7 @@ import file_details
 import io
 import ./languages { Language }
 import ./links { leads_to, link_target }
-import ./names { is_name, joins_down, leads_down, parent_leads_down }
+import ./names { is_name, leads_down, parent_leads_down }
 import ./plan { Tree }
 import ./portal { Portal }
 
@@ -266,11 +266,7 @@ fn draft_path(language: Str, path: Str) -> Text {
   claim is_in_draft(result) and is_in_draft(result.cut_last('/').0)
 
   at = "{draft}/{language}/{path}"
-  proof joins_down(language, path)
-  proof joins_down(draft, "{language}/{path}")
-  prove at == draft + "/" + "{language}/{path}"
   proof parent_leads_down(at)
-  prove at[6 + language.size] == '/'
   at
 }
 

@@ -91,17 +91,6 @@ proof fn stays_best(
   require takes_all_it_can(offered, lender, earlier, reader, languages, editions)
   require adds_no_better(earlier, origins, reader, lender, languages)
   claim takes_all_it_can(offered, lender, origins, reader, languages, editions)
-
-  prove every path: Text {
-    is_from_better(path, origins, reader, lender, languages)
-      == is_from_better(path, earlier, reader, lender, languages)
-  }
-
-  prove every group: List<Text> {
-    if is_free(group, lender, origins, reader, languages, editions) {
-      is_free(group, lender, earlier, reader, languages, editions)
-    }
-  }
 }
 
 spec fn adds_no_better(
@@ -130,10 +119,6 @@ proof fn own_comes_first(
   require is_tree_for(language, origins, languages, editions, own)
   require is_own_choice(own[language].units, editions[language], editions[languages.source])
   claim uses_its_own(language, origins, editions[language], editions[languages.source])
-
-  prove every unit in own[language].units {
-    is_among(unit, own[language].units, editions[language])
-  }
 }
 
 // A ready unit isn't another's picture, so if the lender's tree has it, it was chosen and is

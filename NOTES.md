@@ -29,7 +29,7 @@
 - A translation may caption pictures that the source doesn't have, and add files such as fonts.
   Languages that borrow from it get those too.
 - A page, or a file with a recorded revision, isn't published if the source doesn't have it, and the
-  report says so.
+  report says so. The exception is a picture that a published page captions.
 - A picture that the source's page captions stays captioned where the translated page shows it
   outside a figure.
 - Pictures are found in img, source, video, embed, object and SVG image elements, including
@@ -47,7 +47,8 @@
 - These stop the run and leave the site as it was: a damaged list, an unknown substitute, a source
   with no pages, a source page with no revision or a missing captioned picture, a source revision
   for a file that isn't there, and a name that's a file in one language and a folder in another.
-- A run fails if an editor changes a file under it. Run it again.
+- A run fails if an editor changes a file between its planning and its copying. Run it again. Any
+  other change that a run has missed waits for the next one.
 - SITE has to be new, empty or made by this program, and neither folder may be inside the other.
 - A second run on the same site waits for the first.
 - A file whose contents haven't changed keeps its date. New files get the umask's permissions.

@@ -147,7 +147,7 @@ pub fn trees_for(languages: Languages, editions: Map<Language, Edition>) -> Map<
     }
   }
 
-  // Every translated file belongs to a ready unit, so nothing that the source dropped stays up.
+  // Every translated file belongs to a ready unit, so no page that the source dropped stays up.
   claim every _, tree in result {
     every path, origin in tree.origins {
       origin == languages.source

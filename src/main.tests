@@ -6,6 +6,7 @@ import server/scenarios {
   write_file,
 }
 import sim
+import tasks
 import ./model { Change, Code, Name, Pictures, Sample }
 
 const figure = "<figure><img src=map.png></figure>"
@@ -493,5 +494,46 @@ test "a page that's saved during a run is never published without its new pictur
       expect listing("site/live/hi")
         == ["index.html -> ../en/index.html", "map.png -> ../en/map.png"]
     }
+  })
+}
+
+fn move(from: Path, to: Path) {
+  main_host().run_function(() => io.rename_new(from, to) catch e { panic("{e}") })
+}
+
+// Starts a run while the site is locked, and lets it wait until `meanwhile` has finished.
+fn run_after_waiting(meanwhile: concurrent fn()) -> CommandResult {
+  (_, outcome, _) = tasks.all(
+    () => main_host().run_function(() => {
+      _lock = io.lock("site/") catch e { panic("{e}") }
+      _ = tasks.sleep(3s)
+    }),
+    () => {
+      _ = tasks.sleep(1s)
+      run_command("portal site")
+    },
+    () => {
+      _ = tasks.sleep(2s)
+      meanwhile()
+    },
+  )
+  outcome
+}
+
+// A whole new folder takes the portal's place, as after a fresh checkout. Hindi is now outdated.
+fn replace_portal() {
+  move("portal", "old-portal")
+  put("languages.json", `{"source": "en", "substitutes": {"hi": []}}`)
+  put("revisions/en.csv", "path,revision\nindex.html,3\n")
+  put("revisions/hi.csv", "path,revision\nindex.html,2\n")
+  put("content/en/index.html", "en news")
+  put("content/hi/index.html", "hi home")
+}
+
+test "a run that had to wait publishes the portal that's there now" with scenarios {
+  with_portal(() => {
+    build_site()
+    expect run_after_waiting(() => replace_portal()).exit_code == 0
+    expect listing("site/live") == ["en/index.html: en news", "hi/index.html -> ../en/index.html"]
   })
 }

@@ -23,9 +23,14 @@ data Overlap {}
 // All that the program changes, it changes by opening the site and publishing to it.
 claim never uses files except [files.read, site.open, site.Site.publish]
 
-// It publishes the plan that was made from the portal, which it read once it had the site's lock.
-claim before portal.load(_) { site.open returned _ }
+// The portal that it reads is the folder that had that name once the run had the site's lock.
+claim before portal.load(folder) {
+  site.open returned _ and after site.open(_) returned _ {
+    any io.Folder.open_to_read(_) returned opened { opened == folder }
+  }
+}
 
+// It publishes the plan that was made from that portal.
 claim before site.Site.publish(_, trees, supplied) {
   any plan.trees_for(languages, editions) returned planned {
     identical(planned, trees)

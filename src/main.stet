@@ -41,14 +41,15 @@ claim before site.Site.publish(_, trees, supplied) {
 
 // Builds the site, and returns the report.
 fn build(portal_path: Path, site_path: Path) -> Text {
-  portal_folder = io.Folder.open_to_read(portal_path)
+  _ = io.Folder.open_to_read(portal_path)  // No site is made for a portal that isn't there.
   if io.is_within(site_path, portal_path) or io.is_within(portal_path, site_path) {
     fail Overlap {}
   }
 
   // The lock comes before the reading, so that a run which had to wait can't publish older work.
+  // Even the portal's folder may have been replaced during the wait.
   output = site.open(site_path)
-  supplied = portal.load(portal_folder)
+  supplied = portal.load(io.Folder.open_to_read(portal_path))
   trees = plan.trees_for(supplied.languages, supplied.editions)
   output.publish(trees, supplied)
   whole_report(supplied, trees)

@@ -207,6 +207,8 @@ test "a portal that isn't there is reported" with scenarios {
       exit_code: 3,
       stderr: "fill-translations: nowhere: no such file or folder\n",
     }
+
+    expect stat_of("site") is none
   })
 }
 

@@ -539,3 +539,14 @@ test "a run that had to wait publishes the portal that's there now" with scenari
     expect listing("site/live") == ["en/index.html: en news", "hi/index.html -> ../en/index.html"]
   })
 }
+
+test "a site that's moved away while a run waits is left alone" with scenarios {
+  with_portal(() => {
+    build_site()
+    before = listing("site")
+    update_portal()
+    outcome = run_after_waiting(() => move("site", "backup"))
+    expect listing("backup") == before
+    expect outcome.exit_code == 3 and outcome.stderr.contains("changed")
+  })
+}

@@ -550,3 +550,36 @@ test "a site that's moved away while a run waits is left alone" with scenarios {
     expect outcome.exit_code == 3 and outcome.stderr.contains("changed")
   })
 }
+
+test "whenever SITE is moved, a run builds only in a folder that it has checked" with scenarios {
+  set_time_limit(180s)
+  with_portal(() => {
+    is_ours = each(false, true)
+    if is_ours { build_site() } else { write_file("site/live/notes.txt", "mine") }
+    before = listing("site")
+    update_portal()
+
+    operation = each(1..=60)
+    (outcome, had_draft) = sim.pause_at_file_operation(
+      operation,
+      1m,
+      () => run_command("portal site"),
+      _ => {
+        move("site", "moved")
+        stat_of("moved/draft") is not none
+      },
+    )
+
+    // So no operation before the building was left out.
+    if operation == 60 {
+      expect had_draft == if is_ours { true } else { none }
+    }
+
+    // The folder changes only as it would have if the whole run had come before the move.
+    if listing(if had_draft is none { "site" } else { "moved" }) != before {
+      expect is_ours and outcome.exit_code == 0 and stat_of("site") is none
+    } else {
+      expect (outcome.exit_code == 0) == (read_file("site/live/en/index.html") == "en news")
+    }
+  })
+}

@@ -50,5 +50,6 @@
 - A run fails if an editor changes a file between its planning and its copying. Run it again. Any
   other change that a run has missed waits for the next one.
 - SITE has to be new, empty or made by this program, and neither folder may be inside the other.
-- A second run on the same site waits for the first.
+- A second run on the same site waits for the first, and then reads the portal that's there. It
+  fails if SITE was moved meanwhile.
 - A file whose contents haven't changed keeps its date. New files get the umask's permissions.

@@ -30,6 +30,8 @@ pub fn open(path: Path) -> Site {
     io.Folder.open_or_create,
     io.Folder.lock,
     file_changes.claim_folder,
+    io.stat,
+    io.Folder.stat,
   ]
   claim if succeeds {
     io.Folder.lock(shared: false) returned _ and file_changes.claim_folder returned _
@@ -45,7 +47,14 @@ pub fn open(path: Path) -> Site {
     fail NotOurs {}
   }
 
+  // The marker was checked by name, and the folder may have been moved, as during a long wait.
+  if not is_at(folder, path) { fail io.error(path, :changed) }
+
   Site { folder, lock }
+}
+
+fn is_at(folder: io.Folder, path: Path) -> Bool {
+  io.stat(path) is some(named) and folder.stat() is some(opened) and named.is_same_file(opened)
 }
 
 // The path starts in the draft, and has no .. by which to leave it.

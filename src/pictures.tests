@@ -66,3 +66,26 @@ test "no address can crash the reader, or leave a dot or a gap in a path" (addre
     expect address.contains("%") or not "/{picture}".contains("//")
   }
 }
+
+test "a colon begins another site's address only after a scheme" {
+  name = each("10:30.png", "चित्र:1.png", "Screenshot 10:30.png")
+  expect in_figure(name) == ["tax/{name}"]
+  expect in_figure(each("HTTPS://a.example/m.png", "web+a-1.b:m.png")) == []
+}
+
+test "a stray percent sign leaves the other escapes working" {
+  expect in_figure("50%%20off.png") == ["tax/50% off.png"]
+}
+
+test "an address may be broken across lines" {
+  expect in_figure("img/\n\tmap.png") == ["tax/img/map.png"]
+  expect in_figure(each("/\n/a.example/m.png", "ht\ntps://a.example/m.png")) == []
+}
+
+test "two dots after a doubled slash only undo that slash" {
+  expect in_figure("img//../map.png") == ["tax/img/map.png"]
+}
+
+test "a picture counts even if the base element names it too" {
+  expect captioned("<base href=map.png><figure><img src=map.png><img src=''>") == ["tax/map.png"]
+}

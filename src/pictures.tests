@@ -89,3 +89,66 @@ test "two dots after a doubled slash only undo that slash" {
 test "a picture counts even if the base element names it too" {
   expect captioned("<base href=map.png><figure><img src=map.png><img src=''>") == ["tax/map.png"]
 }
+
+// What a file's name may be made of. Some pieces mean something else in an address unless escaped.
+table Piece | text: Str | escaped: Str | needs_escape: Bool | fits_scheme: Bool {
+  letter    | "m"       | "%6D"        | false              | true
+  digit     | "1m"      | "%31m"       | false              | true
+  plus      | "+"       | "%2b"        | false              | true
+  hindi     | "क"       | "%E0%A4%95"  | false              | false
+  space     | "m m"     | "m%20m"      | false              | false
+  colon     | ":"       | "%3A"        | false              | false
+  percent   | "%m"      | "%25m"       | false              | false
+  escape    | "%20"     | "%2520"      | true               | false
+  question  | "?"       | "%3F"        | true               | false
+  hash      | "#"       | "%23"        | true               | false
+}
+
+// Ways from the folder tax back to itself.
+table Detour | text: Str {
+  stay       | "./"
+  up         | "../tax/"
+  down       | `img\..\`
+  escaped    | "img/%2e%2E/"
+  doubled    | ".//../"
+}
+
+// One of the many ways to write the address of a file in the page's own folder.
+data Spelling {
+  pieces: List<(Piece, Bool)>,  // each with whether it's escaped even if it needn't be
+  detours: List<Detour>,
+  is_from_top: Bool,
+  line_break_at: u8?,
+}
+
+fn Spelling.file(self) -> Text { "tax/{@pieces.map(piece => piece.0.text).join("")}.png" }
+
+fn Spelling.folder(self) -> Text {
+  (if @is_from_top { "/tax/" } else { "" }) + @detours.map(detour => detour.text).join("")
+}
+
+fn Spelling.name(self) -> Text {
+  var name = "", could_be_scheme = @pieces.first()?.0 == :letter
+  for (piece, wants_escape) in @pieces {
+    is_escaped = wants_escape or piece.needs_escape or (piece is :colon and could_be_scheme)
+    name.add(if is_escaped { piece.escaped } else { piece.text })
+    could_be_scheme = could_be_scheme and piece.fits_scheme and not is_escaped
+  }
+
+  "{name}.png"
+}
+
+fn Spelling.address(self) -> Text {
+  whole = @folder() + @name()
+  start = whole.first_bytes(Int(@line_break_at else return whole) % whole.size)
+  "{start}\r\n\t{whole[start.size..]}"
+}
+
+test "however a picture's address is written, that file is found" (spelling: Spelling) {
+  (before, after) = each(("", ""), (" \u{1}", "\u{1} "), ("", "?v=a:b/../c#top"))
+  expect in_figure("{before}{spelling.address()}{after}") == [spelling.file()]
+  for base in [spelling.folder(), spelling.address()] {
+    expect captioned("<base href='{base}'><figure><img src='{spelling.name()}'>")
+      == [spelling.file()]
+  }
+}

@@ -15,18 +15,20 @@ pub fn is_page(path: Str) -> Bool {
 // captioned if it's inside a <figure>.
 pub fn shown_by(path: Str, contents: [u8]) -> Pictures {
   text = mime.decode_web_page_lossy(contents, "text/html")
-  var base: Text? = path, has_base = false, open_figures = 0, found = Pictures {}
+  page = path.split('/').map(name => copy name)
+  var base: Place? = page, has_base = false, open_figures = 0, found = Pictures {}
   for token in html.tokenizer(text) {
     if token is :end(name) and name == "figure" and open_figures > 0 { open_figures -= 1 }
     :start(tag) = token else continue
     if tag.name == "figure" { open_figures += 1 }
     if tag.name == "base" and not has_base and tag.get("href") is some(address) {
-      (base, has_base) = (resolve(path, address), true)
+      (base, has_base) = (local_path(address).map(local => resolve(page, local)), true)
     }
 
     for address in picture_addresses(tag) {
-      picture = resolve(base else continue, address) else continue
-      if picture == base { continue }  // An empty address shows nothing.
+      local = local_path(address) else continue
+      if local.is_empty() { continue }  // An empty address shows nothing.
+      picture = file_at(resolve(base else continue, local))
       if open_figures > 0 { found.captioned.add(picture) } else { found.uncaptioned.add(picture) }
     }
   }
@@ -76,34 +78,50 @@ fn srcset_addresses(srcset: Str) -> List<Text> {
 const spaces = ascii_set(" \t\n\r\u{c}")
 const srcset_separators = ascii_set(", \t\n\r\u{c}")
 
-// Returns the path that a browser would ask for on finding this address in the page at `base`, or
-// none if it's on another site or in the address itself. "/" is the top of the language's folder.
-fn resolve(base: Str, address: Str) -> Text? {
-  local = address.trim().cut('#').0.cut('?').0.replace("\\", "/")
-  if local.starts_with("//") or local.cut('/').0.has(':') { return none }
-  if local.is_empty() { return base }
+// Returns the path in an address, or none if the picture is on another site or in the address
+// itself. Browsers drop tabs and line breaks wherever they are.
+fn local_path(address: Str) -> Text? {
+  unbroken = address.trim_chars(spaces_and_controls).split_in(breaks).list().join("")
+  path = unbroken.cut('#').0.cut('?').0.replace("\\", "/")
+  if path.starts_with("//") or has_scheme(path) { none } else { path }
+}
 
-  var folders: List<Text> = if local.starts_with("/") {
-    []
-  } else {
-    base.split('/').map(s => copy s)
-  }
+fn has_scheme(address: Str) -> Bool {
+  address.get(address.skip(0, scheme_characters)) == ':' and address[0].is_letter()
+}
 
-  _ = folders.pop()
-  var name = ""
-  for part in local.split('/') {
-    if name != "" { folders.push(name) }
-    name = system.decode_file_name(part.bytes.percent_decode() else part.bytes)
-    if name == ".." {
-      if folders.is_empty() or folders.last() == ".." {
-        folders.push("..")
-      } else {
-        _ = folders.pop()
-      }
+const spaces_and_controls = ascii_set_where(c => c <= ' ')
+const breaks = ascii_set("\t\n\r")
+
+const scheme_characters =
+  ascii_set_where(c => c.is_letter() or c.is_digit() or c is '+' | '-' | '.')
+
+// What's between the slashes of a path from the top of the language's folder. A browser keeps the
+// empty name in a doubled slash, and a server passes over it.
+type Place = List<Text>
+
+// Returns what a browser would ask for on finding this path in the page at `base`. "/" is the top
+// of the language's folder.
+fn resolve(base: Place, path: Str) -> Place {
+  if path.is_empty() { return base }
+  var place: Place = if path.starts_with("/") { [] } else { base }
+  _ = place.pop()
+
+  names = path.split('/').map(part => system.decode_file_name(part.bytes.percent_decode_lenient()))
+  for name in names {
+    if name == ".." and not place.is_empty() and place.last() != ".." {
+      _ = place.pop()
+    } else if name != "." {
+      place.push(name)
     }
-
-    if name is "." | ".." { name = "" }
   }
 
-  (folders + [name]).join("/")
+  if names.last() is some("." | "..") { place.push("") }  // It's a folder.
+  place
+}
+
+// A slash at the end is kept, since "map.png/" isn't the file map.png.
+fn file_at(place: Place) -> Text {
+  path = place.filter(name => name != "").join("/")
+  if path != "" and place.last() == "" { "{path}/" } else { path }
 }

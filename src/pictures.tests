@@ -152,3 +152,15 @@ test "however a picture's address is written, that file is found" (spelling: Spe
       == [spelling.file()]
   }
 }
+
+test "a picture in a frame, an old image tag or a lazy element is captioned" {
+  element =
+    each("<iframe src=map.svg></iframe>", "<image src=map.svg>", "<video data-src=map.svg></video>")
+  expect captioned("<figure>{element}</figure>") == ["tax/map.svg"]
+}
+
+test "a base element that a browser ignores hides no picture" {
+  around = each("template", "svg")
+  expect captioned("<{around}><base href=//a.example/></{around}><figure><img src=map.png>")
+    == ["tax/map.png"]
+}

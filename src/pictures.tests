@@ -164,3 +164,44 @@ test "a base element that a browser ignores hides no picture" {
   expect captioned("<{around}><base href=//a.example/></{around}><figure><img src=map.png>")
     == ["tax/map.png"]
 }
+
+// Each element that shows a picture, with @ where the attribute that names the file goes.
+const ways_to_show: [(Str, Str)] = [
+  ("<img @>", "src"),
+  ("<img @>", "srcset"),
+  ("<image @>", "src"),
+  ("<image @>", "srcset"),
+  ("<picture><source @><img></picture>", "srcset"),
+  ("<video @></video>", "src"),
+  ("<video @></video>", "poster"),
+  ("<video><source @></video>", "src"),
+  ("<iframe @></iframe>", "src"),
+  ("<embed @>", "src"),
+  ("<object @></object>", "data"),
+  ("<svg><image @ /></svg>", "href"),
+  ("<svg><image @ /></svg>", "xlink:href"),
+]
+
+// Markup that changes nothing about the pictures that a browser shows after it.
+table Inert | markup: Str {
+  comment   | "<!-- </figure><base href=//a.example/> -->"
+  script    | "<script>'</figure><base href=//a.example/>'</script>"
+  text_area | "<textarea></figure><base href=//a.example/></textarea>"
+  template  | "<template><template></template><base href=//a.example/></template>"
+  drawing   | "<svg><template /><base href=//a.example/ /></svg>"
+  formula   | "<math><base href=//a.example/ /></math>"
+  target    | "<base target=_blank>"
+  stray_end | "</template>"
+  figure    | "<figure></figure>"
+}
+
+test "however a figure shows a picture, and whatever comes first, it's found" (inert: List<Inert>) {
+  before = inert.map(piece => piece.markup).join("")
+  for (element, usual) in ways_to_show {
+    for attribute in [usual, "data-src", "data-srcset"] {
+      figure = "<figure>{before}{element.replace("@", "{attribute}='map.svg'")}</figure>"
+      expect captioned(figure) == ["tax/map.svg"]
+      expect captioned("{before}<base href=/img/>{figure}") == ["img/map.svg"]
+    }
+  }
+}

@@ -32,8 +32,10 @@
   report says so. The exception is a picture that a published page captions.
 - A picture that the source's page captions stays captioned where the translated page shows it
   outside a figure.
-- Pictures are found in img, source, video, embed, object and SVG image elements, including
-  data-src and data-srcset. Those in style sheets, in scripts or on other sites aren't captioned.
+- Pictures are found in img, image, source, video, embed, object and iframe elements, including
+  data-src and data-srcset. An iframe's has to be an SVG, PNG, JPEG, GIF, WebP, AVIF or PDF file.
+  Those in styles, in scripts or on other sites aren't captioned, and nor is an embedded page.
+- A figure lasts from `<figure>` to its `</figure>`, or else to the end of the page.
 - In a picture's address, / is the top of the language's tree. A captioned picture outside that tree
   counts as missing.
 - A substitute's page is passed over if the tree already has a file under one of its pictures' names.

@@ -16,12 +16,14 @@ pub fn is_page(path: Str) -> Bool {
 pub fn shown_by(path: Str, contents: [u8]) -> Pictures {
   text = mime.decode_web_page_lossy(contents, "text/html")
   page = path.split('/').map(name => copy name)
-  var base: Place? = page, has_base = false, open_figures = 0, found = Pictures {}
+  var base: Place? = page, has_base = false, found = Pictures {}
+  var open_figures = 0, open_templates = 0
   for token in html.tokenizer(text) {
-    if token is :end(name) and name == "figure" and open_figures > 0 { open_figures -= 1 }
+    open_figures = open_after(token, "figure", open_figures)
+    open_templates = open_after(token, "template", open_templates)
     :start(tag) = token else continue
-    if tag.name == "figure" { open_figures += 1 }
-    if tag.name == "base" and not has_base and tag.get("href") is some(address) {
+    is_base = tag.name == "base" and not tag.foreign and open_templates == 0
+    if is_base and not has_base and tag.get("href") is some(address) {
       (base, has_base) = (local_path(address).map(local => resolve(page, local)), true)
     }
 
@@ -29,6 +31,7 @@ pub fn shown_by(path: Str, contents: [u8]) -> Pictures {
       local = local_path(address) else continue
       if local.is_empty() { continue }  // An empty address shows nothing.
       picture = file_at(resolve(base else continue, local))
+      if tag.name == "iframe" and not has_picture_extension(picture) { continue }
       if open_figures > 0 { found.captioned.add(picture) } else { found.uncaptioned.add(picture) }
     }
   }
@@ -36,16 +39,34 @@ pub fn shown_by(path: Str, contents: [u8]) -> Pictures {
   found
 }
 
+// How many elements of this name are open after the token, if `open` were before it. Only in SVG
+// and MathML does /> close one.
+fn open_after(token: html.Token, element: Str, open: Int) -> Int {
+  match token {
+    :start(tag) if tag.name == element and not (tag.foreign and tag.is_self_closing) => open + 1
+    :end(name) if name == element and open > 0 => open - 1
+    else => open
+  }
+}
+
+// A frame more often shows a page or a service, whose address needn't name a file at all.
+fn has_picture_extension(path: Str) -> Bool {
+  (_, some(extension)) = path.cut_last('.') else return false
+  extension.lower_ascii() is "svg" | "png" | "jpg" | "jpeg" | "gif" | "webp" | "avif" | "pdf"
+}
+
 // The attributes that may name a picture in each element.
 fn picture_attributes(element: Str) -> List<Str> {
-  match element {
-    "img" | "source" => ["src", "srcset", "data-src", "data-srcset"]  // Lazy loaders use data-.
+  own: List<Str> = match element {
+    "img" | "source" => ["src", "srcset"]
+    "image" => ["href", "xlink:href", "src", "srcset"]  // Outside SVG, browsers take it for img.
     "video" => ["src", "poster"]
-    "embed" => ["src"]
+    "embed" | "iframe" => ["src"]
     "object" => ["data"]
-    "image" => ["href", "xlink:href"]
-    else => []
+    else => return []
   }
+
+  own + ["data-src", "data-srcset"]  // Lazy loaders use these.
 }
 
 fn picture_addresses(tag: html.Tag) -> List<Text> {

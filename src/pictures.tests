@@ -159,6 +159,10 @@ test "a picture in a frame, an old image tag or a lazy element is captioned" {
   expect captioned("<figure>{element}</figure>") == ["tax/map.svg"]
 }
 
+test "a frame that shows a page or a service has no picture" {
+  expect captioned("<figure><iframe src='{each("chart.html", "maps/", "/embed?of=a.png")}'>") == []
+}
+
 test "a base element that a browser ignores hides no picture" {
   around = each("template", "svg")
   expect captioned("<{around}><base href=//a.example/></{around}><figure><img src=map.png>")

@@ -53,3 +53,8 @@ test "so is a withdrawn file, but not a picture that a translation adds" {
   expect hindi_report("a.html@1", "a.html@1:own.png own.png@1 form.pdf@1")
     == ["hi: 1 of 1 translated", "  form.pdf: not in the source, so not published"]
 }
+
+test "a page that the source dropped doesn't hold back a file that the source kept" {
+  expect hindi_report("a.html@1 map.png@1", "a.html@1 gone.html@1:map.png map.png@1")
+    == ["hi: 2 of 2 translated", "  gone.html: not in the source, so not published"]
+}

@@ -306,6 +306,35 @@ spec fn is_ordinary(page: Str, edition: Edition, source: Edition) -> Bool {
     }
 }
 
+// A reader gets their own current translation of any other file of the source, unless one of the
+// source's pages captions it, there or in their language. Nothing else in their folder can stop it.
+pub proof fn only_a_page_of_the_site_holds_a_file_back(
+  languages: Languages,
+  editions: Map<Language, Edition>,
+  reader: Text,
+  file: Text,
+) {
+  require editions.has(languages.source) and editions[languages.source].has_its_pictures()
+  require editions[languages.source].files.has(file) and not is_page(file)
+  require editions.has(reader) and editions[reader].has_current(file, editions[languages.source])
+  require every page in editions[languages.source].files {
+    not editions[languages.source].captions(page, file)
+      and not editions[reader].captions(page, file)
+  }
+
+  claim if trees_for(languages, editions) returns trees {
+    trees[reader].origins.get(file) == reader
+  }
+
+  if trees_for(languages, editions) returns trees {
+    source = editions[languages.source]
+    group: [Text] = [file]
+    prove editions[reader].has_ready(file, source)
+    prove fits(group, editions[reader], source, Origins())
+    prove uses_its_own(reader, trees[reader].origins, editions[reader], source)
+  }
+}
+
 // Chooses the units that a language keeps as real files.
 fn choose_own(edition: Edition, source: Edition) -> Choice {
   claim fits(result.units, edition, source, Origins())

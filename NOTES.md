@@ -23,6 +23,7 @@
 
 ## Other rules
 - A page is a file that ends in .html or .htm. Other files stand alone, unless a page captions them.
+  A page that the source has dropped takes with it only the pictures that the source doesn't have.
 - A file with no revision in the source, such as a logo or a style sheet, is never outdated or
   reported as lacking. Each tree gets the first one along its order.
 - A translation with no revision, or a blank one, isn't current.

@@ -73,15 +73,23 @@ pub fn Edition.is_orphan(self, path: Str, source: Edition) -> Bool {
   (is_page(path) or @revisions.has(path)) and not source.files.has(path)
 }
 
+// A captioned picture goes only where its page does, unless the source has dropped the page and
+// kept the picture.
+pub spec fn Edition.is_tied_to_page(self, path: Str, source: Edition) -> Bool {
+  any page, pictures in @captioned {
+    pictures.has(path) and (source.files.has(page) or not source.files.has(path))
+  }
+}
+
 // The unit is whole and current, isn't part of a page, and isn't something that the source dropped.
 pub spec fn Edition.has_ready(self, unit: Str, source: Edition) -> Bool {
   @has_current(unit, source)
     and (every picture in @pictures_of(unit) { @has_current(picture, source) })
-    and (every _, pictures in @captioned { not pictures.has(unit) })
+    and not @is_tied_to_page(unit, source)
     and (source.files.has(unit) or not (is_page(unit) or @revisions.has(unit)))
 }
 
-// Returns the units that are whole and current. A captioned picture goes only where its page does.
+// Returns the units that are whole and current.
 pub fn Edition.ready_units(self, source: Edition) -> List<Text> {
   claim every unit in result {
     every path in @paths_in(unit) { @has_current(path, source) }
@@ -89,12 +97,23 @@ pub fn Edition.ready_units(self, source: Edition) -> List<Text> {
 
   claim every unit: Text { result.has(unit) == @has_ready(unit, source) }
 
-  in_pages = @all_captioned()
+  in_pages = @tied_to_pages(source)
   @files.keys().filter(unit => {
     not in_pages.has(unit)
       and not @is_orphan(unit, source)
       and @files_of(unit).all(path => @flaw_in(path, source) is none)
   })
+}
+
+fn Edition.tied_to_pages(self, source: Edition) -> Set<Text> {
+  claim every path: Text { result.has(path) == @is_tied_to_page(path, source) }
+
+  var tied = Set<Text>()
+  for page, pictures in @captioned {
+    tied.extend(pictures.filter(path => source.files.has(page) or not source.files.has(path)))
+  }
+
+  tied
 }
 
 pub fn Edition.has_its_pictures(self) -> Bool {

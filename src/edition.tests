@@ -31,6 +31,10 @@ test "a page that the source has dropped isn't published" { expect ready("gone.h
 
 test "nor is any other translation of what it has dropped" { expect ready("old-form.pdf@1") == [] }
 
+test "a dropped page takes with it only the pictures that the source doesn't have" {
+  expect ready("gone.html@1:own.png,logo.png own.png logo.png") == ["logo.png"]
+}
+
 test "an embedded page isn't a picture" {
   expect edition_of("a.html:b.html,x.png").files_of("a.html") == ["a.html", "x.png"]
 }

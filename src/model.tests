@@ -98,7 +98,8 @@ fn Sample.is_current(self, code: Code, name: Name) -> Bool {
 
 fn Sample.is_ready(self, code: Code, name: Name) -> Bool {
   is_withdrawn = name.has_revision and not @files.has((:en, name))
-  is_in_a_page = Name.all.any(page => @captioned(code, page).has(name))
+  pages = if @files.has((:en, name)) { @names_in(:en) } else { @names_in(code) }
+  is_in_a_page = pages.any(page => @captioned(code, page).has(name))
   not is_withdrawn and not is_in_a_page and @unit(code, name).all(file => @is_current(code, file))
 }
 

@@ -121,7 +121,7 @@ proof fn own_comes_first(
   claim uses_its_own(language, origins, editions[language], editions[languages.source])
 }
 
-// A ready unit isn't another's picture, so if the lender's tree has it, it was chosen and is
+// A ready unit isn't a chosen page's picture, so if the lender's tree has it, it was chosen and is
 // offered.
 proof fn lends_all_it_uses(
   reader: Str,
@@ -134,8 +134,15 @@ proof fn lends_all_it_uses(
 ) {
   require is_tree_for(lender, lenders_origins, languages, editions, own)
     and lender != languages.source
+  require is_own_choice(own[lender].units, editions[lender], editions[languages.source])
   require takes_all_it_can(own[lender].units, lender, origins, reader, languages, editions)
   claim borrows_all_it_can(reader, origins, lender, lenders_origins, languages, editions)
+
+  prove every page in own[lender].units {
+    every picture in editions[lender].pictures_of(page) {
+      editions[lender].is_tied_to_page(picture, editions[languages.source])
+    }
+  }
 
   prove every unit, origin in lenders_origins {
     if origin == lender and editions[lender].has_ready(unit, editions[languages.source]) {

@@ -30,6 +30,9 @@ claim before portal.load(folder) {
   }
 }
 
+// It doesn't give up the lock and take it again, which would let a newer run publish in between.
+claim before site.Site.publish(_, _, _) { site.open.calls.size == 1 }
+
 // It publishes the plan that was made from that portal.
 claim before site.Site.publish(_, trees, supplied) {
   any plan.trees_for(languages, editions) returned planned {

@@ -179,9 +179,10 @@ pub fn Site.publish(self, trees: Map<Language, Tree>, supplied: Portal) {
     }
   }
 
-  // Nothing that's planned is left out, and no failed write is passed over.
+  // Nothing that's planned is left out, and no failed read or write is passed over.
   claim before io.Folder.sync_tree(_, _) {
     (every language, tree in trees { has_made_all(language, tree) })
+      and Portal.read_with never failed
       and io.File.add never failed
       and io.File.close never failed
   }

@@ -7,7 +7,19 @@
   `<figcaption>` is needed, since the caption may be drawn in the picture.
 - **What if two pages caption the same picture?** A tree has one file under that name, so they
   can't come from different languages. Decided: a translation of one waits until the other is
-  translated too, and the report says so.
+  translated too, and the report says so. With one emblem in a `<figure>` on every page, a single
+  outdated page holds back its whole language.
+- **Is each language served at its own root, or under /hi/?** Decided: its own root, so /map.png is
+  that language's map.png. A figure with /hi/map.png or ../hi/map.png has a missing picture, which
+  in the source stops the run. The alternative is to resolve addresses from the top of the site.
+- **What else in a figure has to match its page's language?** Decided: nothing else. An embedded
+  page, subtitles in a `<track>`, a background, an image button, an SVG `<use>` and the files that a
+  picture itself loads all stand alone. Tying them in would let one shared icon hold back every page.
+- **May a current page use a picture that only an outdated or dropped page captions?** Decided: no,
+  since the picture may be outdated too. If the current page shows it outside a figure, and no other
+  language supplies it, readers see a broken picture, and the report doesn't say so.
+- **Is a blank revision in the source a mistake?** Decided: only for a page. A form with one is
+  treated like a logo, so any translation of it is published. The alternative is to stop the run.
 - **Is an outdated translation better than a current page in another language?** Decided: never.
 - **Must there be exactly twelve languages?** Decided: no. Each language that's listed gets a tree.
 
@@ -45,6 +57,8 @@
   it's first listed.
 - A language with no folder or no revisions file has no current pages yet. One that can't be read
   stops the run, and so does a link in its place.
+- A folder for a language that isn't listed is passed over, and the report doesn't mention it.
+- A backup such as index.html~ is published like any other added file.
 - Hidden names, links, pipes and devices in a language's folder aren't published, and the report
   lists them.
 - These stop the run and leave the site as it was: a damaged list, an unknown substitute, a source

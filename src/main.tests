@@ -583,3 +583,70 @@ test "whenever SITE is moved, a run builds only in a folder that it has checked"
     }
   })
 }
+
+// Starts with these languages, and nothing else in the portal.
+fn with_languages(substitutes: Str, scene: fn()) {
+  scenarios.run(main, autostart: false, () => {
+    put("languages.json", `{"source": "en", "substitutes": ` + substitutes + "}")
+    scene()
+  })
+}
+
+fn put_revisions(language: Str, rows: [Str]) {
+  put("revisions/{language}.csv", "path,revision\n{rows.join("\n")}\n")
+}
+
+fn figure_of(address: Str) -> Text {
+  "<figure><img src=\"{address}\"><figcaption>c</figcaption></figure>"
+}
+
+test "a picture may be addressed by its language's folder" with scenarios {
+  with_languages(`{"hi": ["mr"], "mr": ["hi"]}`, () => {
+    for language in ["en", "hi"] {
+      put("content/{language}/a.html", figure_of("/{language}/m.png"))
+      put("content/{language}/m.png", language)
+      put_revisions(language, ["a.html,1"])
+    }
+
+    expect run_command("portal site") == CommandResult {
+      stdout: "hi: 1 of 1 translated\nmr: 0 of 1 translated\n  a.html: missing; using hi\n",
+    }
+
+    expect listing("site/live/mr") == ["a.html -> ../hi/a.html", "m.png -> ../hi/m.png"]
+  })
+}
+
+test "an address may climb back into its own language, but not into another" with scenarios {
+  with_languages(`{"hi": ["mr"], "mr": ["hi"], "gu": ["mr", "hi"]}`, () => {
+    put("content/en/tax/a.html", figure_of("../../en/img/m.png"))
+    put("content/hi/tax/a.html", figure_of("../../hi/img/m.png"))
+    put("content/mr/tax/a.html", figure_of("/en/img/m.png"))
+    put("content/gu/tax/a.html", `<img src="/gu/img/m.png">`)
+    for language in ["en", "hi", "mr"] { put("content/{language}/img/m.png", language) }
+    for language in ["en", "hi", "mr", "gu"] { put_revisions(language, ["tax/a.html,1"]) }
+    expect run_command("portal site") == CommandResult {
+      stdout: """
+        hi: 1 of 1 translated
+        mr: 0 of 1 translated
+          tax/a.html: its picture en/img/m.png is missing; using hi
+        gu: 0 of 1 translated
+          tax/a.html: its picture img/m.png is missing; using hi
+
+        """,
+    }
+  })
+}
+
+test "a language's code has to be a whole name, and may be in the base element" with scenarios {
+  with_languages(`{"hi": ["mr"], "mr": ["hi"]}`, () => {
+    put("content/en/a.html", figure_of("/m.png"))
+    put("content/en/m.png", "en")
+    put("content/hi/a.html", figure_of("/history/m.png"))
+    put("content/hi/history/m.png", "hi")
+    put("content/mr/a.html", `<base href="/mr/">` + figure_of("m.png"))
+    put("content/mr/m.png", "mr")
+    for language in ["en", "hi", "mr"] { put_revisions(language, ["a.html,1"]) }
+    expect run_command("portal site")
+      == CommandResult { stdout: "hi: 1 of 1 translated\nmr: 1 of 1 translated\n" }
+  })
+}

@@ -111,21 +111,28 @@ table Detour | text: Str {
   down       | `img\..\`
   escaped    | "img/%2e%2E/"
   doubled    | ".//../"
+  outside    | "../../hi/tax/"
+}
+
+// Ways to the folder tax from a Hindi page that's in it.
+table Start | text: Str {
+  here      | ""
+  top       | "/tax/"
+  language  | "/hi/tax/"
+  escaped   | `\%68i/tax/`
 }
 
 // One of the many ways to write the address of a file in the page's own folder.
 data Spelling {
   pieces: List<(Piece, Bool)>,  // each with whether it's escaped even if it needn't be
   detours: List<Detour>,
-  is_from_top: Bool,
+  start: Start,
   line_break_at: u8?,
 }
 
 fn Spelling.file(self) -> Text { "tax/{@pieces.map(piece => piece.0.text).join("")}.png" }
 
-fn Spelling.folder(self) -> Text {
-  (if @is_from_top { "/tax/" } else { "" }) + @detours.map(detour => detour.text).join("")
-}
+fn Spelling.folder(self) -> Text { @start.text + @detours.map(detour => detour.text).join("") }
 
 fn Spelling.name(self) -> Text {
   var name = "", could_be_scheme = @pieces.first()?.0 == :letter
@@ -208,4 +215,46 @@ test "however a figure shows a picture, and whatever comes first, it's found" (i
       expect captioned("{before}<base href=/img/>{figure}") == ["img/map.svg"]
     }
   }
+}
+
+// The folders that an address may pass through. Hindi may have subfolders with any of these names.
+table Step | text: Str {
+  own      | "hi/"
+  other    | "en/"
+  longer   | "history/"
+  up       | "../"
+  stay     | "./"
+}
+
+// A way through the served site, from its top or from a Hindi page's folder.
+data Route {
+  page_folders: List<Step>,
+  is_from_top: Bool,
+  steps: List<Step>,
+  in_base: u8?,  // how many of the steps are in a base element, if there is one
+}
+
+test "any route that a browser follows into the page's language finds that file" (route: Route) {
+  folders = route.page_folders.filter(step => step is not :up | :stay)
+  var reached: List<Step> = if route.is_from_top { [] } else { [Step.own] + folders }
+  var written = List<Str>()
+  for step in route.steps {
+    if step is :up and reached.pop() is none { continue }  // There's nothing above the site.
+    if step is not :up | :stay { reached.push(step) }
+    written.push(step.text)
+  }
+
+  start = if route.is_from_top { "/" } else { "./" }
+  page = if route.in_base is some(count) {
+    at = Int(count) % (written.size + 1)
+    "<base href={start}{written[..at].join("")}><figure><img src={written[at..].join("")}m.png>"
+  } else {
+    "<figure><img src={start}{written.join("")}m.png>"
+  }
+
+  requested = "{reached.map(step => step.text).join("")}m.png"
+  elsewhere = if route.is_from_top { requested } else { "../{requested}" }
+  path = "{folders.map(step => step.text).join("")}a.html"
+  expect shown_by(path, page).captioned.keys()
+    == [copy (requested.strip_prefix("hi/") else elsewhere)]
 }

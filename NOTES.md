@@ -9,9 +9,6 @@
   can't come from different languages. Decided: a translation of one waits until the other is
   translated too, and the report says so. With one emblem in a `<figure>` on every page, a single
   outdated page holds back its whole language.
-- **Is each language served at its own root, or under /hi/?** Decided: its own root, so /map.png is
-  that language's map.png. A figure with /hi/map.png or ../hi/map.png has a missing picture, which
-  in the source stops the run. The alternative is to resolve addresses from the top of the site.
 - **What else in a figure has to match its page's language?** Decided: nothing else. An embedded
   page, subtitles in a `<track>`, a background, an image button, an SVG `<use>` and the files that a
   picture itself loads all stand alone. Tying them in would let one shared icon hold back every page.
@@ -25,7 +22,8 @@
 
 ## Rules that must always hold
 1. Every page of the source exists in every language.
-2. A page and its captioned pictures come from the same language.
+2. A page and its captioned pictures come from the same language, however their addresses are
+   written.
 3. A borrowed link points directly at a real translation, never at another link or at nothing.
 4. Nobody is shown an outdated translation.
 5. A reader gets their own language if it's ready, and otherwise the first substitute on their
@@ -49,8 +47,9 @@
   data-src and data-srcset. An iframe's has to be an SVG, PNG, JPEG, GIF, WebP, AVIF or PDF file.
   Those in styles, in scripts or on other sites aren't captioned, and nor is an embedded page.
 - A figure lasts from `<figure>` to its `</figure>`, or else to the end of the page.
-- In a picture's address, / is the top of the language's tree. A captioned picture outside that tree
-  counts as missing.
+- An address is followed as a browser would, from any `<base>`, before it's matched to a file. In a
+  Hindi page, one that comes to /hi/map.png, ../hi/map.png or /map.png is Hindi's map.png, and
+  /en/map.png is Hindi's en/map.png. Any other captioned picture outside the tree counts as missing.
 - A substitute's page is passed over if the tree already has a file under one of its pictures' names.
 - A translation that's waiting for a page with which it shares a picture isn't lent either.
 - Substitutes that are listed after the source are never used. One that's listed twice counts where

@@ -11,11 +11,11 @@ pub fn is_page(path: Str) -> Bool {
   extension.equals_no_case_ascii("html") or extension.equals_no_case_ascii("htm")
 }
 
-// Returns the pictures of the page at `path`, apart from those on other sites. A picture is
-// captioned if it's inside a <figure>.
-pub fn shown_by(path: Str, contents: [u8]) -> Pictures {
+// Returns the pictures of the language's page at `path`, apart from those on other sites. A picture
+// is captioned if it's inside a <figure>.
+pub fn shown_by(language: Str, path: Str, contents: [u8]) -> Pictures {
   text = mime.decode_web_page_lossy(contents, "text/html")
-  page = path.split('/').map(name => copy name)
+  page = Place { names: path.split('/').map(name => copy name) }
   var base: Place? = page, has_base = false, found = Pictures {}
   var open_figures = 0, open_templates = 0
   for token in html.tokenizer(text) {
@@ -30,7 +30,7 @@ pub fn shown_by(path: Str, contents: [u8]) -> Pictures {
     for address in picture_addresses(tag) {
       local = local_path(address) else continue
       if local.is_empty() { continue }  // An empty address shows nothing.
-      picture = file_at(resolve(base else continue, local))
+      picture = file_at(resolve(base else continue, local), language)
       if tag.name == "iframe" and not has_picture_extension(picture) { continue }
       if open_figures > 0 { found.captioned.add(picture) } else { found.uncaptioned.add(picture) }
     }
@@ -117,32 +117,38 @@ const breaks = ascii_set("\t\n\r")
 const scheme_characters =
   ascii_set_where(c => c.is_letter() or c.is_digit() or c is '+' | '-' | '.')
 
-// What's between the slashes of a path from the top of the language's folder. A browser keeps the
-// empty name in a doubled slash, and a server passes over it.
-type Place = List<Text>
+// What's between the slashes of a path, which starts at "/" or else at the top of the language's
+// folder. A browser keeps the empty name in a doubled slash, and a server passes over it.
+data Place { names: List<Text> = [], is_absolute: Bool = false }
 
-// Returns what a browser would ask for on finding this path in the page at `base`. "/" is the top
-// of the language's folder.
+// Returns what a browser would ask for on finding this path in the page at `base`.
 fn resolve(base: Place, path: Str) -> Place {
   if path.is_empty() { return base }
-  var place: Place = if path.starts_with("/") { [] } else { base }
-  _ = place.pop()
+  var place = if path.starts_with("/") { Place { is_absolute: true } } else { base }
+  _ = place.names.pop()
 
   names = path.split('/').map(part => system.decode_file_name(part.bytes.percent_decode_lenient()))
   for name in names {
-    if name == ".." and not place.is_empty() and place.last() != ".." {
-      _ = place.pop()
+    if name == ".." and not place.names.is_empty() and place.names.last() != ".." {
+      _ = place.names.pop()
     } else if name != "." {
-      place.push(name)
+      place.names.push(name)
     }
   }
 
-  if names.last() is some("." | "..") { place.push("") }  // It's a folder.
+  if names.last() is some("." | "..") { place.names.push("") }  // It's a folder.
   place
 }
 
-// A slash at the end is kept, since "map.png/" isn't the file map.png.
-fn file_at(place: Place) -> Text {
-  path = place.filter(name => name != "").join("/")
-  if path != "" and place.last() == "" { "{path}/" } else { path }
+// Returns the place's path from the top of the language's folder. For Hindi, "/hi/", "../hi/" and
+// "/" all lead there. A slash at the end is kept, since "map.png/" isn't the file map.png.
+fn file_at(place: Place, language: Str) -> Text {
+  names = place.names.filter(name => name != "")
+  path = match names {
+    ["..", folder, ..] if folder == language => names[2..].join("/")
+    [folder, ..] if folder == language and place.is_absolute => names[1..].join("/")
+    else => names.join("/")
+  }
+
+  if path != "" and place.names.last() == "" { "{path}/" } else { path }
 }

@@ -1,4 +1,4 @@
-fn captioned(page: Str) -> List<Text> { shown_by("tax/pan.html", page).captioned.keys() }
+fn captioned(page: Str) -> List<Text> { shown_by("hi", "tax/pan.html", page).captioned.keys() }
 
 fn in_figure(address: Str) -> List<Text> { captioned("<figure><img src='{address}'></figure>") }
 
@@ -8,7 +8,7 @@ expect not is_page("html") and not is_page("a.html/map.png")
 test "only a picture inside a figure is captioned" {
   page = "<img src=a.png><FIGURE><figure><img src=b.png></figure><IMG SRC=c.png></FIGURE>"
     + "</figure><img src=d.png><figure><img src=e.png>"
-  found = shown_by("index.html", page)
+  found = shown_by("hi", "index.html", page)
   expect found.captioned.keys() == ["b.png", "c.png", "e.png"]
   expect found.uncaptioned.keys() == ["a.png", "d.png"]
 }
@@ -22,7 +22,7 @@ test "every way to show a picture counts" {
   page = "<figure><picture><source srcset='a.webp 1x,b,c.webp 2x, d.webp, e.webp'></picture>"
     + "<object data=f.svg></object><embed src=g.svg><svg><image href=h.png /></svg>"
     + "<video src=i.mp4 poster=j.png></video></figure>"
-  expect shown_by("index.html", page).captioned.keys().join(" ")
+  expect shown_by("hi", "index.html", page).captioned.keys().join(" ")
     == "a.webp b,c.webp d.webp e.webp f.svg g.svg h.png i.mp4 j.png"
 }
 
@@ -57,7 +57,7 @@ test "the first base element says where addresses start" {
 
 test "a page in UTF-16 is read too" {
   wide = "<figure><img src=map.png>".bytes.flat_map(byte => [byte, 0])
-  expect shown_by("index.html", concat([[0xff, 0xfe], wide])).captioned.keys() == ["map.png"]
+  expect shown_by("hi", "index.html", concat([[0xff, 0xfe], wide])).captioned.keys() == ["map.png"]
 }
 
 test "no address can crash the reader, or leave a dot or a gap in a path" (address: Text) {
@@ -255,6 +255,12 @@ test "any route that a browser follows into the page's language finds that file"
   requested = "{reached.map(step => step.text).join("")}m.png"
   elsewhere = if route.is_from_top { requested } else { "../{requested}" }
   path = "{folders.map(step => step.text).join("")}a.html"
-  expect shown_by(path, page).captioned.keys()
+  expect shown_by("hi", path, page).captioned.keys()
     == [copy (requested.strip_prefix("hi/") else elsewhere)]
+}
+
+test "an address can come back by the language's code only from just outside its folder" {
+  expect in_figure(each("../../hi/m.png", "../..//hi//m.png")) == ["m.png"]
+  expect in_figure("../../../hi/m.png") == ["../../hi/m.png"]
+  expect in_figure("../../../live/hi/m.png") == ["../../live/hi/m.png"]
 }

@@ -85,7 +85,7 @@ fn Portal.read_revisions(self, language: Str) -> Revisions {
 fn Portal.read_captioned(self, language: Str, path: Str) -> List<Text> {
   if not is_page(path) { return [] }
   Pictures { captioned, uncaptioned } =
-    pictures.shown_by(path, @folder.read(content_path(language, path)))
+    pictures.shown_by(language, path, @folder.read(content_path(language, path)))
   if language == @languages.source { return captioned.keys() }
   captioned.union(uncaptioned.intersection(Set.of(@source().pictures_of(path)))).keys()
 }

@@ -650,3 +650,50 @@ test "a language's code has to be a whole name, and may be in the base element" 
       == CommandResult { stdout: "hi: 1 of 1 translated\nmr: 1 of 1 translated\n" }
   })
 }
+
+// Hindi's current a.html shows its own picture outside a figure, and `captioner` captions it.
+fn check_own_picture_is_published(captioner: Str, report: Str) {
+  put("content/en/a.html", "en")
+  put("content/hi/a.html", `<img src="own.png">`)
+  put("content/hi/{captioner}", figure_of("own.png"))
+  put("content/hi/own.png", "hi")
+  expect run_command("portal site") == CommandResult { stdout: report }
+  expect listing("site/live/hi").has("own.png: hi")
+  expect listing("site/live/mr").has("own.png -> ../hi/own.png")
+}
+
+test "a current page keeps a picture that only an outdated page captions" with scenarios {
+  with_languages(`{"hi": ["mr"], "mr": ["hi"]}`, () => {
+    put("content/en/b.html", "en")
+    put_revisions("en", ["a.html,1", "b.html,2"])
+    put_revisions("hi", ["a.html,1", "b.html,1"])
+    check_own_picture_is_published(
+      "b.html",
+      """
+        hi: 1 of 2 translated
+          b.html: outdated (from revision 1, now 2); using en
+        mr: 0 of 2 translated
+          a.html: missing; using hi
+          b.html: missing; using en
+
+        """,
+    )
+  })
+}
+
+test "a current page keeps a picture that only a dropped page captions" with scenarios {
+  with_languages(`{"hi": ["mr"], "mr": ["hi"]}`, () => {
+    put_revisions("en", ["a.html,1"])
+    put_revisions("hi", ["a.html,1", "gone.html,1", "own.png,1"])
+    check_own_picture_is_published(
+      "gone.html",
+      """
+        hi: 1 of 1 translated
+          gone.html: not in the source, so not published
+        mr: 0 of 1 translated
+          a.html: missing; using hi
+
+        """,
+    )
+  })
+}

@@ -6,8 +6,9 @@ import server/scenarios {
   write_file,
 }
 import sim
+import system
 import tasks
-import ./model { Change, Code, Name, Pictures, Sample }
+import ./model { Change, Code, Name, Picture, Pictures, Sample, Work }
 
 const figure = "<figure><img src=map.png></figure>"
 
@@ -695,5 +696,58 @@ test "a current page keeps a picture that only a dropped page captions" with sce
 
         """,
     )
+  })
+}
+
+// What a web server would send, following any link.
+fn served_to(reader: Code, name: Name) -> Text? {
+  main_host().run_function(() => {
+    io.read_text(system.any_path("site/live/{reader.name}/{name.path}")) catch e {
+      if e.reason is :missing { none } else { panic("{e}") }
+    }
+  })
+}
+
+// What becomes of a page after Hindi has translated it.
+type Fate = current | outdated | dropped
+
+test "wherever a Hindi page is published, so are the pictures that Hindi added to it" (
+  pages: [(Fate, Pictures, Bool); 3],
+  marathi_has: Pictures,
+) with scenarios {
+  set_time_limit(180s)
+  var sample = Sample.new([[], [], []])
+  for name in Name.all { sample.apply(:remove(:mr, name)) }
+  for picture in marathi_has { sample.apply(:save(:mr, picture.file, Work {})) }
+  for picture in Picture.all { sample.apply(:remove(:en, picture.file)) }
+  for at, (fate, pictures, has_figure) in pages {
+    sample.apply(:save(:hi, Name.all[at], Work { pictures, has_figure }))
+    match fate {
+      :current => {}
+      :outdated => sample.apply(:revise(Name.all[at]))
+      :dropped => sample.apply(:remove(:en, Name.all[at]))
+    }
+  }
+
+  scenarios.run(main, autostart: false, () => {
+    for path, contents in portal_files(sample) { put(path, contents) }
+    _ = run_command("portal site")
+    for reader in Code.all {
+      served = Map.of(Name.all, name => (name, served_to(reader, name)))
+      expect not sample.has_whole_source()
+        or sample.names_in(:en).all(name => served[name] is not none)
+      for page in sample.names_in(:hi)
+          .filter(name => served[name] == contents_of(sample, :hi, name)) {
+        for picture in sample.shown(:hi, page) {
+          if sample.in_any_figure(:hi, picture) {
+            expect served[picture] == contents_of(sample, :hi, picture)
+          } else {
+            expect served[picture] is not none or picture.has_revision  // It may be withdrawn.
+          }
+        }
+      }
+    }
+
+    check_run(sample)
   })
 }

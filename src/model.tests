@@ -73,12 +73,28 @@ pub fn Sample.names_in(self, code: Code) -> List<Name> {
   Name.all.filter(name => @files.has((code, name)))
 }
 
-// The page's captioned pictures. Those that the source captions count even outside a figure.
-pub fn Sample.captioned(self, code: Code, page: Name) -> List<Name> {
+pub fn Sample.shown(self, code: Code, page: Name) -> List<Name> {
   work = @files.get((code, page)) else return []
-  shown = if page.is_page { work.pictures.map(picture => picture.file) } else { [] }
-  if work.has_figure { return shown }
-  if code is :en { [] } else { shown.filter(name => @captioned(:en, page).has(name)) }
+  if page.is_page { work.pictures.map(picture => picture.file) } else { [] }
+}
+
+fn Sample.in_figure(self, code: Code, page: Name, picture: Name) -> Bool {
+  @shown(code, page).has(picture) and @files[(code, page)].has_figure
+}
+
+pub fn Sample.in_any_figure(self, code: Code, picture: Name) -> Bool {
+  Name.all.any(page => @in_figure(code, page, picture))
+}
+
+// The page's captioned pictures. One outside a figure counts if the source's page captions it, or
+// if the language added it and any of its pages does.
+pub fn Sample.captioned(self, code: Code, page: Name) -> List<Name> {
+  @shown(code, page).filter(picture => {
+    is_added = @files.has((code, picture)) and not @files.has((:en, picture))
+    @in_figure(code, page, picture)
+      or @in_figure(:en, page, picture)
+      or (is_added and @in_any_figure(code, picture))
+  })
 }
 
 // Whether a site can be built at all.

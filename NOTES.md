@@ -12,9 +12,6 @@
 - **What else in a figure has to match its page's language?** Decided: nothing else. An embedded
   page, subtitles in a `<track>`, a background, an image button, an SVG `<use>` and the files that a
   picture itself loads all stand alone. Tying them in would let one shared icon hold back every page.
-- **May a current page use a picture that only an outdated or dropped page captions?** Decided: no,
-  since the picture may be outdated too. If the current page shows it outside a figure, and no other
-  language supplies it, readers see a broken picture, and the report doesn't say so.
 - **Is a blank revision in the source a mistake?** Decided: only for a page. A form with one is
   treated like a logo, so any translation of it is published. The alternative is to stop the run.
 - **Is an outdated translation better than a current page in another language?** Decided: never.
@@ -43,6 +40,8 @@
   report says so. The exception is a picture that a published page captions.
 - A picture that the source's page captions stays captioned where the translated page shows it
   outside a figure.
+- If a language has a picture that the source lacks, and any of its pages captions it, even an
+  outdated or dropped one, it counts as captioned by each of that language's pages that shows it.
 - Pictures are found in img, image, source, video, embed, object and iframe elements, including
   data-src and data-srcset. An iframe's has to be an SVG, PNG, JPEG, GIF, WebP, AVIF or PDF file.
   Those in styles, in scripts or on other sites aren't captioned, and nor is an embedded page.

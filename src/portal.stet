@@ -57,7 +57,7 @@ fn Portal.read_edition(edit self, language: Str) {
   proved require is_name(language)
 
   // Revisions come first, so that a page which is replaced meanwhile can't pass for a newer one.
-  var edition = Edition.new(@read_revisions(language))
+  var edition = Edition.new(@read_revisions(language)), files = Map<Text, Pictures>()
   top = "content/{language}"
   entries = if @folder.exists(top) { @folder.walk(top, path => is_plain(path)) } else { [] }
   for entry in entries {
@@ -66,10 +66,12 @@ fn Portal.read_edition(edit self, language: Str) {
       @ignored.push(path)
     } else if entry.stat.kind is :file {
       @stats[path] = entry.stat
-      edition.add(entry.name, @read_captioned(language, entry.name))
+      files[entry.name] = @read_pictures(language, entry.name)
     }
   }
 
+  if language != @languages.source { extend_captions(edit files, @source()) }
+  for path, shown in files { edition.add(path, shown.captioned.keys()) }
   @editions[language] = edition
 }
 
@@ -81,13 +83,24 @@ fn Portal.read_revisions(self, language: Str) -> Revisions {
   }
 }
 
-// A picture that the source's page captions stays captioned if a translator drops its <figure>.
-fn Portal.read_captioned(self, language: Str, path: Str) -> List<Text> {
-  if not is_page(path) { return [] }
-  Pictures { captioned, uncaptioned } =
-    pictures.shown_by(language, path, @folder.read(content_path(language, path)))
-  if language == @languages.source { return captioned.keys() }
-  captioned.union(uncaptioned.intersection(Set.of(@source().pictures_of(path)))).keys()
+fn Portal.read_pictures(self, language: Str, path: Str) -> Pictures {
+  if not is_page(path) { return Pictures {} }
+  pictures.shown_by(language, path, @folder.read(content_path(language, path)))
+}
+
+// Takes all of a translation's files. A picture that one shows outside a figure is captioned too if
+// the source's page captions it, or if the translation added it and any of its pages captions it.
+// Such a picture goes only where a page takes it, and the source has none to put in its place.
+fn extend_captions(edit files: Map<Text, Pictures>, source: Edition) {
+  var added = Set<Text>()
+  for _, shown in files {
+    added.add_all(shown.captioned.filter(path => files.has(path) and not source.files.has(path)))
+  }
+
+  for path, edit shown in files {
+    shown.captioned.add_all(shown.uncaptioned.intersection(Set.of(source.pictures_of(path))))
+    shown.captioned.add_all(shown.uncaptioned.intersection(added))
+  }
 }
 
 // The source is every language's last resort, so it has to be whole.

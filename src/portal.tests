@@ -46,6 +46,14 @@ test "a picture stays captioned if the translator drops its figure" {
   expect loaded().editions["hi"].pictures_of("tax/pan.html") == ["tax/map.png"]
 }
 
+test "another page's figure captions only a picture that the language has and the source lacks" {
+  images = "<img src=own.png><img src=lost.png><img src=tax/map.png>"
+  put("content/hi/a.html", "{images}<img src=plain.png>")
+  put("content/hi/b.html", "<figure>{images}</figure>")
+  for picture in ["own.png", "plain.png", "tax/map.png"] { put("content/hi/{picture}", "") }
+  expect loaded().editions["hi"].pictures_of("a.html") == ["own.png"]
+}
+
 test "links and hidden names aren't translations" {
   put("content/hi/.git/config", "")
   file_details.make_symlink("../en/tax", "portal/content/hi/tax")

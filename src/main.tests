@@ -751,3 +751,40 @@ test "wherever a Hindi page is published, so are the pictures that Hindi added t
     check_run(sample)
   })
 }
+
+// Hindi's form was made from the source's of 2019.
+fn with_old_form(scene: fn()) {
+  with_languages(`{"hi": []}`, () => {
+    put("content/en/a.html", "en")
+    put("content/en/form.pdf", "new")
+    put("content/en/logo.png", "en")
+    put("content/hi/a.html", "hi")
+    put("content/hi/form.pdf", "old")
+    put_revisions("hi", ["a.html,1", "form.pdf,2019"])
+    scene()
+  })
+}
+
+test "a source file with a blank revision stops the run" with scenarios {
+  with_old_form(() => {
+    put_revisions("en", ["a.html,1", "form.pdf,2027"])
+    build_site()
+    before = listing("site")
+    put_revisions("en", ["a.html,1", "form.pdf,"])
+    expect run_command("portal site") == CommandResult {
+      exit_code: 1,
+      stderr: "fill-translations: revisions/en.csv: form.pdf has no revision\n",
+    }
+
+    expect listing("site") == before
+  })
+}
+
+test "a blank row is passed over if its file has another, or isn't there" with scenarios {
+  with_old_form(() => {
+    put_revisions("en", ["a.html,1", "form.pdf,", "form.pdf,2027", "later.html,", ","])
+    expect run_command("portal site") == CommandResult {
+      stdout: "hi: 1 of 2 translated\n  form.pdf: outdated (from revision 2019, now 2027); using en\n",
+    }
+  })
+}

@@ -105,3 +105,51 @@ test "nor is one that changes while it's being read" {
     io.open_to_write("portal/content/en/tax/map.png").add("more")
   }) fails io.Error { reason: :changed, .. }
 }
+
+// What a row of the source's revisions may name.
+table Listed | path: Str      | is_source_file: Bool {
+  page       | "tax/pan.html" | true
+  picture    | "tax/map.png"  | true
+  form       | "form.pdf"     | true
+  folder     | "tax"          | false
+  hidden     | ".form.pdf"    | false
+  hindi_only | "font.woff2"   | false
+  nothing    | ""             | false
+}
+
+table Blank | cell: Str {
+  empty     | ""
+  spaces    | "  "
+  quoted    | `""`
+}
+
+test "no translation of a listed file passes as current unless its revision is the source's" (
+  blank_rows: List<(Listed, Blank)>,
+  revised: List<Listed>,
+  are_blanks_first: Bool,
+) {
+  files = Listed.all.filter(file => file.is_source_file)
+  for file in files { put("content/hi/{file.path}", "old") }
+  for path in ["en/form.pdf", "en/.form.pdf", "hi/font.woff2"] { put("content/{path}", "") }
+  put("revisions/hi.csv", "path,revision\n{files.map(file => "{file.path},2019\n").join("")}")
+
+  blanks = blank_rows.map(((file, blank)) => " {file.path} ,{blank.cell}\n").join("")
+  labels = files.filter(file => revised.has(file)).map(file => "{file.path},2027\n").join("")
+  put(
+    "revisions/en.csv",
+    "path,revision\n{if are_blanks_first { blanks + labels } else { labels + blanks }}",
+  )
+
+  listed =
+    files.filter(file => file is :page or revised.has(file) or blank_rows.any(row => row.0 == file))
+  unrevised = listed.filter(file => not revised.has(file))
+  expect mistakes().sorted()
+    == unrevised.map(file => "revisions/en.csv: {file.path} has no revision").sorted()
+  if not unrevised.is_empty() { return }
+
+  portal = loaded()
+  for file in files {
+    expect (portal.editions["hi"].flaw_in(file.path, portal.source()) is none)
+      == not listed.has(file)
+  }
+}

@@ -12,8 +12,6 @@
 - **What else in a figure has to match its page's language?** Decided: nothing else. An embedded
   page, subtitles in a `<track>`, a background, an image button, an SVG `<use>` and the files that a
   picture itself loads all stand alone. Tying them in would let one shared icon hold back every page.
-- **Is a blank revision in the source a mistake?** Decided: only for a page. A form with one is
-  treated like a logo, so any translation of it is published. The alternative is to stop the run.
 - **Is an outdated translation better than a current page in another language?** Decided: never.
 - **Must there be exactly twelve languages?** Decided: no. Each language that's listed gets a tree.
 
@@ -31,8 +29,10 @@
 ## Other rules
 - A page is a file that ends in .html or .htm. Other files stand alone, unless a page captions them.
   A page that the source has dropped takes with it only the pictures that the source doesn't have.
-- A file with no revision in the source, such as a logo or a style sheet, is never outdated or
-  reported as lacking. Each tree gets the first one along its order.
+- A file that the source's revisions don't list, such as a logo or a style sheet, is never outdated
+  or reported as lacking. Each tree gets the first one along its order.
+- A blank row in the source's revisions is passed over if another row gives that file a revision, or
+  if it names no file of the source.
 - A translation with no revision, or a blank one, isn't current.
 - A translation may caption pictures that the source doesn't have, and add files such as fonts.
   Languages that borrow from it get those too.
@@ -60,8 +60,9 @@
 - Hidden names, links, pipes and devices in a language's folder aren't published, and the report
   lists them.
 - These stop the run and leave the site as it was: a damaged list, an unknown substitute, a source
-  with no pages, a source page with no revision or a missing captioned picture, a source revision
-  for a file that isn't there, and a name that's a file in one language and a folder in another.
+  with no pages, a source page with no revision or a missing captioned picture, any other source
+  file that's listed only with a blank revision, a source revision for a file that isn't there, and
+  a name that's a file in one language and a folder in another.
 - A run fails if an editor changes a file between its planning and its copying. Run it again. Any
   other change that a run has missed waits for the next one.
 - SITE has to be new, empty or made by this program, and neither folder may be inside the other.

@@ -9,7 +9,7 @@ import ./languages { Language, Languages }
 import ./mistake { Mistake }
 import ./names { is_name, is_plain }
 import ./pictures { Pictures, is_page }
-import ./revisions { Revisions }
+import ./revisions { Listing }
 
 pub type Portal {
   pub readonly languages: Languages,
@@ -17,7 +17,8 @@ pub type Portal {
   // Hidden names, links and anything else that isn't a plain file, by their paths in the portal.
   pub readonly ignored: List<Text> = [],
   folder: io.Folder,
-  stats: Map<Text, io.Stat> = Map(),  // each file as it was first seen, by its path in the portal
+  stats: Map<Text, io.Stat> = Map(),   // each file as it was first seen, by its path in the portal
+  blank_in_source: Set<Text> = Set(),  // the paths that the source lists with a blank revision
 }
   // Each language's code is the name of one folder.
   claim every language, _ in @editions { is_name(language) }
@@ -57,7 +58,10 @@ fn Portal.read_edition(edit self, language: Str) {
   proved require is_name(language)
 
   // Revisions come first, so that a page which is replaced meanwhile can't pass for a newer one.
-  var edition = Edition.new(@read_revisions(language)), files = Map<Text, Pictures>()
+  listing = @read_revisions(language)
+  if language == @languages.source { @blank_in_source = listing.blank }
+
+  var edition = Edition.new(listing.revisions), files = Map<Text, Pictures>()
   top = "content/{language}"
   entries = if @folder.exists(top) { @folder.walk(top, path => is_plain(path)) } else { [] }
   for entry in entries {
@@ -75,9 +79,9 @@ fn Portal.read_edition(edit self, language: Str) {
   @editions[language] = edition
 }
 
-fn Portal.read_revisions(self, language: Str) -> Revisions {
+fn Portal.read_revisions(self, language: Str) -> Listing {
   path = "revisions/{language}.csv"
-  bytes = @folder.read(path) catch io.Error { reason: :missing, .. } { return Revisions() }
+  bytes = @folder.read(path) catch io.Error { reason: :missing, .. } { return Listing {} }
   revisions.parse(bytes) catch Mistake { message } {
     fail Mistakes { messages: ["{path}: {message}"] }
   }
@@ -109,11 +113,14 @@ fn Portal.gaps_in_source(self) -> List<Text> {
   (top, list) = ("content/{@languages.source}", "revisions/{@languages.source}.csv")
   var gaps = List<Text>()
   if source.captioned.is_empty() { gaps.push("{top}: the source has no pages") }
-  for page, captioned in source.captioned {
-    if not source.revisions.has(page) { gaps.push("{list}: {page} has no revision") }
-    for picture in captioned {
+  for path in source.files {
+    if (is_page(path) or @blank_in_source.has(path)) and not source.revisions.has(path) {
+      gaps.push("{list}: {path} has no revision")
+    }
+
+    for picture in source.pictures_of(path) {
       if not source.files.has(picture) {
-        gaps.push("{top}/{page}: its picture {picture} is missing")
+        gaps.push("{top}/{path}: its picture {picture} is missing")
       }
     }
   }

@@ -6,27 +6,35 @@ import ./mistake { Mistake }
 // Each file's revision, by its path. A revision is any label, and is only compared for equality.
 pub type Revisions = Map<Text, Text>
 
+// What a revisions file says. `blank` has the path in each row that gives no revision.
+pub data Listing { revisions: Revisions = Revisions(), blank: Set<Text> = Set() }
+
 data Row { path: Text, revision: Text }
 
 Row is csv.Csv
 
-pub fn parse(bytes: [u8]) -> Revisions {
+pub fn parse(bytes: [u8]) -> Listing {
   text = bytes.utf8() else fail Mistake { message: "it isn't UTF-8" }
   rows = csv.decode<Row>(text, ',') catch e { fail Mistake { message: "{e}" } }
-  var revisions = Revisions()
+  var listing = Listing {}
   for row in rows {
     (path, revision) = (row.path.trim(), row.revision.trim())
-    if revision.is_empty() { continue }  // The translation isn't ready yet.
-    if revisions.has(path) { fail Mistake { message: "{path} has two revisions" } }
-    revisions[path] = revision
+    if revision.is_empty() {
+      listing.blank.add(path)
+      continue
+    }
+
+    if listing.revisions.has(path) { fail Mistake { message: "{path} has two revisions" } }
+    listing.revisions[path] = revision
   }
 
-  revisions
+  listing
 }
 
 test "a spreadsheet's export is read" {
   export = "\u{feff}path,translator,revision\r\n\"a,b.html\",Asha, 7 \r\n,,\r\nc.html,Ravi,\r\n"
-  expect parse(export) == Map.of_pairs([("a,b.html", "7")])
+  expect parse(export).revisions == Map.of_pairs([("a,b.html", "7")])
+  expect parse(export).blank.keys() == ["", "c.html"]
 }
 
 test "a file can't have two revisions" {

@@ -788,3 +788,25 @@ test "a blank row is passed over if its file has another, or isn't there" with s
     }
   })
 }
+
+// Starts a run, and calls `meanwhile` once the source's part of the draft has been written.
+fn run_with_late_edit(meanwhile: concurrent fn()) -> CommandResult {
+  (outcome, _) = tasks.all(
+    () => run_command("portal site"),
+    () => {
+      while stat_of("site/draft/hi") is none { _ = tasks.sleep(1ms) }
+      meanwhile()
+    },
+  )
+  outcome
+}
+
+test "a run fails if a revision is raised while its draft is being written" with scenarios {
+  with_portal(() => {
+    build_site()
+    before = listing("site")
+    outcome = run_with_late_edit(() => put_revisions("en", ["index.html,3", "tax/pan.html,1"]))
+    expect outcome.exit_code == 3 and outcome.stderr.contains("portal/revisions/en.csv")
+    expect listing("site") == before
+  })
+}

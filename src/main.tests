@@ -810,3 +810,103 @@ test "a run fails if a revision is raised while its draft is being written" with
     expect listing("site") == before
   })
 }
+
+// Ways to change a file. The first keeps its size, and the second its date.
+type Tampering = rewrite | extend | remove
+
+fn tamper_with(path: Str, how: Tampering) {
+  main_host().run_function(() => {
+    {
+      at = system.any_path("portal/{path}")
+      file = io.open_to_write(at)
+      seen = file.stat()
+      match how {
+        :rewrite => file.write_at(0, " ")
+        :extend => {
+          file.add("\n")
+          file_details.set_times(at, seen.modified, seen.modified)
+        }
+        :remove => io.remove(at)
+      }
+    } catch e {
+      panic("{e}")
+    }
+  })
+}
+
+test "whichever file changes or goes during a run, the run fails and names it" with scenarios {
+  set_time_limit(180s)
+  with_portal(() => {
+    put("content/mr/tax/map.png", "mr map")  // It isn't published, and nor is Marathi's page.
+    is_first_run = each(false, true)
+    if not is_first_run { build_site() }
+    before = listing("site/live")
+
+    paths = real_files("portal").keys().map(line => copy line.cut(':').0)
+    path = paths[each(0..12)]
+    expect paths.size == 12
+    how = each(Tampering.all)
+    outcome = run_with_late_edit(() => tamper_with(path, how))
+    expect outcome.exit_code == 3 and outcome.stderr.contains("portal/{path}:")
+    expect listing("site/live") == before and not site_names().has("draft")
+  })
+}
+
+test "a run fails if the portal's whole folder is replaced under it" with scenarios {
+  with_portal(() => {
+    build_site()
+    before = listing("site")
+    outcome = run_with_late_edit(() => replace_portal())
+    expect outcome.exit_code == 3 and outcome.stderr.contains("portal/languages.json:")
+    expect listing("site") == before
+  })
+}
+
+test "new files wait for the next run, and ignored ones may change" with scenarios {
+  with_portal(() => {
+    put("content/hi/.notes", "")
+    first = run_command("portal wanted")
+    outcome = run_with_late_edit(() => {
+      put("content/hi/.notes", "changed")
+      put("content/en/new.html", "en new")
+      put("content/ta/index.html", "ta home")
+      put_revisions("ta", ["index.html,2"])
+    })
+
+    expect outcome == first and outcome.exit_code == 0
+    expect listing("site/live") == listing("wanted/live")
+  })
+}
+
+test "whenever a list changes before the draft is whole, the run uses it or fails" with scenarios {
+  set_time_limit(180s)
+  with_languages(`{"hi": []}`, () => {
+    for language in ["en", "hi"] {
+      put("content/{language}/a.html", language)
+      put_revisions(language, ["a.html,1"])
+    }
+
+    (path, contents) = each(
+      ("languages.json", `{"source": "en", "substitutes": {}}`),
+      ("revisions/en.csv", "path,revision\na.html,2\n"),
+    )
+    operation = each(1..=130)
+    (outcome, was_whole) = sim.pause_at_file_operation(
+      operation,
+      1m,
+      () => run_command("portal site"),
+      _ => {
+        put(path, contents)
+        ["draft", "live"].any(top => read_file("site/{top}/hi/a.html") == "hi")
+      },
+    )
+
+    if operation == 130 { expect was_whole != false }  // So no earlier operation was left out.
+    if outcome.exit_code == 0 {
+      expect was_whole != false or read_file("site/live/hi/a.html") is none
+    } else {
+      expect outcome.exit_code == 3 and outcome.stderr.contains("portal/{path}:")
+      expect site_names() == [".fill-translations"]
+    }
+  })
+}

@@ -43,6 +43,13 @@ pub fn Portal.source(self) -> read Edition { @editions[@languages.source] }
 
 pub spec fn Portal.is_in(self, folder: io.Folder) -> Bool { @folder == folder }
 
+// Each file has been looked up again, and was as it had first been seen.
+pub spec fn Portal.was_found_unchanged(self) -> Bool {
+  every path, seen in @stats {
+    any io.Folder.stat(_, at) returned found { at == path and found == seen }
+  }
+}
+
 // Passes one of a language's files to `use`, a piece at a time. It fails if the file has changed
 // since the portal was loaded, as a page might now be half written or have other pictures.
 pub fn Portal.read_with<E>(self, language: Str, path: Str, use: fn([u8]) fails E | io.Error) {

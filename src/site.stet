@@ -67,6 +67,11 @@ spec fn is_draft_finished() -> Bool {
     and after Site.write_draft(_, _, _) returned _ { io.Folder.remove_tree never called }
 }
 
+// Since the draft was synced, the portal's files have all been found unchanged.
+spec fn is_draft_current(supplied: Portal) -> Bool {
+  after io.Folder.sync_tree(_, _) returned _ { supplied.was_found_unchanged() }
+}
+
 spec fn has_plain_names(trees: Map<Language, Tree>) -> Bool {
   every language, tree in trees {
     is_name(language) and every path, _ in tree.origins { leads_down(path) }
@@ -200,6 +205,10 @@ pub fn Site.publish(self, trees: Map<Language, Tree>, supplied: Portal) {
       and durable
       and is_draft_finished()
   }
+
+  // No draft goes live if a file that it was planned from had changed by the time it was finished.
+  claim before io.Folder.swap(_, _, _, _) { is_draft_current(supplied) }
+  claim before io.Folder.rename_new(_, _, _, _, _) { is_draft_current(supplied) }
 
   // It moves them once, and doesn't report success without that.
   claim io.Folder.swap.calls.size + io.Folder.rename_new.calls.size <= 1

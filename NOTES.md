@@ -25,6 +25,7 @@
    language's list that is.
 6. Updating one language never writes through a link into another, or into the editors' folders.
 7. A run that fails or is cut off leaves the old site or the new one, never a mixture.
+8. A run that fails before going live leaves the site as it was.
 
 ## Other rules
 - A page is a file that ends in .html or .htm. Other files stand alone, unless a page captions them.
@@ -63,8 +64,11 @@
   with no pages, a source page with no revision or a missing captioned picture, any other source
   file that's listed only with a blank revision, a source revision for a file that isn't there, and
   a name that's a file in one language and a folder in another.
-- A run fails if an editor changes a file between its planning and its copying. Run it again. Any
-  other change that a run has missed waits for the next one.
+- Just before going live, a run fails if languages.json, a listed language's revisions or any file
+  in its folder that isn't ignored has changed or gone since the run first saw it, published or not.
+  It exits with 3 and names the first such file. Run it again. New files wait for the next run.
+- A file has changed if its size or date has, or if another file has taken its name, as when the
+  portal's whole folder is replaced.
 - SITE has to be new, empty or made by this program, and neither folder may be inside the other.
 - A second run on the same site waits for the first, and then reads the portal that's there. It
   fails if SITE was moved meanwhile.

@@ -1,5 +1,5 @@
 // The command. It exits with 1 for a mistake in the portal, 2 for a wrong command line, and 3 if
-// a file can't be read or written.
+// a file can't be read or written, or changes during the run.
 import cli
 import io
 import system
@@ -23,12 +23,8 @@ data Overlap {}
 // All that the program changes, it changes by opening the site and publishing to it.
 claim never uses files except [files.read, site.open, site.Site.publish]
 
-// The portal that it reads is the folder that had that name once the run had the site's lock.
-claim before portal.load(folder) {
-  site.open returned _ and after site.open(_) returned _ {
-    any io.Folder.open_to_read(_) returned opened { opened == folder }
-  }
-}
+// It opens and reads the portal only once it has the site's lock.
+claim before portal.load(_) { site.open returned _ }
 
 // It doesn't give up the lock and take it again, which would let a newer run publish in between.
 claim before site.Site.publish(_, _, _) { site.open.calls.size == 1 }
@@ -52,7 +48,7 @@ fn build(portal_path: Path, site_path: Path) -> Text {
   // The lock comes before the reading, so that a run which had to wait can't publish older work.
   // Even the portal's folder may have been replaced during the wait.
   output = site.open(site_path)
-  supplied = portal.load(io.Folder.open_to_read(portal_path))
+  supplied = portal.load(portal_path)
   trees = plan.trees_for(supplied.languages, supplied.editions)
   output.publish(trees, supplied)
   whole_report(supplied, trees)

@@ -387,7 +387,7 @@ fn check_run(sample: Sample) {
 
 // The editors make some changes, and the program is run. It may be killed at a file operation.
 data Round { changes: List<Change>, killed_at: Operation? }
-type Operation = Int where 1 <= it <= 800  // A whole run takes about 700.
+type Operation = Int where 1 <= it <= 900  // A whole run takes about 800.
 type Rounds = List<Round> where it.size <= 4
 
 test "run after run, the site on the disk matches a plain model" (
@@ -477,7 +477,7 @@ test "a page that's saved during a run is never published without its new pictur
     before = listing("site/live")
 
     // Hindi has no map, so its new page would be shown with the English one.
-    operation = each(1..=200)
+    operation = each(1..=270)
     (outcome, save) = sim.pause_at_file_operation(
       operation,
       1m,
@@ -485,9 +485,9 @@ test "a page that's saved during a run is never published without its new pictur
       _ => put("content/hi/index.html", "hi home {figure}"),
     )
 
-    if operation == 200 { expect save is none }  // So no operation was left out.
+    if operation == 270 { expect save is none }  // So no operation was left out.
 
-    // The save came before the page was read, between that and its copying, or after both.
+    // The save came before the page was seen, between that and the last check, or after both.
     found = listing("site/live")
     if found == before {
       expect outcome.exit_code == 0
@@ -560,7 +560,7 @@ test "whenever SITE is moved, a run builds only in a folder that it has checked"
     before = listing("site")
     update_portal()
 
-    operation = each(1..=60)
+    operation = each(1..=90)
     (outcome, had_draft) = sim.pause_at_file_operation(
       operation,
       1m,
@@ -572,7 +572,7 @@ test "whenever SITE is moved, a run builds only in a folder that it has checked"
     )
 
     // So no operation before the building was left out.
-    if operation == 60 {
+    if operation == 90 {
       expect had_draft == if is_ours { true } else { none }
     }
 

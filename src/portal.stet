@@ -16,6 +16,7 @@ pub type Portal {
   pub readonly editions: Map<Language, Edition> = Map(),
   // Hidden names, links and anything else that isn't a plain file, by their paths in the portal.
   pub readonly ignored: List<Text> = [],
+  location: Path,
   folder: io.Folder,
   stats: Map<Text, io.Stat> = Map(),   // each file as it was first seen, by its path in the portal
   blank_in_source: Set<Text> = Set(),  // the paths that the source lists with a blank revision
@@ -26,12 +27,21 @@ pub type Portal {
 // Everything that's wrong with a portal, so that the editors can mend it all at once.
 pub data Mistakes { messages: List<Text> }
 
-pub fn load(take folder: io.Folder) -> Portal {
-  listed = languages.parse(folder.read("languages.json")) catch Mistake { message } {
+pub fn load(take location: Path) -> Portal {
+  // It reads the folder that has that name now.
+  claim if succeeds {
+    any io.Folder.open_to_read(_) returned opened { result.is_in(opened) }
+  }
+
+  folder = io.Folder.open_to_read(location)
+  var stats = Map<Text, io.Stat>()
+  listed = languages.parse(
+    read_list(folder, "languages.json", edit stats)
+  ) catch Mistake { message } {
     fail Mistakes { messages: ["languages.json: {message}"] }
   }
 
-  var portal = Portal { languages: listed, folder }
+  var portal = Portal { languages: listed, location, folder, stats }
   for language in portal.languages.all() { portal.read_edition(language) }
 
   messages = portal.gaps_in_source() + portal.name_clashes()
@@ -50,6 +60,18 @@ pub spec fn Portal.was_found_unchanged(self) -> Bool {
   }
 }
 
+// Fails if a file has changed or gone since it was first seen. The portal's folder is opened again,
+// as another may have taken its place.
+pub fn Portal.check_unchanged(self) {
+  claim if succeeds { @was_found_unchanged() }
+
+  folder = io.Folder.open_to_read(@location)
+  for path, seen in @stats {
+    found = folder.stat(path) else fail folder.error(path, :missing)
+    if found != seen { fail folder.error(path, :changed) }
+  }
+}
+
 // Passes one of a language's files to `use`, a piece at a time. It fails if the file has changed
 // since the portal was loaded, as a page might now be half written or have other pictures.
 pub fn Portal.read_with<E>(self, language: Str, path: Str, use: fn([u8]) fails E | io.Error) {
@@ -59,6 +81,13 @@ pub fn Portal.read_with<E>(self, language: Str, path: Str, use: fn([u8]) fails E
 }
 
 fn content_path(language: Str, path: Str) -> Text { "content/{language}/{path}" }
+
+// The size and date are noted before the reading, so that any later change shows.
+fn read_list(folder: io.Folder, path: Str, edit stats: Map<Text, io.Stat>) -> List<u8> {
+  file = folder.open(path)
+  stats[path] = file.stat()
+  file.read_all()
+}
 
 // The source has to be read before the others. A language that has no folder has no files yet.
 fn Portal.read_edition(edit self, language: Str) {
@@ -86,9 +115,12 @@ fn Portal.read_edition(edit self, language: Str) {
   @editions[language] = edition
 }
 
-fn Portal.read_revisions(self, language: Str) -> Listing {
+fn Portal.read_revisions(edit self, language: Str) -> Listing {
   path = "revisions/{language}.csv"
-  bytes = @folder.read(path) catch io.Error { reason: :missing, .. } { return Listing {} }
+  bytes = read_list(@folder, path, edit @stats) catch io.Error { reason: :missing, .. } {
+    return Listing {}
+  }
+
   revisions.parse(bytes) catch Mistake { message } {
     fail Mistakes { messages: ["{path}: {message}"] }
   }

@@ -16,7 +16,7 @@ with Fs, Disk, FileInfo, FileControl = disk_with_source()
 
 fn put(path: Str, contents: Str) { Fs.write_file("portal/{path}", contents) }
 
-fn loaded() -> Portal { load(io.Folder.open_to_read("portal")) }
+fn loaded() -> Portal { load("portal") }
 
 fn mistakes() -> List<Text> {
   _ = loaded() catch Mistakes { messages } { return messages }

@@ -235,7 +235,10 @@ pub fn Site.publish(self, trees: Map<Language, Tree>, supplied: Portal) {
   @folder.sync()
   @folder.remove_tree(draft)
 
-  @write_draft(trees, supplied) catch failure {
+  {
+    @write_draft(trees, supplied)
+    supplied.check_unchanged()
+  } catch failure {
     @folder.remove_tree(draft) catch _ {}  // The next run tries again.
     fail failure
   }

@@ -910,3 +910,45 @@ test "whenever a list changes before the draft is whole, the run uses it or fail
     }
   })
 }
+
+test "backups and unlisted languages are reported, and not published" with scenarios {
+  with_languages(`{"hi": ["mr"], "mr": ["hi"], "ta": []}`, () => {
+    for language in ["en", "hi", "Ta"] {
+      put("content/{language}/a.html", language)
+      put_revisions(language, ["a.html,2"])
+    }
+
+    for path in ["en/a.html.orig", "hi/a.html~", "mr/old.bak/a.html"] {
+      put("content/{path}", "old")
+    }
+
+    for path in ["hi/bakery.png", "kok/a.html", ".git/HEAD", "notes.txt"] {
+      put("content/{path}", "x")
+    }
+
+    expect run_command("portal site") == CommandResult {
+      stdout: """
+        hi: 1 of 1 translated
+        mr: 0 of 1 translated
+          a.html: missing; using hi
+        ta: 0 of 1 translated
+          a.html: missing; using en
+        ignored: content/en/a.html.orig (a backup)
+        ignored: content/hi/a.html~ (a backup)
+        ignored: content/mr/old.bak (a backup)
+        ignored: content/Ta (not a listed language)
+        ignored: content/kok (not a listed language)
+
+        """,
+    }
+
+    expect listing("site/live") == [
+      "en/a.html: en",
+      "hi/a.html: hi",
+      "hi/bakery.png: x",
+      "mr/a.html -> ../hi/a.html",
+      "mr/bakery.png -> ../hi/bakery.png",
+      "ta/a.html -> ../en/a.html",
+    ]
+  })
+}

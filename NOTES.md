@@ -56,10 +56,12 @@
   it's first listed.
 - A language with no folder or no revisions file has no current pages yet. One that can't be read
   stops the run, and so does a link in its place.
-- A folder for a language that isn't listed is passed over, and the report doesn't mention it.
-- A backup such as index.html~ is published like any other added file.
-- Hidden names, links, pipes and devices in a language's folder aren't published, and the report
-  lists them.
+- Hidden names, backups, links, pipes and devices in a language's folder aren't read or published,
+  and the report lists them. A backup is a file or folder whose name ends in exactly ~, .bak or
+  .orig. One that's hidden too is listed as hidden.
+- The report ends with each folder directly in content/ that's neither hidden nor a listed language,
+  in the byte order of their names. Nothing in it is read. A file or a link there isn't mentioned.
+- Nothing that's ignored changes the exit code.
 - These stop the run and leave the site as it was: a damaged list, an unknown substitute, a source
   with no pages, a source page with no revision or a missing captioned picture, any other source
   file that's listed only with a blank revision, a source revision for a file that isn't there, and

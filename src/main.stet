@@ -61,7 +61,7 @@ fn whole_report(supplied: Portal, trees: Map<Language, Tree>) -> Text {
     lines.append(report.describe(language, trees[language], edition, supplied.source()))
   }
 
-  lines.append(supplied.ignored.map(path => "ignored: {path} (hidden, or not a plain file)"))
+  lines.append(supplied.ignored.map((path, why) => "ignored: {path} ({why.reason})"))
   report.to_text(lines)
 }
 

@@ -15,6 +15,11 @@ pub fn is_plain(path: Str) -> Bool {
   path.split('/').all(name => not name.is_empty() and not name.starts_with("."))
 }
 
+// Whether the path's last name is one that editors' tools give to an old copy.
+pub fn is_backup(path: Str) -> Bool {
+  path.ends_with("~") or path.ends_with(".bak") or path.ends_with(".orig")
+}
+
 pub proof fn parent_leads_down(path: [u8]) {
   require leads_down(path)
   claim leads_down(path.cut_last('/').0)

@@ -4,18 +4,18 @@
 //     content/hi/…        a language's pages and other files
 //     revisions/hi.csv    the source revision behind each of them
 import io
+import system
 import ./edition { Edition }
 import ./languages { Language, Languages }
 import ./mistake { Mistake }
-import ./names { is_name, is_plain }
+import ./names { is_backup, is_name, is_plain }
 import ./pictures { Pictures, is_page }
 import ./revisions { Listing }
 
 pub type Portal {
   pub readonly languages: Languages,
   pub readonly editions: Map<Language, Edition> = Map(),
-  // Hidden names, links and anything else that isn't a plain file, by their paths in the portal.
-  pub readonly ignored: List<Text> = [],
+  pub readonly ignored: Map<Text, Ignored> = Map(),  // by their paths in the portal
   location: Path,
   folder: io.Folder,
   stats: Map<Text, io.Stat> = Map(),   // each file as it was first seen, by its path in the portal
@@ -23,6 +23,13 @@ pub type Portal {
 }
   // Each language's code is the name of one folder.
   claim every language, _ in @editions { is_name(language) }
+
+// Why something in content/ is neither read nor published.
+pub table Ignored | reason: Str {
+  not_plain       | "hidden, or not a plain file"
+  backup          | "a backup"
+  unlisted        | "not a listed language"
+}
 
 // Everything that's wrong with a portal, so that the editors can mend it all at once.
 pub data Mistakes { messages: List<Text> }
@@ -46,6 +53,8 @@ pub fn load(take location: Path) -> Portal {
 
   messages = portal.gaps_in_source() + portal.name_clashes()
   if not messages.is_empty() { fail Mistakes { messages } }
+
+  for name in portal.unlisted_folders() { portal.ignored["content/{name}"] = :unlisted }
   portal
 }
 
@@ -99,11 +108,18 @@ fn Portal.read_edition(edit self, language: Str) {
 
   var edition = Edition.new(listing.revisions), files = Map<Text, Pictures>()
   top = "content/{language}"
-  entries = if @folder.exists(top) { @folder.walk(top, path => is_plain(path)) } else { [] }
+  entries = if @folder.exists(top) {
+    @folder.walk(top, path => is_plain(path) and not is_backup(path))
+  } else {
+    []
+  }
+
   for entry in entries {
     path = content_path(language, entry.name)
-    if not is_plain(entry.name) or entry.stat.kind is not :file | :folder {
-      @ignored.push(path)
+    if is_plain(entry.name) and is_backup(entry.name) {
+      @ignored[path] = :backup
+    } else if not is_plain(entry.name) or entry.stat.kind is not :file | :folder {
+      @ignored[path] = :not_plain
     } else if entry.stat.kind is :file {
       @stats[path] = entry.stat
       files[entry.name] = @read_pictures(language, entry.name)
@@ -144,6 +160,16 @@ fn extend_captions(edit files: Map<Text, Pictures>, source: Edition) {
     shown.captioned.add_all(shown.uncaptioned.intersection(Set.of(source.pictures_of(path))))
     shown.captioned.add_all(shown.uncaptioned.intersection(added))
   }
+}
+
+// Returns the folders in content/ that are neither hidden nor a language's, in byte order.
+fn Portal.unlisted_folders(self) -> List<Text> {
+  @folder.list("content")
+    .filter(
+      entry => entry.stat.kind is :folder and is_plain(entry.name) and not @editions.has(entry.name)
+    )
+    .map(entry => copy entry.name)
+    .sorted_by(name => system.raw_name_bytes(name))
 }
 
 // The source is every language's last resort, so it has to be whole.

@@ -59,7 +59,23 @@ test "links and hidden names aren't translations" {
   file_details.make_symlink("../en/tax", "portal/content/hi/tax")
   portal = loaded()
   expect portal.editions["hi"].files.is_empty()
-  expect portal.ignored == ["content/hi/.git", "content/hi/tax"]
+  expect portal.ignored.keys() == ["content/hi/.git", "content/hi/tax"]
+}
+
+test "a backup is no file of its language, for a figure or for the revisions" {
+  put("content/en/tax/pan.html", "<figure><img src=map.png.bak></figure>")
+  for path in ["tax/map.png.bak", "form.pdf~", "form.pdf.orig"] { put("content/en/{path}", "") }
+  put("revisions/en.csv", "path,revision\ntax/pan.html,2\nform.pdf~,1\nform.pdf.orig,\n")
+  expect mistakes() == [
+    "content/en/tax/pan.html: its picture tax/map.png.bak is missing",
+    "revisions/en.csv: form.pdf~ isn't a file in content/en",
+  ]
+}
+
+test "a link is a backup if it's named as one, and never an unlisted language" {
+  file_details.make_symlink("tax", "portal/content/en/tax.bak")
+  file_details.make_symlink("en", "portal/content/english")
+  expect loaded().ignored.map((path, why) => (copy path, why)) == [("content/en/tax.bak", :backup)]
 }
 
 test "every gap in the source is reported" {

@@ -1,6 +1,6 @@
 #!/usr/bin/env python3
-# Runs the built program on a large portal, kills it partway, and runs two copies at once. After
-# each, the site on the real disk is checked against what the portal should give.
+# Runs the built program on a large portal, edits that during a run, kills a run partway, and runs
+# two at once. After each, the site on the real disk is checked against what the portal should give.
 import json
 import os
 import random
@@ -68,8 +68,13 @@ def check(expected, revision):
             assert not os.path.islink(f"site/live/{origin}/{path}"), at
 
 
-def start():
-    return subprocess.Popen(COMMAND, stdout=subprocess.DEVNULL)
+def start(stderr=None):
+    return subprocess.Popen(COMMAND, stdout=subprocess.DEVNULL, stderr=stderr, text=True)
+
+
+def wait_for(path, run):
+    while run.poll() is None and not os.path.exists(path):
+        time.sleep(0.001)
 
 
 write("portal/languages.json", json.dumps({"source": "en", "substitutes": SUBSTITUTES}))
@@ -78,9 +83,15 @@ assert start().wait() == 0
 check(first, 1)
 
 second = supply(2)
+run = start(stderr=subprocess.PIPE)
+wait_for("site/draft", run)
+with open("portal/revisions/en.csv", "a") as revisions:
+    revisions.write("\n")
+assert "portal/revisions/en.csv" in run.communicate()[1] and run.returncode == 3
+check(first, 1)
+
 run = start()
-while run.poll() is None and not os.path.exists("site/draft/hi"):
-    time.sleep(0.001)
+wait_for("site/draft/hi", run)
 run.kill()
 run.wait()
 with open("site/live/en/img/0.png") as marker:

@@ -9,6 +9,9 @@
   can't come from different languages. Decided: a translation of one waits until the other is
   translated too, and the report says so. With one emblem in a `<figure>` on every page, a single
   outdated page holds back its whole language.
+- **What if a Hindi page shows /en/map.png?** Decided: it isn't tied to English's file. In a figure
+  it's a missing picture, so the page is borrowed. But if Hindi has its own en/map.png, or the
+  address is outside a figure, the page is published, and a browser shows the English picture.
 - **What else in a figure has to match its page's language?** Decided: nothing else. An embedded
   page, subtitles in a `<track>`, a background, an image button, an SVG `<use>` and the files that a
   picture itself loads all stand alone. Tying them in would let one shared icon hold back every page.

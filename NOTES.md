@@ -8,7 +8,10 @@
 - **What if two pages caption the same picture?** A tree has one file under that name, so they
   can't come from different languages. Decided: a translation of one waits until the other is
   translated too, and the report says so. With one emblem in a `<figure>` on every page, a single
-  outdated page holds back its whole language.
+  outdated page holds back its whole language. With `--repoint`, no page waits.
+- **Should `--repoint` mend /map.png everywhere?** That address needs each language served as a site
+  of its own, and the option needs `live` served as one. Decided: no. It's changed only where the
+  picture's name holds another language's file, like any other address.
 - **What if a Hindi page shows /en/map.png?** Decided: it isn't tied to English's file. In a figure
   it's a missing picture, so the page is borrowed. But if Hindi has its own en/map.png, or the
   address is outside a figure, the page is published, and a browser shows the English picture.
@@ -20,15 +23,18 @@
 
 ## Rules that must always hold
 1. Every page of the source exists in every language.
-2. A page and its captioned pictures come from the same language, however their addresses are
-   written.
-3. A borrowed link points directly at a real translation, never at another link or at nothing.
+2. A page and the captioned pictures that it shows come from the same language, however their
+   addresses are written, with `--repoint` or without.
+3. A borrowed link points directly at a real translation, never at another link, at a repointed copy
+   or at nothing.
 4. Nobody is shown an outdated translation.
 5. A reader gets their own language if it's ready, and otherwise the first substitute on their
-   language's list that is.
+   language's list that is. With `--repoint`, a shared picture makes no exception to that.
 6. Updating one language never writes through a link into another, or into the editors' folders.
 7. A run that fails or is cut off leaves the old site or the new one, never a mixture.
 8. A run that fails before going live leaves the site as it was.
+9. A repointed page differs from the lender's only in picture addresses, and each of those leads
+   directly to the lender's real file.
 
 ## Other rules
 - A page is a file that ends in .html or .htm. Other files stand alone, unless a page captions them.
@@ -53,8 +59,19 @@
 - An address is followed as a browser would, from any `<base>`, before it's matched to a file. In a
   Hindi page, one that comes to /hi/map.png, ../hi/map.png or /map.png is Hindi's map.png, and
   /en/map.png is Hindi's en/map.png. Any other captioned picture outside the tree counts as missing.
-- A substitute's page is passed over if the tree already has a file under one of its pictures' names.
-- A translation that's waiting for a page with which it shares a picture isn't lent either.
+- Without `--repoint`, a substitute's page is passed over if the tree already has a file under one
+  of its pictures' names, and a translation that's waiting for another page isn't lent either.
+- With `--repoint`, a tree goes through its own language, its substitutes and the source, and takes
+  each ready page that it still lacks. Those pages' captioned pictures, and that language's ready
+  files that are tied to none of its pages, take the names that are free. The source fills the rest.
+- A borrowed page is repointed if the name of one of its captioned pictures holds another language's
+  file, and some address of that picture doesn't go through the lender's folder. Each such address
+  is changed, in a figure or outside one. A page that needs none changed is a link.
+- Only an address's path is replaced, so the spaces around it, its query and its fragment keep their
+  bytes. The new path climbs to the top of `live` from the page or from a `<base>` that comes before
+  it, and escapes all but ASCII letters, digits and `-._~/`.
+- A page in neither UTF-8 nor Windows-1252 is repointed if each of its bytes below 128 is that ASCII
+  character. Otherwise, if it needs repointing, the run exits with 1 and names the first such page.
 - Substitutes that are listed after the source are never used. One that's listed twice counts where
   it's first listed.
 - A language with no folder or no revisions file has no current pages yet. One that can't be read
@@ -77,4 +94,5 @@
 - SITE has to be new, empty or made by this program, and neither folder may be inside the other.
 - A second run on the same site waits for the first, and then reads the portal that's there. It
   fails if SITE was moved meanwhile.
-- A file whose contents haven't changed keeps its date. New files get the umask's permissions.
+- A file whose contents haven't changed keeps its date, and so does a repointed copy. New files get
+  the umask's permissions.

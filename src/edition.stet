@@ -8,6 +8,8 @@ pub type Edition {
   pub readonly revisions: Revisions,
   pub readonly files: Set<Text> = Set(),
   pub readonly captioned: Map<Text, List<Text>> = Map(),  // each page's captioned pictures
+  // Those that a page addresses only through this language's folder, for the pages that have any.
+  pub readonly anchored: Map<Text, List<Text>> = Map(),
 }
   // Only pages have pictures, and no picture is a page.
   claim every page, pictures in @captioned {
@@ -23,12 +25,13 @@ pub type Flaw = missing | no_revision | outdated(has: Text, current: Text)
 pub fn Edition.new(take revisions: Revisions) -> Edition { Edition { revisions } }
 
 // Adds a file. Only a page has pictures, and a page that's embedded in another isn't one of them.
-pub fn Edition.add(edit self, path: Str, captioned: [Text] = []) {
+pub fn Edition.add(edit self, path: Str, captioned: [Text] = [], anchored: [Text] = []) {
   proved require leads_down(path)
 
   @files.add(path)
   if is_page(path) {
     @captioned[path] = captioned.filter(picture => not is_page(picture))
+    if not anchored.is_empty() { @anchored[path] = anchored }
   }
 }
 

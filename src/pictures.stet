@@ -4,7 +4,19 @@ import system
 import extra/mime
 
 // Paths from the top of the language's folder. One that leads out of it begins with "../".
-pub data Pictures { captioned: Set<Text> = Set(), uncaptioned: Set<Text> = Set() }
+pub data Pictures {
+  captioned: Set<Text> = Set(),
+  uncaptioned: Set<Text> = Set(),
+  anchored: Set<Text> = Set(),  // those whose every address is anchored
+}
+
+// One place where a page names a picture.
+pub data Address {
+  picture: Text,
+  is_in_figure: Bool,
+  // It goes through the language's folder, as /hi/m.png does, so it leads there from any tree.
+  is_anchored: Bool,
+}
 
 pub fn is_page(path: Str) -> Bool {
   (_, some(extension)) = path.cut_last('.') else return false
@@ -14,9 +26,27 @@ pub fn is_page(path: Str) -> Bool {
 // Returns the pictures of the language's page at `path`, apart from those on other sites. A picture
 // is captioned if it's inside a <figure>.
 pub fn shown_by(language: Str, path: Str, contents: [u8]) -> Pictures {
-  text = mime.decode_web_page_lossy(contents, "text/html")
+  addresses = addresses_in(language, path, text_of(contents))
+  var found = Pictures {}
+  for address in addresses {
+    edit kind = if address.is_in_figure { found.captioned } else { found.uncaptioned }
+    kind.add(address.picture)
+    if address.is_anchored { found.anchored.add(address.picture) }
+  }
+
+  for address in addresses {
+    if not address.is_anchored { _ = found.anchored.swap_remove(address.picture) }
+  }
+
+  found
+}
+
+pub fn text_of(contents: [u8]) -> Text { mime.decode_web_page_lossy(contents, "text/html") }
+
+// Returns each address of those pictures in the page's text.
+pub fn addresses_in(language: Str, path: Str, text: Str) -> List<Address> {
   page = Place { names: path.split('/').map(name => copy name) }
-  var base: Place? = page, has_base = false, found = Pictures {}
+  var base: Place? = page, has_base = false, found = List<Address>()
   var open_figures = 0, open_templates = 0
   for token in html.tokenizer(text) {
     open_figures = open_after(token, "figure", open_figures)
@@ -30,9 +60,9 @@ pub fn shown_by(language: Str, path: Str, contents: [u8]) -> Pictures {
     for address in picture_addresses(tag) {
       local = local_path(address) else continue
       if local.is_empty() { continue }  // An empty address shows nothing.
-      picture = file_at(resolve(base else continue, local), language)
+      (picture, is_anchored) = file_at(resolve(base else continue, local), language)
       if tag.name == "iframe" and not has_picture_extension(picture) { continue }
-      if open_figures > 0 { found.captioned.add(picture) } else { found.uncaptioned.add(picture) }
+      found.push(Address { picture, is_in_figure: open_figures > 0, is_anchored })
     }
   }
 
@@ -140,15 +170,17 @@ fn resolve(base: Place, path: Str) -> Place {
   place
 }
 
-// Returns the place's path from the top of the language's folder. For Hindi, "/hi/", "../hi/" and
-// "/" all lead there. A slash at the end is kept, since "map.png/" isn't the file map.png.
-fn file_at(place: Place, language: Str) -> Text {
+// Returns the place's path from the top of the language's folder, and whether the place names that
+// folder. For Hindi, "/hi/", "../hi/" and "/" all lead there. A slash at the end is kept, since
+// "map.png/" isn't the file map.png.
+fn file_at(place: Place, language: Str) -> (Text, Bool) {
   names = place.names.filter(name => name != "")
-  path = match names {
-    ["..", folder, ..] if folder == language => names[2..].join("/")
-    [folder, ..] if folder == language and place.is_absolute => names[1..].join("/")
-    else => names.join("/")
+  steps_to_top = match names {
+    ["..", folder, ..] if folder == language => 2
+    [folder, ..] if folder == language and place.is_absolute => 1
+    else => 0
   }
 
-  if path != "" and place.names.last() == "" { "{path}/" } else { path }
+  path = names[steps_to_top..].join("/")
+  (if path != "" and place.names.last() == "" { "{path}/" } else { path }, steps_to_top > 0)
 }

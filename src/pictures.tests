@@ -55,6 +55,13 @@ test "the first base element says where addresses start" {
   expect captioned("<base href='https://a.example/'>{figure}") == []
 }
 
+test "a picture is anchored if all its addresses go through the language's folder" {
+  page = "<img src=/hi/a.png><img src=../../hi/b.png><img src=/c.png><img src=hi/d.png>"
+    + "<img src=../e.png><img src=/hi/e.png><img srcset='/hi/f.png, ../f.png 2x'>"
+    + "<base href=/hi/><img src=g.png>"
+  expect shown_by("hi", "tax/pan.html", page).anchored == Set.of(["a.png", "b.png", "g.png"])
+}
+
 test "a page in UTF-16 is read too" {
   wide = "<figure><img src=map.png>".bytes.flat_map(byte => [byte, 0])
   expect shown_by("hi", "index.html", concat([[0xff, 0xfe], wide])).captioned.keys() == ["map.png"]

@@ -127,7 +127,10 @@ fn Portal.read_edition(edit self, language: Str) {
   }
 
   if language != @languages.source { extend_captions(edit files, @source()) }
-  for path, shown in files { edition.add(path, shown.captioned.keys()) }
+  for path, shown in files {
+    edition.add(path, shown.captioned.keys(), shown.anchored.intersection(shown.captioned).keys())
+  }
+
   @editions[language] = edition
 }
 

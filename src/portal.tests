@@ -46,6 +46,12 @@ test "a picture stays captioned if the translator drops its figure" {
   expect loaded().editions["hi"].pictures_of("tax/pan.html") == ["tax/map.png"]
 }
 
+test "a page's anchored pictures are noted if they're captioned" {
+  put("content/hi/tax/pan.html", "<img src=/hi/tax/map.png><img src=/hi/logo.png>")
+  expect loaded().editions["hi"].anchored["tax/pan.html"] == ["tax/map.png"]
+  expect loaded().source().anchored.is_empty()
+}
+
 test "another page's figure captions only a picture that the language has and the source lacks" {
   images = "<img src=own.png><img src=lost.png><img src=tax/map.png>"
   put("content/hi/a.html", "{images}<img src=plain.png>")

@@ -37,6 +37,11 @@ pub fn Edition.add(edit self, path: Str, captioned: [Text] = [], anchored: [Text
 
 pub fn Edition.pictures_of(self, path: Str) -> [Text] { @captioned.get(path) else [] }
 
+// Whether the page shows this language's own picture in whichever tree it's served.
+pub fn Edition.is_anchored(self, page: Str, picture: Str) -> Bool {
+  @anchored.get(page) is some(pictures) and pictures.has(picture)
+}
+
 // A unit is what has to come from one language: a page with its captioned pictures, or any other
 // file by itself. It's named by the path of its first file.
 pub fn Edition.files_of(self, unit: Str) -> List<Text> {

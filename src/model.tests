@@ -150,3 +150,29 @@ pub fn Sample.tree(self, reader: Code) -> Map<Name, Code> {
 
   tree
 }
+
+// The same with --repoint, in the words of the rule.
+pub fn Sample.repointed_tree(self, reader: Code) -> Map<Name, Code> {
+  var tree = Map<Name, Code>()
+  for lender in [reader] + (@substitutes.get(reader) else []) + [:en] {
+    ready = Name.all.filter(name => @is_ready(lender, name))
+    pages = ready.filter(name => name.is_page and not tree.has(name))
+    pictures = pages.flat_map(page => @captioned(lender, page))
+    for name in pages + pictures + ready.filter(name => not name.is_page) {
+      if not tree.has(name) { tree[name] = lender }
+    }
+
+    if lender is :en { break }
+  }
+
+  for name in @names_in(:en) {
+    if not tree.has(name) { tree[name] = :en }
+  }
+
+  tree
+}
+
+// The page's captioned pictures whose names hold another language's file in this tree.
+pub fn Sample.displaced(self, tree: Map<Name, Code>, page: Name) -> List<Name> {
+  @captioned(tree[page], page).filter(picture => tree[picture] != tree[page])
+}

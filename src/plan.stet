@@ -1,16 +1,19 @@
 // Decides which language each file of each tree comes from.
-part proofs/plan
+part repointed_plan, proofs/plan
 
 import ./choice { Choice, Origins, choose, fits }
 import ./edition { Edition }
 import ./languages { Language, Languages }
 import ./pictures { is_page }
 
-// One language's part of the site. Its own files are copies, and the others are links.
+// One language's part of the site. Its own files and its repointed pages are copies, and the others
+// are links.
 pub data Tree {
   origins: Origins,
   // Units that are ready but can't be used, each with the page that it shares a picture with.
   held_back: Map<Text, Text>,
+  // Borrowed pages, each with the pictures whose addresses have to lead to the lender's folder.
+  repointed: Map<Text, List<Text>> = Map(),
 }
 
 // Each page in the tree has its captioned pictures there too, from its own language.

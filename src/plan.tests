@@ -1,8 +1,8 @@
-import ./model { Change, Code, Pictures, Sample }
+import ./model { Change, Code, Name, Pictures, Sample }
 import ./samples { edition_of }
 
 // Plans for English and these languages, each given as its code, its substitutes and its files.
-fn planned(english: Str, others: [(Str, Str, Str)]) -> Map<Language, Tree> {
+fn planned(english: Str, others: [(Str, Str, Str)], repoint: Bool = false) -> Map<Language, Tree> {
   var languages = Languages { source: "en", substitutes: Map() }
   var editions = Map<Language, Edition>()
   editions["en"] = edition_of(english)
@@ -11,7 +11,7 @@ fn planned(english: Str, others: [(Str, Str, Str)]) -> Map<Language, Tree> {
     editions[language] = edition_of(files)
   }
 
-  trees_for(languages, editions)
+  if repoint { repointed_trees_for(languages, editions) } else { trees_for(languages, editions) }
 }
 
 fn Tree.shown(self) -> Text {
@@ -73,6 +73,51 @@ test "a substitute's page is passed over if its picture's name is taken" {
     ("hi", "", "b.html@1:x.png x.png"),
   ])
   expect trees["mr"].shown() == "mr/a.html en/b.html mr/x.png"
+}
+
+// Lists the repointed pages, each with the pictures that it shows from the lender's folder.
+fn Tree.copies(self) -> Text {
+  @repointed.map((page, pictures) => "{page}:{pictures.join(",")}").sorted().join(" ")
+}
+
+test "with repointing, no page waits for another, and each is lent" {
+  trees = planned(
+    "a.html@1:x.png b.html@1:x.png,y.png x.png y.png",
+    [("mr", "hi", ""), ("hi", "", "a.html@1:x.png x.png")],
+    repoint: true,
+  )
+  tree = trees[each("hi", "mr")]
+  expect tree.shown() == "hi/a.html en/b.html hi/x.png en/y.png"
+  expect tree.copies() == "b.html:x.png" and tree.held_back.is_empty()
+}
+
+test "with repointing, a substitute's page is used though its picture's name is taken" {
+  trees = planned(
+    "a.html@1 b.html@1",
+    [("mr", "hi", "a.html@1:x.png x.png"), ("hi", "", "b.html@1:x.png x.png")],
+    repoint: true,
+  )
+  expect trees["mr"].shown() == "mr/a.html hi/b.html mr/x.png"
+  expect trees["mr"].copies() == "b.html:x.png"
+}
+
+test "with repointing, a substitute's page that isn't needed brings no picture" {
+  trees = planned(
+    "a.html@1 b.html@1:x.png x.png",
+    [("mr", "hi", "a.html@1"), ("hi", "", "a.html@1:x.png x.png")],
+    repoint: true,
+  )
+  expect trees["mr"].shown() == "mr/a.html en/b.html en/x.png" and trees["mr"].copies() == ""
+}
+
+test "an anchored picture needs no repointing" {
+  trees = planned(
+    "a.html@1:/x.png b.html@1:/x.png,y.png x.png y.png",
+    [("hi", "", "x.png y.png")],
+    repoint: true,
+  )
+  expect trees["hi"].shown() == "en/a.html en/b.html hi/x.png hi/y.png"
+  expect trees["hi"].copies() == "b.html:y.png"
 }
 
 // Generated portals are small, so that pages often share a picture and lists often form a loop.
@@ -180,6 +225,21 @@ fn files_in(sample: Sample, code: Code) -> Text {
     .join(" ")
 }
 
+fn planned_for(sample: Sample, repoint: Bool = false) -> Map<Language, Tree> {
+  others = [Code.hi, :mr, :ta]
+  lists = others.map(code => sample.substitutes[code].map(other => other.name).join(" "))
+  files = others.map(code => files_in(sample, code))
+  planned(
+    files_in(sample, :en),
+    [0, 1, 2].map(at => (others[at].name, lists[at][..], files[at][..])),
+    repoint,
+  )
+}
+
+fn origins_of(tree: Map<Name, Code>) -> Origins {
+  Map.of_pairs(tree.map((name, origin) => (copy name.path, copy origin.name)))
+}
+
 test "whatever figures translations have, the choice matches a plain model" (
   figures: [Pictures; 3],
   changes: List<Change>,
@@ -188,16 +248,29 @@ test "whatever figures translations have, the choice matches a plain model" (
   for change in changes {
     sample.apply(change)
     if not sample.has_whole_source() { continue }
-    others = [Code.hi, :mr, :ta]
-    lists = others.map(code => sample.substitutes[code].map(other => other.name).join(" "))
-    files = others.map(code => files_in(sample, code))
-    trees = planned(
-      files_in(sample, :en),
-      [0, 1, 2].map(at => (others[at].name, lists[at][..], files[at][..])),
-    )
+    trees = planned_for(sample)
     for reader in Code.all {
-      expected = sample.tree(reader).map((name, origin) => (copy name.path, copy origin.name))
-      expect trees[reader.name].origins == Map.of_pairs(expected)
+      expect trees[reader.name].origins == origins_of(sample.tree(reader))
+    }
+  }
+}
+
+test "so does the choice with repointing" (figures: [Pictures; 3], changes: List<Change>) {
+  var sample = Sample.new(figures)
+  for change in changes {
+    sample.apply(change)
+    if not sample.has_whole_source() { continue }
+    trees = planned_for(sample, repoint: true)
+    for reader in Code.all {
+      tree = sample.repointed_tree(reader)
+      expect trees[reader.name].origins == origins_of(tree)
+
+      displaced = tree.map((page, _) => {
+        (copy page.path, sample.displaced(tree, page).map(picture => copy picture.path))
+      })
+
+      expect trees[reader.name].repointed
+        == Map.of_pairs(displaced.filter(((_, pictures)) => not pictures.is_empty()))
     }
   }
 }

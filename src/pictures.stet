@@ -16,7 +16,13 @@ pub data Address {
   is_in_figure: Bool,
   // It goes through the language's folder, as /hi/m.png does, so it leads there from any tree.
   is_anchored: Bool,
+  depth: Int,      // how many folders below the top of the site a relative address starts here
+  tag_start: Int,  // where the tokenizer stood in the page's text, before it returned the tag
+  attribute: Text,
+  path: Span,  // what comes before any query or fragment, in the attribute's decoded value
 }
+
+pub data Span { start: Int, end: Int }
 
 pub fn is_page(path: Str) -> Bool {
   (_, some(extension)) = path.cut_last('.') else return false
@@ -47,8 +53,10 @@ pub fn text_of(contents: [u8]) -> Text { mime.decode_web_page_lossy(contents, "t
 pub fn addresses_in(language: Str, path: Str, text: Str) -> List<Address> {
   page = Place { names: path.split('/').map(name => copy name) }
   var base: Place? = page, has_base = false, found = List<Address>()
-  var open_figures = 0, open_templates = 0
-  for token in html.tokenizer(text) {
+  var tokens = html.tokenizer(text), open_figures = 0, open_templates = 0
+  loop {
+    tag_start = tokens.position
+    token = tokens.next() else return found
     open_figures = open_after(token, "figure", open_figures)
     open_templates = open_after(token, "template", open_templates)
     :start(tag) = token else continue
@@ -57,16 +65,26 @@ pub fn addresses_in(language: Str, path: Str, text: Str) -> List<Address> {
       (base, has_base) = (local_path(address).map(local => resolve(page, local)), true)
     }
 
-    for address in picture_addresses(tag) {
-      local = local_path(address) else continue
-      if local.is_empty() { continue }  // An empty address shows nothing.
-      (picture, is_anchored) = file_at(resolve(base else continue, local), language)
-      if tag.name == "iframe" and not has_picture_extension(picture) { continue }
-      found.push(Address { picture, is_in_figure: open_figures > 0, is_anchored })
+    start = base else continue
+    for attribute in picture_attributes(tag.name) {
+      value = tag.get(attribute) else continue
+      for span in address_spans(attribute, value) {
+        local = local_path(value[span.start..span.end]) else continue
+        if local.is_empty() { continue }  // An empty address shows nothing.
+        (picture, is_anchored) = file_at(resolve(start, local), language)
+        if tag.name == "iframe" and not has_picture_extension(picture) { continue }
+        found.push(Address {
+          picture,
+          is_in_figure: open_figures > 0,
+          is_anchored,
+          depth: start.depth(),
+          tag_start,
+          attribute,
+          path: path_span(value, span),
+        })
+      }
     }
   }
-
-  found
 }
 
 // How many elements of this name are open after the token, if `open` were before it. Only in SVG
@@ -99,31 +117,34 @@ fn picture_attributes(element: Str) -> List<Str> {
   own + ["data-src", "data-srcset"]  // Lazy loaders use these.
 }
 
-fn picture_addresses(tag: html.Tag) -> List<Text> {
-  var addresses = List<Text>()
-  for name in picture_attributes(tag.name) {
-    value = tag.get(name) else continue
-    if name.ends_with("srcset") {
-      addresses.append(srcset_addresses(value))
-    } else {
-      addresses.push(value)
-    }
+// Returns where each address is in an attribute's value.
+fn address_spans(attribute: Str, value: Str) -> List<Span> {
+  if attribute.ends_with("srcset") {
+    srcset_spans(value)
+  } else {
+    [Span { start: 0, end: value.size }]
   }
-
-  addresses
 }
 
 // Reads a list such as "map.png 1x, map-large.png 2x". An address may have commas inside it.
-fn srcset_addresses(srcset: Str) -> List<Text> {
-  var addresses = List<Text>(), rest = srcset
+fn srcset_spans(srcset: Str) -> List<Span> {
+  var spans = List<Span>(), rest = srcset
   loop {
     rest = rest[rest.skip(0, srcset_separators)..]
-    if rest.is_empty() { return addresses }
+    if rest.is_empty() { return spans }
     address = rest[..rest.find_in(spaces) else rest.size]
-    addresses.push(address.trim_chars(","))
+    start = srcset.size - rest.size
+    spans.push(Span { start, end: start + address.trim_chars(",").size })
     rest = rest[address.size..]
     if not address.ends_with(",") { rest = rest[rest.find_or_end(',')..] }
   }
+}
+
+// Narrows an address to its path, without the spaces around it, its query or its fragment.
+fn path_span(value: Str, address: Span) -> Span {
+  written = value[address.start..address.end]
+  start = address.start + written.skip(0, spaces_and_controls)
+  Span { start, end: start + written.trim_chars(spaces_and_controls).cut('#').0.cut('?').0.size }
 }
 
 const spaces = ascii_set(" \t\n\r\u{c}")
@@ -150,6 +171,17 @@ const scheme_characters =
 // What's between the slashes of a path, which starts at "/" or else at the top of the language's
 // folder. A browser keeps the empty name in a doubled slash, and a server passes over it.
 data Place { names: List<Text> = [], is_absolute: Bool = false }
+
+// How many folders are between the top of the site and this place. Nothing is above that top.
+fn Place.depth(self) -> Int {
+  folders = @names.size - 1
+  climbs = @names.count(name => name == "..")
+  if climbs > 0 { return folders - climbs }
+  if not @is_absolute { return folders + 1 }  // The language's folder counts too.
+
+  // The first slash is no folder.
+  if folders > 0 and @names[0] == "" { folders - 1 } else { folders }
+}
 
 // Returns what a browser would ask for on finding this path in the page at `base`.
 fn resolve(base: Place, path: Str) -> Place {

@@ -84,3 +84,83 @@ test "another encoding is copied only if its bytes below 128 are all ASCII" {
   japanese = concat(["<meta charset=shift_jis>", [0x83, 0x41], shown])
   expect repointed(each(wide, japanese)) fails CantRepoint { lender: "en", path: "tax/b.html" }
 }
+
+// The folders that a page may be in, and that a base element may pass through.
+table Step | name: Str {
+  lender   | "en"
+  other    | "img"
+  doubled  | ""
+  up       | ".."
+  stay     | "."
+}
+
+// Where a browser is after these steps from a folder of the site, which has nothing above its top.
+fn browse(folder: [Str], steps: [Str]) -> List<Str> {
+  var reached = copy folder
+  for step in steps {
+    if step == ".." { _ = reached.pop() } else if step != "." { reached.push(step) }
+  }
+
+  reached
+}
+
+test "from any page and base, a browser follows the new address to the lender's file" (
+  page_folders: List<Step>,
+  base: (Bool, List<Step>)?,
+) {
+  folders = page_folders.filter(step => step is :lender | :other).map(step => step.name)
+  var head = "", start: List<Str> = ["hi"] + folders
+  if base is some((is_from_top, steps)) {
+    names = steps.map(step => step.name)
+    head = "<base href='{(([if is_from_top { "/." } else { "." }] + names) + [""]).join("/")}'>"
+    start = browse(if is_from_top { [] } else { start }, names)
+  }
+
+  page = (folders + ["a.html"]).join("/")
+  copied = copy_of("en", page, "{head}<img src=/img/h.png>", ["img/h.png"]).utf8_lossy()
+  address = copied.strip_prefix("{head}<img src=")?.strip_suffix(">") else panic("{copied}")
+  expect not address.starts_with("/")
+  expect browse(start, address.split('/').list()).filter(name => name != "")
+    == ["en", "img", "h.png"]
+}
+
+// Parts of a page that are whole in themselves. Each @ is an address that has to change.
+table Part | markup: Str {
+  plain    | "<img src=@>"
+  quoted   | "<IMG alt='>' Src\r\n=\r\n' @?v=1&amp;w#x '>"
+  listed   | "<source srcset=\"g.png?a&lt;,b 1x&#44; @, @ 2x\" data-src=@>"
+  framed   | "<iframe src=@><img src=../img/h.png></iframe>"
+  drawn    | "<svg><![CDATA[<img src=../img/h.png>]]><image src=@ href=@ /></svg>"
+  anchored | "<img src=/en/img/h.png>"
+  comment  | "<!--<img src=../img/h.png>-->"
+  script   | "<script><img src=../img/h.png></script>"
+  figure   | "<figure>"
+  empty    | "</>"
+  text     | "&amp; <\u{0}\r\n"
+  marked   | "\u{feff}"
+  utf_8    | "<meta charset=utf-8>"
+  western  | "<meta charset=windows-1252>"
+}
+
+test "whatever else a page holds, only the addresses change" (parts: List<(Part, List<u8>)>) {
+  page = parts.flat_map(((part, stray)) => concat([part.markup, stray.map(byte => byte | 0x80)]))
+  check(page, each(old_path, "&#47;img/ह/../h%2Epng"), lent_path)
+}
+
+// What a page's markup is made of, to be put together in any order.
+const scraps: Text =
+  "<img |<svg>|</>|<|>|<!--|-->|<base href=|src=|srcset=|'|\"| |,|&|&#x20|&#44|?|"
+    + "\r|\n|\u{0}|é|/|../img/h.png|/img/h.png|g.png|<img src=../img/h.png|<img srcset='/img/h.png "
+
+test "even in broken markup, the copy shows the same pictures, and the lender's from any tree" (
+  chosen: List<u8>,
+) {
+  pieces = scraps.split('|').list()
+  page = chosen.map(at => pieces[Int(at) % pieces.size]).join("")
+  copied = repointed(page)
+  before = pictures.addresses_in("en", "tax/b.html", page)
+  after = pictures.addresses_in("en", "tax/b.html", pictures.text_of(copied))
+  expect after.map(address => copy address.picture) == before.map(address => copy address.picture)
+  expect after.all(address => address.picture != "img/h.png" or address.is_anchored)
+  expect repointed(copied) == copied
+}

@@ -6,6 +6,7 @@ import system
 import ./languages { Language }
 import ./plan { Tree }
 import ./portal { Mistakes, Portal }
+import ./repoint { CantRepoint }
 import ./report
 import ./site
 
@@ -13,6 +14,8 @@ import ./site
 data Options {
   portal: cli.File,  // the editors' folder, which is only read
   site: cli.File,    // where to build, which has to be new, empty or from an earlier run
+  // publish every ready page, even if it shares a picture with a borrowed one
+  repoint: Bool,
 }
 
 Options is cli.Cli { portal as "PORTAL", site as "SITE" }
@@ -29,17 +32,25 @@ claim before portal.load(_) { site.open returned _ }
 // It doesn't give up the lock and take it again, which would let a newer run publish in between.
 claim before site.Site.publish(_, _, _) { site.open.calls.size == 1 }
 
-// It publishes the plan that was made from that portal.
+// It publishes a plan that was made from that portal.
 claim before site.Site.publish(_, trees, supplied) {
-  any plan.trees_for(languages, editions) returned planned {
+  (any plan.trees_for(languages, editions) returned planned {
     identical(planned, trees)
       and identical(languages, supplied.languages)
       and identical(editions, supplied.editions)
-  }
+  })
+    or any plan.repointed_trees_for(languages, editions) returned planned {
+      identical(planned, trees)
+        and identical(languages, supplied.languages)
+        and identical(editions, supplied.editions)
+    }
 }
 
 // Builds the site, and returns the report.
-fn build(portal_path: Path, site_path: Path) -> Text {
+fn build(portal_path: Path, site_path: Path, repoints: Bool) -> Text {
+  // The option alone says which plan that is.
+  claim if repoints { plan.trees_for never called } else { plan.repointed_trees_for never called }
+
   _ = io.Folder.open_to_read(portal_path)  // No site is made for a portal that isn't there.
   if io.is_within(site_path, portal_path) or io.is_within(portal_path, site_path) {
     fail Overlap {}
@@ -49,7 +60,12 @@ fn build(portal_path: Path, site_path: Path) -> Text {
   // Even the portal's folder may have been replaced during the wait.
   output = site.open(site_path)
   supplied = portal.load(portal_path)
-  trees = plan.trees_for(supplied.languages, supplied.editions)
+  trees = if repoints {
+    plan.repointed_trees_for(supplied.languages, supplied.editions)
+  } else {
+    plan.trees_for(supplied.languages, supplied.editions)
+  }
+
   output.publish(trees, supplied)
   whole_report(supplied, trees)
 }
@@ -78,9 +94,11 @@ fn main() -> u8 {
   claim if result == 0 { site.Site.publish returned _ or cli.report called }
 
   options = cli.read<Options>("fill-translations") catch e { return cli.report(e) }
-  text = build(options.portal.path(), options.site.path()) catch e {
+  text = build(options.portal.path(), options.site.path(), options.repoint) catch e {
     return match e {
       Mistakes(mistakes) => stop(1, mistakes.messages)
+      CantRepoint(page) =>
+        stop(1, ["content/{page.lender}/{page.path} can't be repointed: save it as UTF-8"])
       Overlap(_) => stop(2, ["neither PORTAL nor SITE may be inside the other"])
       site.NotOurs(_) =>
         stop(2, ["{options.site.text()} has other files in it: name an empty folder"])

@@ -12,7 +12,9 @@ pub fn describe(language: Str, tree: Tree, edition: Edition, source: Edition) ->
 
   var lines: List<Text> = ["{language}: {needed.size - borrowed.size} of {needed.size} translated"]
   for unit in borrowed {
-    lines.push("  {unit}: {why_borrowed(unit, tree, edition, source)}; using {tree.origins[unit]}")
+    reason = why_borrowed(unit, tree, edition, source)
+    ending = if tree.repointed.has(unit) { ", repointed" } else { "" }
+    lines.push("  {unit}: {reason}; using {tree.origins[unit]}{ending}")
   }
 
   for path in edition.files {

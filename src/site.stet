@@ -11,6 +11,7 @@ import ./links { leads_to, link_target }
 import ./names { is_name, leads_down, parent_leads_down }
 import ./plan { Tree }
 import ./portal { Portal }
+import ./repoint
 
 const live = "live"
 const draft = "draft"
@@ -78,9 +79,16 @@ spec fn has_plain_names(trees: Map<Language, Tree>) -> Bool {
   }
 }
 
-// The plan has this file as a real one in this language's tree.
+// The plan has a real file here in the language's tree: its own, or a repointed copy.
+spec fn is_real_in(tree: Tree, language: Str, path: Str) -> Bool {
+  tree.origins.get(path) == language or tree.repointed.has(path)
+}
+
+// The plan has this file as the language's own in its tree, just as the editors supplied it.
 spec fn is_own(trees: Map<Language, Tree>, language: Str, path: Str) -> Bool {
-  trees.get(language) is some(tree) and tree.origins.get(path) == language
+  trees.get(language) is some(tree)
+    and tree.origins.get(path) == language
+    and not tree.repointed.has(path)
 }
 
 spec fn lends_only_own(trees: Map<Language, Tree>) -> Bool {
@@ -98,7 +106,9 @@ spec fn has_opened(supplied: Portal, language: Str, path: Str) -> Bool {
 
 // The draft has been given a real file or a link for everything in this tree, as the plan says.
 spec fn has_made_all(language: Str, tree: Tree) -> Bool {
-  every path, origin in tree.origins { has_made("draft/{language}/{path}", origin == language) }
+  every path, _ in tree.origins {
+    has_made("draft/{language}/{path}", is_real_in(tree, language, path))
+  }
 }
 
 spec fn has_made(path: [u8], is_real: Bool) -> Bool {
@@ -146,18 +156,20 @@ pub fn Site.publish(self, trees: Map<Language, Tree>, supplied: Portal) {
     any language, tree in trees {
       any path, origin in tree.origins {
         at == "draft/{language}/{path}"
-          and origin != language
+          and not is_real_in(tree, language, path)
           and leads_to("{language}/{path}", target, "{origin}/{path}")
           and is_own(trees, origin, path)
       }
     }
   }
 
-  // A real file is made only where the plan has one. It's written while that same language's file
-  // is being read, or else is a hard link to that same language's live file.
+  // A real file is made only where the plan has one. It's written from the file of the language
+  // that the plan names, or else is a hard link to that same tree's live file.
   claim before io.Folder.create_new(_, at, _, _, _) {
     any language, tree in trees {
-      any path, origin in tree.origins { origin == language and at == "draft/{language}/{path}" }
+      any path, _ in tree.origins {
+        is_real_in(tree, language, path) and at == "draft/{language}/{path}"
+      }
     }
   }
 
@@ -165,9 +177,9 @@ pub fn Site.publish(self, trees: Map<Language, Tree>, supplied: Portal) {
     any io.Folder.create_new(_, at, _, _, _) returned created {
       created.name == file.name and any language, tree in trees {
         any path, origin in tree.origins {
-          origin == language
+          is_real_in(tree, language, path)
             and at == "draft/{language}/{path}"
-            and has_opened(supplied, language, path)
+            and has_opened(supplied, origin, path)
         }
       }
     }
@@ -176,10 +188,10 @@ pub fn Site.publish(self, trees: Map<Language, Tree>, supplied: Portal) {
   claim before file_details.make_hard_link_in(_, from, at) {
     any language, tree in trees {
       any path, origin in tree.origins {
-        origin == language
+        is_real_in(tree, language, path)
           and from == "live/{language}/{path}"
           and at == "draft/{language}/{path}"
-          and has_opened(supplied, language, path)
+          and has_opened(supplied, origin, path)
       }
     }
   }
@@ -188,6 +200,7 @@ pub fn Site.publish(self, trees: Map<Language, Tree>, supplied: Portal) {
   claim before io.Folder.sync_tree(_, _) {
     (every language, tree in trees { has_made_all(language, tree) })
       and Portal.read_with never failed
+      and repoint.copy_of never failed
       and io.File.add never failed
       and io.File.close never failed
   }
@@ -267,17 +280,17 @@ fn Site.write_tree(self, language: Str, tree: Tree, supplied: Portal) {
 
   var folders = Set<Text>()
   for path, origin in tree.origins {
-    invariant every done, its_origin in tree.origins {
-      _rest.has(done) or has_made("draft/{language}/{done}", its_origin == language)
+    invariant every done, _ in tree.origins {
+      _rest.has(done) or has_made("draft/{language}/{done}", is_real_in(tree, language, done))
     }
 
     at = draft_path(language, path)
     parent = at.cut_last('/').0
     if folders.add(parent) { @folder.make_folders(parent, durable: false) }
-    if origin != language {
+    if origin != language and not tree.repointed.has(path) {
       file_details.make_symlink_below(@folder, at, link_target(path, origin))
-    } else if not @carry_over(supplied, language, path, at) {
-      @copy_in(supplied, language, path, at)
+    } else if not @carry_over(supplied, language, tree, path, at) {
+      @copy_in(supplied, tree, path, at)
     }
   }
 }
@@ -292,9 +305,18 @@ fn draft_path(language: Str, path: Str) -> Text {
   at
 }
 
+// Passes `use` what a real file of the tree has to hold, a piece at a time.
+fn read_planned<E>(supplied: Portal, tree: Tree, path: Str, use: fn([u8]) fails E | io.Error) {
+  origin = tree.origins[path]
+  displaced = tree.repointed.get(path) else return supplied.read_with(origin, path, use)
+  var page = List<u8>()
+  supplied.read_with(origin, path, chunk => page.extend(chunk))
+  use(repoint.copy_of(origin, path, page, displaced))
+}
+
 // Gives the draft a hard link to the live copy of a file that hasn't changed. That saves writing
 // it, and keeps its date, so readers' caches stay valid. Returns false if it has to be copied.
-fn Site.carry_over(self, supplied: Portal, language: Str, path: Str, at: Str) -> Bool {
+fn Site.carry_over(self, supplied: Portal, language: Str, tree: Tree, path: Str, at: Str) -> Bool {
   previous = "{live}/{language}/{path}"
   file = @folder.open(previous) catch failure {
     if failure.reason is :missing | :link | :is_folder | :not_folder | :not_file | :denied {
@@ -305,7 +327,7 @@ fn Site.carry_over(self, supplied: Portal, language: Str, path: Str, at: Str) ->
   }
 
   var compared = 0, is_same = true
-  supplied.read_with(language, path, chunk => {
+  read_planned(supplied, tree, path, chunk => {
     is_same = is_same and file.read_exact(compared, chunk.size) == chunk
     compared += chunk.size
   })
@@ -321,9 +343,9 @@ fn Site.carry_over(self, supplied: Portal, language: Str, path: Str, at: Str) ->
   true
 }
 
-fn Site.copy_in(self, supplied: Portal, language: Str, path: Str, at: Str) {
+fn Site.copy_in(self, supplied: Portal, tree: Tree, path: Str, at: Str) {
   file = @folder.create_new(at, replacing: none)
-  supplied.read_with(language, path, chunk => file.add(chunk))
+  read_planned(supplied, tree, path, chunk => file.add(chunk))
   file.close()
 }
 

@@ -302,7 +302,8 @@ fn portal_files(sample: Sample) -> Map<Text, Text> {
   files
 }
 
-fn contents_of(sample: Sample, code: Code, name: Name) -> Text {
+// The `displaced` pictures are addressed through the language's folder, as in a repointed copy.
+fn contents_of(sample: Sample, code: Code, name: Name, displaced: [Name] = []) -> Text {
   work = sample.files[(code, name)]
   words = match work.wording {
     :first => "{code.name} {name.name} 1"
@@ -311,24 +312,44 @@ fn contents_of(sample: Sample, code: Code, name: Name) -> Text {
   }
 
   if not name.is_page { return words }
-  images = work.pictures.map(picture => "<img src={way_up(name)}{picture.file.path}>").join("")
+  images = work.pictures
+    .map(picture => {
+      detour = if displaced.has(picture.file) { "../{code.name}/" } else { "" }
+      "<img src={way_up(name)}{detour}{picture.file.path}>"
+    })
+    .join("")
   if work.has_figure { "{words} <figure>{images}</figure>" } else { "{words} {images}" }
 }
 
 // The way from a file's folder to the top of its tree.
 fn way_up(name: Name) -> Text { name.path.split('/').list()[1..].map(_ => "../").join("") }
 
+fn expected_tree(sample: Sample, reader: Code, repoint: Bool) -> Map<Name, Code> {
+  if repoint { sample.repointed_tree(reader) } else { sample.tree(reader) }
+}
+
 // What `listing` should say of the live site, in sorted order.
-fn expected_listing(sample: Sample) -> List<Text> {
-  Code.all
-    .flat_map(reader => sample.tree(reader).map((name, origin) => {
-      if origin == reader {
-        "{reader.name}/{name.path}: {contents_of(sample, reader, name)}"
-      } else {
-        "{reader.name}/{name.path} -> {way_up(name)}../{origin.name}/{name.path}"
-      }
-    }))
-    .sorted()
+fn expected_listing(sample: Sample, repoint: Bool) -> List<Text> {
+  var lines = List<Text>()
+  for reader in Code.all {
+    tree = expected_tree(sample, reader, repoint)
+    for name, origin in tree {
+      displaced = if repoint { sample.displaced(tree, name) } else { [] }
+      lines.push(
+        if origin == reader or not displaced.is_empty() {
+          "{reader.name}/{name.path}: {contents_of(sample, origin, name, displaced)}"
+        } else {
+          "{reader.name}/{name.path} -> {way_up(name)}../{origin.name}/{name.path}"
+        }
+      )
+    }
+  }
+
+  lines.sorted()
+}
+
+fn command_line(repoint: Bool) -> Str {
+  if repoint { "--repoint portal site" } else { "portal site" }
 }
 
 // The real files below a folder, by the lines that `listing` has for them.
@@ -346,9 +367,9 @@ fn real_files(top: Path) -> Map<Text, io.Stat> {
 }
 
 // Runs the program on the sample, which is on the disk, and checks all that it leaves there.
-fn check_run(sample: Sample) {
+fn check_run(sample: Sample, repoint: Bool = false) {
   (supplied, before, kept) = (real_files("portal"), listing("site/live"), real_files("site/live"))
-  outcome = run_command("portal site")
+  outcome = run_command(command_line(repoint))
   expect real_files("portal") == supplied
   if not sample.has_whole_source() {
     expect outcome.exit_code == 1 and listing("site/live") == before
@@ -356,7 +377,7 @@ fn check_run(sample: Sample) {
   }
 
   expect outcome.exit_code == 0
-  expect listing("site/live").sorted() == expected_listing(sample)
+  expect listing("site/live").sorted() == expected_listing(sample, repoint)
   expect site_names() == [".fill-translations", "live"]
 
   // An unchanged file is kept with its date, and any other is new, so none was written over.
@@ -373,26 +394,29 @@ fn check_run(sample: Sample) {
   inodes = (published.values() + supplied.values()).map(stat => stat.inode)
   expect Set.of(inodes).size == inodes.size
 
-  // The report names the language that each borrowed page is really in.
+  // The report names the language that each borrowed page is really in, and marks the copies.
   for reader in [Code.hi, :mr, :ta] {
     section = outcome.stdout.cut_text("{reader.name}: ").1 else panic("a language isn't reported")
     lines = section.cut_text("\n").1?.cut_text(" translated\n").0 else ""
+    tree = expected_tree(sample, reader, repoint)
     for page in sample.names_in(:en).filter(name => name.is_page) {
-      origin = sample.tree(reader)[page]
+      is_copy = repoint and not sample.displaced(tree, page).is_empty()
+      ending = "{tree[page].name}{if is_copy { ", repointed" } else { "" }}"
       said = lines.lines().first_where(line => line.starts_with("  {page.path}: "))
-      expect said?.cut_last(' ').1 == if origin == reader { none } else { origin.name }
+      expect said?.cut_text("; using ").1 == if tree[page] == reader { none } else { ending[..] }
     }
   }
 }
 
 // The editors make some changes, and the program is run. It may be killed at a file operation.
-data Round { changes: List<Change>, killed_at: Operation? }
+data Round { changes: List<Change>, repoint: Bool, killed_at: Operation? }
 type Operation = Int where 1 <= it <= 900  // A whole run takes about 800.
 type Rounds = List<Round> where it.size <= 4
 
 test "run after run, the site on the disk matches a plain model" (
   figures: [Pictures; 3],
   rounds: Rounds,
+  repoints_last: Bool,
 ) with scenarios {
   set_time_limit(180s)
   scenarios.run(main, autostart: false, () => {
@@ -413,7 +437,7 @@ test "run after run, the site on the disk matches a plain model" (
       }
 
       some(operation) = round.killed_at else {
-        check_run(sample)
+        check_run(sample, round.repoint)
         continue
       }
 
@@ -422,14 +446,15 @@ test "run after run, the site on the disk matches a plain model" (
       _ = sim.pause_at_file_operation(
         operation,
         1m,
-        () => run_command("portal site"),
+        () => run_command(command_line(round.repoint)),
         _ => scenarios.kill(),
       )
       found = listing("site/live").sorted()
-      expect found == before or (sample.has_whole_source() and found == expected_listing(sample))
+      expect found == before
+        or (sample.has_whole_source() and found == expected_listing(sample, round.repoint))
     }
 
-    check_run(sample)
+    check_run(sample, repoints_last)
   })
 }
 
@@ -1140,6 +1165,23 @@ test "a page that can't be copied exactly stops the run, if it needs repointing"
     remove_file("portal/content/hi/h.png")
     build_repointed()
     expect listing("site/live/hi") == all_in_english
+  })
+}
+
+test "whatever fails while copies are written, the site is the old one or the new one"
+    with scenarios {
+  set_time_limit(180s)
+  with_helpline(() => {
+    put("languages.json", `{"source": "en", "substitutes": {"hi": []}}`)
+    build_repointed()
+    before = listing("site/live")
+    put("content/en/b.html", "en news{figure_of("h.png")}")
+    expect run_command("--repoint portal wanted").exit_code == 0
+    wanted = listing("wanted/live")
+
+    outcome = simulate(() => run_command("--repoint portal site"))
+    found = listing("site/live")
+    expect found == wanted or (found == before and outcome.exit_code != 0)
   })
 }
 

@@ -1,9 +1,11 @@
 #!/usr/bin/env python3
 # Runs the built program on a large portal, edits that during a run, kills a run partway, and runs
 # two at once. After each, the site on the real disk is checked against what the portal should give.
+# It then does a run with --repoint, and follows each page's pictures as a browser would.
 import json
 import os
 import random
+import re
 import subprocess
 import time
 
@@ -28,7 +30,8 @@ def files_of(page):
 
 
 def supply(revision):
-    """Writes a portal, and returns the language that each file of each tree should be in."""
+    """Writes a portal. Returns the language that each file of each tree should be in, and the
+    pages that each language has ready."""
     ready = {}
     for language in LANGUAGES:
         ready[language] = {
@@ -52,7 +55,7 @@ def supply(revision):
             origin = next(other for other in order if pages <= ready[other])
             for path in (path for page in pages for path in files_of(page)):
                 expected[language, path] = origin
-    return expected
+    return expected, ready
 
 
 def check(expected, revision):
@@ -68,6 +71,28 @@ def check(expected, revision):
             assert not os.path.islink(f"site/live/{origin}/{path}"), at
 
 
+def check_repointed(ready, revision):
+    copies = 0
+    for language in LANGUAGES:
+        order = [language] + SUBSTITUTES.get(language, []) + ["en"]
+        for page in range(PAGES):
+            origin = next(other for other in order if page in ready[other])
+            path, *pictures = files_of(page)
+            at = f"site/live/{language}/{path}"
+            with open(at) as served, open(f"portal/content/{origin}/{path}") as supplied:
+                text = served.read()
+                assert text.replace(f"=../../{origin}/", "=../") == supplied.read(), at
+            shown = [f"{os.path.dirname(at)}/{address}" for address in re.findall("=(.*?)>", text)]
+            assert [os.path.realpath(file) for file in shown] == [
+                os.path.abspath(f"site/live/{origin}/{picture}") for picture in pictures
+            ], at
+            assert text.startswith(f"{origin} {revision} "), at
+            is_copy = "=../../" in text
+            assert os.path.islink(at) == (origin != language and not is_copy), at
+            copies += is_copy
+    assert copies > 0
+
+
 def start(stderr=None):
     return subprocess.Popen(COMMAND, stdout=subprocess.DEVNULL, stderr=stderr, text=True)
 
@@ -78,11 +103,11 @@ def wait_for(path, run):
 
 
 write("portal/languages.json", json.dumps({"source": "en", "substitutes": SUBSTITUTES}))
-first = supply(1)
+first, _ = supply(1)
 assert start().wait() == 0
 check(first, 1)
 
-second = supply(2)
+second, ready = supply(2)
 run = start(stderr=subprocess.PIPE)
 wait_for("site/draft", run)
 with open("portal/revisions/en.csv", "a") as revisions:
@@ -101,3 +126,8 @@ check(second, 2) if was_swapped else check(first, 1)
 assert [run.wait() for run in [start(), start()]] == [0, 0]
 check(second, 2)
 assert sorted(os.listdir("site")) == [".fill-translations", "live"]
+
+subprocess.run(COMMAND + ["--repoint"], stdout=subprocess.DEVNULL, check=True)
+check_repointed(ready, 2)
+assert start().wait() == 0
+check(second, 2)

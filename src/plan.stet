@@ -1,5 +1,5 @@
 // Decides which language each file of each tree comes from.
-part repointed_plan, proofs/plan
+part repointed_plan, proofs/plan, proofs/repointed_plan
 
 import ./choice { Choice, Origins, choose, fits }
 import ./edition { Edition }
@@ -135,6 +135,9 @@ pub fn trees_for(languages: Languages, editions: Map<Language, Edition>) -> Map<
 
   // A page and its captioned pictures come from the same language.
   claim every _, tree in result { keeps_units_whole(tree.origins, editions) }
+
+  // Every borrowed file is a link.
+  claim every _, tree in result { tree.repointed.is_empty() }
 
   // What's borrowed is a real file in the lender's tree, and not borrowed there too.
   claim every _, tree in result {

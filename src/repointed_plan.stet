@@ -2,6 +2,51 @@
 // picture in the lender's folder.
 part of plan
 
+// As it's written, the page would show another language's file for this captioned picture.
+spec fn is_displaced(
+  page: Str,
+  picture: Str,
+  origins: Origins,
+  editions: Map<Language, Edition>,
+) -> Bool {
+  origins.get(page) is some(origin)
+    and editions.has(origin)
+    and editions[origin].captions(page, picture)
+    and origins.get(picture) != origin
+    and not (editions[origin].anchored.get(page) is some(anchored) and anchored.has(picture))
+}
+
+// Every displaced picture is listed under its page, and nothing else is.
+spec fn lists_displaced(
+  listed: Map<Text, List<Text>>,
+  origins: Origins,
+  editions: Map<Language, Edition>,
+) -> Bool {
+  (every page, pictures in listed {
+    pictures.size > 0
+      and every picture in pictures { is_displaced(page, picture, origins, editions) }
+  })
+    and every page, origin in origins {
+      editions.has(origin) and every picture in editions[origin].pictures_of(page) {
+        if is_displaced(page, picture, origins, editions) {
+          listed.has(page) and listed[page].has(picture)
+        }
+      }
+    }
+}
+
+// Whether the reader's tree has this file from `lender`, or from a language that they put above it.
+spec fn is_as_good(
+  path: Str,
+  origins: Origins,
+  reader: Str,
+  lender: Str,
+  languages: Languages,
+) -> Bool {
+  origins.get(path) is some(origin)
+    and languages.rank(reader, origin) <= languages.rank(reader, lender)
+}
+
 // Returns every language's tree. `editions` has an entry for each language.
 pub fn repointed_trees_for(
   languages: Languages,
@@ -9,14 +54,98 @@ pub fn repointed_trees_for(
 ) -> Map<Language, Tree> {
   require editions.has(languages.source) and editions[languages.source].has_its_pictures()
 
+  // Every language has every file of the source.
+  claim every language, _ in editions {
+    result.has(language)
+      and every path in editions[languages.source].files { result[language].origins.has(path) }
+  }
+
+  // A page is repointed for just those captioned pictures that would be another language's.
+  claim every _, tree in result { lists_displaced(tree.repointed, tree.origins, editions) }
+
+  // Wherever a page is used, its own language's tree has its captioned pictures as real files.
+  claim every _, tree in result {
+    every page, origin in tree.origins {
+      editions.has(origin)
+        and result.has(origin)
+        and every picture in editions[origin].pictures_of(page) {
+          result[origin].origins.get(picture) == origin
+        }
+    }
+  }
+
+  // What's borrowed is a real file in the lender's tree, and neither a link nor a copy there.
+  claim every _, tree in result {
+    every path, origin in tree.origins {
+      result.has(origin)
+        and result[origin].origins.get(path) == origin
+        and not result[origin].repointed.has(path)
+    }
+  }
+
+  // Nobody is shown an outdated translation, or one that wasn't supplied.
+  claim every _, tree in result {
+    every path, origin in tree.origins {
+      editions.has(origin) and editions[origin].has_current(path, editions[languages.source])
+    }
+  }
+
+  // Every translated file belongs to a ready unit, so no page that the source dropped stays up.
+  claim every _, tree in result {
+    every path, origin in tree.origins {
+      origin == languages.source
+        or (editions.has(origin)
+          and is_in_ready_unit(path, editions[origin], editions[languages.source]))
+    }
+  }
+
+  // Nobody is shown a language that isn't their own, or on their own list as far as the source.
+  claim every language, tree in result {
+    editions.has(language) and every _, origin in tree.origins {
+      languages.accepts(language, origin)
+        and languages.rank(language, origin) <= languages.rank(language, languages.source)
+    }
+  }
+
+  // If any language has a page or another file of the source ready, nobody gets it in a language
+  // that they put lower. So a reader gets their own whenever it's ready.
+  claim every reader, tree in result {
+    every lender, edition in editions {
+      every unit in editions[languages.source].files {
+        if edition.has_ready(unit, editions[languages.source]) {
+          is_as_good(unit, tree.origins, reader, lender, languages)
+        }
+      }
+    }
+  }
+
   source = editions[languages.source]
   var ready = Map<Language, List<Text>>()
-  for language, edition in editions { ready[language] = edition.ready_units(source) }
+  for language, edition in editions {
+    invariant every done, _ in editions { _rest.has(done) or ready.has(done) }
+    invariant lists_ready(ready, editions, source)
+
+    ready[language] = edition.ready_units(source)
+  }
 
   var trees = Map<Language, Tree>()
   for language, _ in editions {
+    invariant every done, _ in editions { _rest.has(done) or trees.has(done) }
+    invariant every done, tree in trees { is_first_ready(done, tree.origins, languages, editions) }
+
+    invariant every _, tree in trees { lists_displaced(tree.repointed, tree.origins, editions) }
+
     origins = first_ready(language, languages, editions, ready)
     trees[language] = Tree { origins, held_back: Map(), repointed: displaced_in(origins, editions) }
+  }
+
+  prove every reader, tree in trees {
+    every path, origin in tree.origins {
+      trees.has(origin) and has_it_whole(path, origin, trees[origin], editions)
+    }
+  } by {
+    prove editions.has(origin)
+    lender_has_it_whole(path, reader, tree.origins, origin, trees[origin], languages, editions)
   }
 
   trees
@@ -29,20 +158,77 @@ fn first_ready(
   editions: Map<Language, Edition>,
   ready: Map<Language, List<Text>>,
 ) -> Origins {
+  proved require editions.has(languages.source) and editions.has(reader)
+  proved require lists_ready(ready, editions, editions[languages.source])
+  claim is_first_ready(reader, result, languages, editions)
+
+  source = editions[languages.source]
   var origins = Origins()
   take_lacking(edit origins, ready[reader], reader, editions[reader])
-  for lender in languages.substitutes_for(reader) {
+  proof among_ready(ready[reader], editions[reader], source)
+  substitutes = languages.substitutes_for(reader)
+  for at, lender in substitutes {
+    invariant every path: Text {
+      if is_in_ready_unit(path, editions[reader], source) { origins.get(path) == reader }
+    }
+
+    invariant every path, origin in origins {
+      (origin == reader or substitutes[..at].has(origin))
+        and editions.has(origin)
+        and is_in_ready_unit(path, editions[origin], source)
+    }
+
+    invariant every done in substitutes[..at] {
+      ready.has(done)
+        and every unit in ready[done] { is_as_good(unit, origins, reader, done, languages) }
+    }
+
+    prove every _, origin in origins {
+      languages.rank(reader, origin) < languages.rank(reader, lender)
+    }
+
     take_lacking(edit origins, ready[lender], lender, editions[lender])
+    proof among_ready(ready[lender], editions[lender], source)
   }
 
-  fill_gaps(edit origins, editions[languages.source].files, languages.source)
+  fill_gaps(edit origins, source.files, languages.source)
+  prove every lender, edition in editions {
+    every unit in source.files {
+      if edition.has_ready(unit, source) { is_as_good(unit, origins, reader, lender, languages) }
+    }
+  } by {
+    if lender == reader {
+      prove is_in_ready_unit(unit, edition, source)
+    } else if substitutes.has(lender) {
+      prove ready[lender].has(unit)
+    } else {
+      prove languages.rank(reader, origins[unit]) <= languages.rank(reader, languages.source)
+    }
+  }
+
   origins
 }
 
 // Adds the units that the tree lacks. Their pictures take whichever of their names are still free.
 fn take_lacking(edit origins: Origins, units: [Text], lender: Str, edition: Edition) {
+  claim every path: Text {
+    origins.get(path) == (old origins).get(path)
+      or (not (old origins).has(path)
+        and origins.get(path) == lender
+        and is_among(path, units, edition))
+  }
+
+  claim every unit in units {
+    (old origins).has(unit) or every path in edition.paths_in(unit) { origins.has(path) }
+  }
+
   var paths = Set<Text>()
-  for unit in units {
+  for at, unit in units {
+    invariant every path in paths { is_among(path, units, edition) }
+    invariant every done in units[..at] {
+      origins.has(done) or every path in edition.paths_in(done) { paths.has(path) }
+    }
+
     if not origins.has(unit) { paths.extend(edition.files_of(unit)) }
   }
 
@@ -52,12 +238,31 @@ fn take_lacking(edit origins: Origins, units: [Text], lender: Str, edition: Edit
 // Finds the pages that would show another language's picture as they're written, each with those
 // pictures.
 fn displaced_in(origins: Origins, editions: Map<Language, Edition>) -> Map<Text, List<Text>> {
+  claim lists_displaced(result, origins, editions)
+
   var displaced = Map<Text, List<Text>>()
   for page, origin in origins {
+    invariant every done, listed in displaced {
+      listed.size > 0 and every picture in listed { is_displaced(done, picture, origins, editions) }
+    }
+
+    invariant every done, its_origin in origins {
+      _rest.has(done)
+        or (editions.has(its_origin) and every picture in editions[its_origin].pictures_of(done) {
+          if is_displaced(done, picture, origins, editions) {
+            displaced.has(done) and displaced[done].has(picture)
+          }
+        })
+    }
+
     edition = editions[origin]
     pictures = edition.pictures_of(page).filter(picture => {
       origins.get(picture) != origin and not edition.is_anchored(page, picture)
     })
+
+    prove every picture: Text {
+      pictures.has(picture) == is_displaced(page, picture, origins, editions)
+    }
 
     if not pictures.is_empty() { displaced[page] = pictures }
   }

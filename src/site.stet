@@ -185,6 +185,13 @@ pub fn Site.publish(self, trees: Map<Language, Tree>, supplied: Portal) {
     }
   }
 
+  // A page is repointed to its lender's folder, for the pictures that the plan lists.
+  claim before repoint.copy_of(lender, path, _, displaced) {
+    any _, tree in trees {
+      tree.origins.get(path) == lender and tree.repointed.get(path) == displaced
+    }
+  }
+
   claim before file_details.make_hard_link_in(_, from, at) {
     any language, tree in trees {
       any path, origin in tree.origins {
@@ -284,6 +291,7 @@ fn Site.write_tree(self, language: Str, tree: Tree, supplied: Portal) {
       _rest.has(done) or has_made("draft/{language}/{done}", is_real_in(tree, language, done))
     }
 
+    prove tree.origins[path] == origin
     at = draft_path(language, path)
     parent = at.cut_last('/').0
     if folders.add(parent) { @folder.make_folders(parent, durable: false) }

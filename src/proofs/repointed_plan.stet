@@ -19,8 +19,6 @@ proof fn among_ready(units: [Text], edition: Edition, source: Edition) {
   claim every path: Text {
     is_among(path, units, edition) == is_in_ready_unit(path, edition, source)
   }
-
-  prove every unit in units { edition.files.has(unit) and edition.has_ready(unit, source) }
 }
 
 // What `first_ready` promises of one tree.

@@ -1,6 +1,10 @@
 # Notes
 
 ## Open questions about the spec
+- **Should `--link-identical` link a picture that a repointed page leads to?** Its ticket says that
+  any file but a page can be linked. But a changed address has to lead directly to the lender's real
+  file (rule 9), and can't be sent to the source's instead (rule 10). Decided: the rules win. Such a
+  picture stays a real copy in the lender's tree, and the report doesn't count it as linked.
 - **Does a language inherit its substitutes' substitutes?** Decided: no. The spec says "its own
   fallback order", so a language tries the languages on its own list, and then the source.
 - **What makes a picture captioned?** Decided: an HTML page shows it inside a `<figure>`. No
@@ -35,6 +39,9 @@
 8. A run that fails before going live leaves the site as it was.
 9. A repointed page differs from the lender's only in picture addresses, and each of those leads
    directly to the lender's real file.
+10. Every address in the site gives the same bytes with `--link-identical` as without it.
+11. Without `--link-identical`, a language's own file is never a link, and the report has no line
+    about identical files.
 
 ## Other rules
 - A page is a file that ends in .html or .htm. Other files stand alone, unless a page captions them.
@@ -72,6 +79,9 @@
   it, and escapes all but ASCII letters, digits and `-._~/`.
 - A page in neither UTF-8 nor Windows-1252 is repointed if each of its bytes below 128 is that ASCII
   character. Otherwise, if it needs repointing, the run exits with 1 and names the first such page.
+- With `--link-identical`, a tree that borrows a file which is linked in its lender's tree links
+  straight to the source's (rule 3). The report still names the lender, and counts the file only
+  there.
 - Substitutes that are listed after the source are never used. One that's listed twice counts where
   it's first listed.
 - A language with no folder or no revisions file has no current pages yet. One that can't be read
@@ -94,5 +104,6 @@
 - SITE has to be new, empty or made by this program, and neither folder may be inside the other.
 - A second run on the same site waits for the first, and then reads the portal that's there. It
   fails if SITE was moved meanwhile.
-- A file whose contents haven't changed keeps its date, and so does a repointed copy. New files get
-  the umask's permissions.
+- A file whose contents haven't changed keeps its date, and so does a repointed copy. One that's
+  linked as identical has the source's date, and a new one when it becomes a copy again. New files
+  get the umask's permissions.

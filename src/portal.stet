@@ -86,7 +86,40 @@ pub fn Portal.check_unchanged(self) {
 pub fn Portal.read_with<E>(self, language: Str, path: Str, use: fn([u8]) fails E | io.Error) {
   file = @folder.open(content_path(language, path))
   file.read_with(use)
-  if file.stat() != @stats[content_path(language, path)] { fail file.error(:changed) }
+  @check_as_seen(file, content_path(language, path))
+}
+
+// Whether a language's file has exactly the bytes of the source's file of the same name. It fails
+// if it has read one that has changed since the portal was loaded.
+pub fn Portal.matches_source(self, language: Str, path: Str) -> Bool {
+  (own_path, source_path) = (content_path(language, path), content_path(@languages.source, path))
+  if @stats[own_path].size != @stats[source_path].size { return false }
+
+  (own, original) = (@folder.open(own_path), @folder.open(source_path))
+  is_same = have_same_bytes(own, original)
+  @check_as_seen(own, own_path)
+  @check_as_seen(original, source_path)
+  is_same
+}
+
+fn Portal.check_as_seen(self, file: io.File, path: Str) {
+  if file.stat() != @stats[path] { fail file.error(:changed) }
+}
+
+const piece_size = 65_536
+
+fn have_same_bytes(one: io.File, other: io.File) -> Bool {
+  size = one.size()
+  if other.size() != size { return false }
+
+  var compared = 0
+  while compared < size {
+    piece = min(piece_size, size - compared)
+    if one.read_exact(compared, piece) != other.read_exact(compared, piece) { return false }
+    compared += piece
+  }
+
+  true
 }
 
 fn content_path(language: Str, path: Str) -> Text { "content/{language}/{path}" }

@@ -175,3 +175,28 @@ test "no translation of a listed file passes as current unless its revision is t
       == not listed.has(file)
   }
 }
+
+test "a file matches the source's only if it has the same bytes" {
+  contents = each("map", "Map", "maP", "ma", "map\n", "")
+  put("content/hi/tax/map.png", contents)
+  expect loaded().matches_source("hi", "tax/map.png") == (contents == "map")
+}
+
+test "a file of any size is compared from its first byte to its last" {
+  size = each(0, 1, piece_size - 1, piece_size, piece_size + 1, 2 * piece_size + 7)
+  var film = List.filled_by(size, at => u8(at % 251))
+  for language in ["en", "hi"] { Fs.write_file("portal/content/{language}/film.mp4", film) }
+  expect loaded().matches_source("hi", "film.mp4")
+
+  if size == 0 { return }
+  film[each(0, size / 2, size - 1)] += 1
+  Fs.write_file("portal/content/hi/film.mp4", film)
+  expect not loaded().matches_source("hi", "film.mp4")
+}
+
+test "a file that has changed since the portal was loaded isn't taken to match or to differ" {
+  put("content/hi/tax/map.png", "map")
+  portal = loaded()
+  put("content/{each("en", "hi")}/tax/map.png", "a new map")
+  expect portal.matches_source("hi", "tax/map.png") fails io.Error { reason: :changed, .. }
+}

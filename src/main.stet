@@ -3,6 +3,7 @@
 import cli
 import io
 import system
+import ./duplicates { OwnFiles }
 import ./languages { Language }
 import ./plan { Tree }
 import ./portal { Mistakes, Portal }
@@ -16,6 +17,8 @@ data Options {
   site: cli.File,    // where to build, which has to be new, empty or from an earlier run
   // publish every ready page, even if it shares a picture with a borrowed one
   repoint: Bool,
+  // link to the source's file in place of an identical copy, unless it's a page
+  link_identical: Bool,
 }
 
 Options is cli.Cli { portal as "PORTAL", site as "SITE" }
@@ -32,8 +35,19 @@ claim before portal.load(_) { site.open returned _ }
 // It doesn't give up the lock and take it again, which would let a newer run publish in between.
 claim before site.Site.publish(_, _, _) { site.open.calls.size == 1 }
 
-// It publishes a plan that was made from that portal.
+// It publishes a plan that was made from that portal, at most with its duplicates linked.
 claim before site.Site.publish(_, trees, supplied) {
+  was_planned(trees, supplied) or any duplicates.link(planned, linked, source) returned stored {
+    identical(stored, trees)
+      and was_planned(planned, supplied)
+      and source == supplied.languages.source
+      and any duplicates.find(searched, compared) returned found {
+        identical(found, linked) and identical(searched, planned) and identical(compared, supplied)
+      }
+  }
+}
+
+spec fn was_planned(trees: Map<Language, Tree>, supplied: Portal) -> Bool {
   (any plan.trees_for(languages, editions) returned planned {
     identical(planned, trees)
       and identical(languages, supplied.languages)
@@ -47,9 +61,12 @@ claim before site.Site.publish(_, trees, supplied) {
 }
 
 // Builds the site, and returns the report.
-fn build(portal_path: Path, site_path: Path, repoints: Bool) -> Text {
-  // The option alone says which plan that is.
+fn build(portal_path: Path, site_path: Path, repoints: Bool, links_identical: Bool) -> Text {
+  // The options alone say which plan that is.
   claim if repoints { plan.trees_for never called } else { plan.repointed_trees_for never called }
+  claim if not links_identical {
+    duplicates.find never called and duplicates.link never called
+  }
 
   _ = io.Folder.open_to_read(portal_path)  // No site is made for a portal that isn't there.
   if io.is_within(site_path, portal_path) or io.is_within(portal_path, site_path) {
@@ -66,15 +83,26 @@ fn build(portal_path: Path, site_path: Path, repoints: Bool) -> Text {
     plan.trees_for(supplied.languages, supplied.editions)
   }
 
-  output.publish(trees, supplied)
-  whole_report(supplied, trees)
+  if not links_identical {
+    output.publish(trees, supplied)
+    return whole_report(supplied, trees, OwnFiles())
+  }
+
+  // A linked file is still its language's own, so the report goes by the first plan.
+  linked = duplicates.find(trees, supplied)
+  output.publish(duplicates.link(trees, linked, supplied.languages.source), supplied)
+  whole_report(supplied, trees, linked)
 }
 
-fn whole_report(supplied: Portal, trees: Map<Language, Tree>) -> Text {
+fn whole_report(supplied: Portal, trees: Map<Language, Tree>, linked: OwnFiles) -> Text {
   var lines = List<Text>()
   for language, edition in supplied.editions {
     if language == supplied.languages.source { continue }
     lines.append(report.describe(language, trees[language], edition, supplied.source()))
+    count = linked.count(((owner, _)) => owner == language)
+    if count > 0 {
+      lines.push("  identical to {supplied.languages.source}, so linked: {count}")
+    }
   }
 
   lines.append(supplied.ignored.map((path, why) => "ignored: {path} ({why.reason})"))
@@ -94,7 +122,12 @@ fn main() -> u8 {
   claim if result == 0 { site.Site.publish returned _ or cli.report called }
 
   options = cli.read<Options>("fill-translations") catch e { return cli.report(e) }
-  text = build(options.portal.path(), options.site.path(), options.repoint) catch e {
+  text = build(
+    options.portal.path(),
+    options.site.path(),
+    options.repoint,
+    options.link_identical,
+  ) catch e {
     return match e {
       Mistakes(mistakes) => stop(1, mistakes.messages)
       CantRepoint(page) =>

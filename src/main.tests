@@ -1321,3 +1321,184 @@ test "a file that stands alone takes its name, and borrowed pages are repointed"
     ]
   })
 }
+
+test "the help explains --link-identical" with scenarios {
+  with_helpline(() => {
+    help = run_command("--help").stdout
+    expect help.contains("--link-identical") and help.contains("an identical copy")
+  })
+}
+
+fn expect_linked(report: Str, options: Str = "--link-identical") {
+  expect run_command("{options} portal site") == CommandResult { stdout: report }
+}
+
+// Hindi has translated the page, and copied English's photograph and style sheet.
+fn with_photograph(substitutes: Str, scene: fn()) {
+  with_languages(substitutes, () => {
+    for language in ["en", "hi"] {
+      put("content/{language}/a.html", language + figure_of("img/photo.jpg"))
+      put("content/{language}/img/photo.jpg", "a well")
+      put("content/{language}/style.css", "p \{}")
+      put_revisions(language, ["a.html,1"])
+    }
+
+    scene()
+  })
+}
+
+test "an identical file is a link until the option goes, or either file is edited" with scenarios {
+  with_photograph(`{"hi": [], "ta": []}`, () => {
+    page = "a.html: hi{figure_of("img/photo.jpg")}"
+    tamil = "ta: 0 of 1 translated\n  a.html: missing; using en\n"
+    expect_linked("hi: 1 of 1 translated\n  identical to en, so linked: 2\n{tamil}")
+    expect listing("site/live/hi")
+      == [page, "img/photo.jpg -> ../../en/img/photo.jpg", "style.css -> ../en/style.css"]
+
+    if each(true, false) {
+      expect run_command("portal site")
+        == CommandResult { stdout: "hi: 1 of 1 translated\n{tamil}" }
+      expect listing("site/live/hi") == [page, "img/photo.jpg: a well", "style.css: p \{}"]
+    }
+
+    (edited, english, hindi) = each(("en", "a pump", "a well"), ("hi", "a well", "a pump"))
+    put("content/{edited}/img/photo.jpg", "a pump")
+    expect_linked("hi: 1 of 1 translated\n  identical to en, so linked: 1\n{tamil}")
+    expect listing("site/live/hi")
+      == [page, "img/photo.jpg: {hindi}", "style.css -> ../en/style.css"]
+    expect listing("site/live/en/img") == ["photo.jpg: {english}"]
+  })
+}
+
+test "only the same name and bytes are linked, even if empty, and never a page" with scenarios {
+  with_languages(`{"hi": [], "mr": []}`, () => {
+    for language in ["en", "hi", "mr"] {
+      put("content/{language}/a.html", "<p>112</p>")
+      put_revisions(language, ["a.html,1"])
+    }
+
+    for (path, contents) in [
+      ("en/x.png", "map 1"),
+      ("en/y.png", "seal"),
+      ("en/empty.css", ""),
+      ("hi/x.png", "map 2"),
+      ("hi/y.png", "seal\n"),
+      ("hi/z.png", "seal"),
+      ("mr/empty.css", ""),
+    ] {
+      put("content/{path}", contents)
+    }
+
+    expect_linked("hi: 1 of 1 translated\nmr: 1 of 1 translated\n  identical to en, so linked: 1\n")
+    expect listing("site/live/hi") == [
+      "a.html: <p>112</p>",
+      "empty.css -> ../en/empty.css",
+      "x.png: map 2",
+      "y.png: seal\n",
+      "z.png: seal",
+    ]
+    expect listing("site/live/mr")[..2] == ["a.html: <p>112</p>", "empty.css -> ../en/empty.css"]
+  })
+}
+
+test "an identical file counts only if its own tree would have had a copy" with scenarios {
+  with_languages(`{"hi": []}`, () => {
+    for language in ["en", "hi"] {
+      put("content/{language}/a.html", language + figure_of("photo.jpg"))
+      put("content/{language}/photo.jpg", "a well")
+      put("content/{language}/new.pdf", "form A")
+      put("content/{language}/old.pdf", "form B")
+    }
+
+    put("content/hi/gone.html", "<p>gone</p>")
+    put("content/hi/new.pdf.bak", "form A")
+    put_revisions("en", ["a.html,2", "new.pdf,2", "old.pdf,2"])
+    put_revisions("hi", ["a.html,1", "new.pdf,2", "old.pdf,1", "gone.html,1"])
+    expect_linked("""
+      hi: 1 of 3 translated
+        a.html: outdated (from revision 1, now 2); using en
+        old.pdf: outdated (from revision 1, now 2); using en
+        gone.html: not in the source, so not published
+        identical to en, so linked: 1
+      ignored: content/hi/new.pdf.bak (a backup)
+
+      """)
+  })
+}
+
+test "files are compared with the source's alone, whichever language that is" with scenarios {
+  scenarios.run(main, autostart: false, () => {
+    put("languages.json", `{"source": "hi", "substitutes": {"mr": [], "gu": []}}`)
+    for language in ["hi", "mr", "gu"] {
+      put("content/{language}/a.html", language)
+      put(
+        "content/{language}/logo.png",
+        if language == "hi" { "Hindi logo" } else { "western logo" },
+      )
+      put_revisions(language, ["a.html,1"])
+    }
+
+    for language in ["hi", "mr"] { put("content/{language}/style.css", "p \{}") }
+    expect_linked("mr: 1 of 1 translated\n  identical to hi, so linked: 1\ngu: 1 of 1 translated\n")
+    for language in ["mr", "gu"] {
+      expect listing(system.any_path("site/live/{language}"))
+        == ["a.html: {language}", "logo.png: western logo", "style.css -> ../hi/style.css"]
+    }
+  })
+}
+
+test "a tree that borrows a linked file links straight to the source's" with scenarios {
+  with_photograph(`{"hi": ["mr"], "mr": ["hi"]}`, () => {
+    expect_linked("""
+      hi: 1 of 1 translated
+        identical to en, so linked: 2
+      mr: 0 of 1 translated
+        a.html: missing; using hi
+
+      """)
+
+    expect listing("site/live/mr") == [
+      "a.html -> ../hi/a.html",
+      "img/photo.jpg -> ../../en/img/photo.jpg",
+      "style.css -> ../en/style.css",
+    ]
+  })
+}
+
+test "a page is repointed even if the picture that displaced its own is linked" with scenarios {
+  with_helpline(() => {
+    put("languages.json", `{"source": "en", "substitutes": {"hi": []}}`)
+    put("content/hi/h.png", "en")
+    expect_linked(
+      "hi: 1 of 2 translated\n  b.html: missing; using en, repointed\n  identical to en, so linked: 1\n",
+      "--repoint --link-identical",
+    )
+    expect listing("site/live/hi") == [
+      "a.html: hi a{figure_of("h.png")}",
+      "b.html: en b{figure_of("../en/h.png")}",
+      "h.png -> ../en/h.png",
+    ]
+  })
+}
+
+test "an identical picture is a real file while a repointed page leads to it" with scenarios {
+  with_photograph(`{"hi": [], "mr": ["hi"]}`, () => {
+    put("content/mr/img/photo.jpg", "a pump")
+    expect_linked(
+      """
+        hi: 1 of 1 translated
+          identical to en, so linked: 1
+        mr: 0 of 1 translated
+          a.html: missing; using hi, repointed
+
+        """,
+      "--repoint --link-identical",
+    )
+    expect read_file("site/live/mr/a.html") == "hi{figure_of("../hi/img/photo.jpg")}"
+    expect listing("site/live/hi/img") == ["photo.jpg: a well"]
+
+    remove_file("portal/content/mr/img/photo.jpg")
+    expect run_command("--repoint --link-identical portal site").exit_code == 0
+    expect listing("site/live/hi/img") == ["photo.jpg -> ../../en/img/photo.jpg"]
+  })
+}

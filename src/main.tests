@@ -328,18 +328,26 @@ fn expected_tree(sample: Sample, reader: Code, repoint: Bool) -> Map<Name, Code>
   if repoint { sample.repointed_tree(reader) } else { sample.tree(reader) }
 }
 
+// The options of one run.
+data Flags { repoint: Bool = false, link_identical: Bool = false }
+
+fn is_linked(sample: Sample, code: Code, name: Name, flags: Flags) -> Bool {
+  flags.link_identical and sample.is_linked(code, name, flags.repoint)
+}
+
 // What `listing` should say of the live site, in sorted order.
-fn expected_listing(sample: Sample, repoint: Bool) -> List<Text> {
+fn expected_listing(sample: Sample, flags: Flags) -> List<Text> {
   var lines = List<Text>()
   for reader in Code.all {
-    tree = expected_tree(sample, reader, repoint)
+    tree = expected_tree(sample, reader, flags.repoint)
     for name, origin in tree {
-      displaced = if repoint { sample.displaced(tree, name) } else { [] }
+      displaced = if flags.repoint { sample.displaced(tree, name) } else { [] }
+      holder = if is_linked(sample, origin, name, flags) { Code.en } else { origin }
       lines.push(
-        if origin == reader or not displaced.is_empty() {
+        if holder == reader or not displaced.is_empty() {
           "{reader.name}/{name.path}: {contents_of(sample, origin, name, displaced)}"
         } else {
-          "{reader.name}/{name.path} -> {way_up(name)}../{origin.name}/{name.path}"
+          "{reader.name}/{name.path} -> {way_up(name)}../{holder.name}/{name.path}"
         }
       )
     }
@@ -348,8 +356,10 @@ fn expected_listing(sample: Sample, repoint: Bool) -> List<Text> {
   lines.sorted()
 }
 
-fn command_line(repoint: Bool) -> Str {
-  if repoint { "--repoint portal site" } else { "portal site" }
+fn command_line(flags: Flags) -> Text {
+  repoint = if flags.repoint { "--repoint " } else { "" }
+  link_identical = if flags.link_identical { "--link-identical " } else { "" }
+  "{repoint}{link_identical}portal site"
 }
 
 // The real files below a folder, by the lines that `listing` has for them.
@@ -367,9 +377,9 @@ fn real_files(top: Path) -> Map<Text, io.Stat> {
 }
 
 // Runs the program on the sample, which is on the disk, and checks all that it leaves there.
-fn check_run(sample: Sample, repoint: Bool = false) {
+fn check_run(sample: Sample, flags: Flags = Flags {}) {
   (supplied, before, kept) = (real_files("portal"), listing("site/live"), real_files("site/live"))
-  outcome = run_command(command_line(repoint))
+  outcome = run_command(command_line(flags))
   expect real_files("portal") == supplied
   if not sample.has_whole_source() {
     expect outcome.exit_code == 1 and listing("site/live") == before
@@ -377,7 +387,7 @@ fn check_run(sample: Sample, repoint: Bool = false) {
   }
 
   expect outcome.exit_code == 0
-  expect listing("site/live").sorted() == expected_listing(sample, repoint)
+  expect listing("site/live").sorted() == expected_listing(sample, flags)
   expect site_names() == [".fill-translations", "live"]
 
   // An unchanged file is kept with its date, and any other is new, so none was written over.
@@ -398,25 +408,30 @@ fn check_run(sample: Sample, repoint: Bool = false) {
   for reader in [Code.hi, :mr, :ta] {
     section = outcome.stdout.cut_text("{reader.name}: ").1 else panic("a language isn't reported")
     lines = section.cut_text("\n").1?.cut_text(" translated\n").0 else ""
-    tree = expected_tree(sample, reader, repoint)
+    tree = expected_tree(sample, reader, flags.repoint)
     for page in sample.names_in(:en).filter(name => name.is_page) {
-      is_copy = repoint and not sample.displaced(tree, page).is_empty()
+      is_copy = flags.repoint and not sample.displaced(tree, page).is_empty()
       ending = "{tree[page].name}{if is_copy { ", repointed" } else { "" }}"
       said = lines.lines().first_where(line => line.starts_with("  {page.path}: "))
       expect said?.cut_text("; using ").1 == if tree[page] == reader { none } else { ending[..] }
     }
+
+    // It also counts the language's own files that are links.
+    linked = Name.all.count(name => is_linked(sample, reader, name, flags))
+    counts = lines.lines().filter_map(line => line.strip_prefix("  identical to en, so linked: "))
+    expect counts.join(" ") == if linked == 0 { "" } else { "{linked}" }
   }
 }
 
 // The editors make some changes, and the program is run. It may be killed at a file operation.
-data Round { changes: List<Change>, repoint: Bool, killed_at: Operation? }
+data Round { changes: List<Change>, flags: Flags, killed_at: Operation? }
 type Operation = Int where 1 <= it <= 900  // A whole run takes about 800.
 type Rounds = List<Round> where it.size <= 4
 
 test "run after run, the site on the disk matches a plain model" (
   figures: [Pictures; 3],
   rounds: Rounds,
-  repoints_last: Bool,
+  last_flags: Flags,
 ) with scenarios {
   set_time_limit(180s)
   scenarios.run(main, autostart: false, () => {
@@ -437,7 +452,7 @@ test "run after run, the site on the disk matches a plain model" (
       }
 
       some(operation) = round.killed_at else {
-        check_run(sample, round.repoint)
+        check_run(sample, round.flags)
         continue
       }
 
@@ -446,15 +461,15 @@ test "run after run, the site on the disk matches a plain model" (
       _ = sim.pause_at_file_operation(
         operation,
         1m,
-        () => run_command(command_line(round.repoint)),
+        () => run_command(command_line(round.flags)),
         _ => scenarios.kill(),
       )
       found = listing("site/live").sorted()
       expect found == before
-        or (sample.has_whole_source() and found == expected_listing(sample, round.repoint))
+        or (sample.has_whole_source() and found == expected_listing(sample, round.flags))
     }
 
-    check_run(sample, repoints_last)
+    check_run(sample, last_flags)
   })
 }
 
@@ -1500,5 +1515,64 @@ test "an identical picture is a real file while a repointed page leads to it" wi
     remove_file("portal/content/mr/img/photo.jpg")
     expect run_command("--repoint --link-identical portal site").exit_code == 0
     expect listing("site/live/hi/img") == ["photo.jpg -> ../../en/img/photo.jpg"]
+  })
+}
+
+// All that a web server would send, by each address in the site.
+fn served() -> Map<Text, Text> {
+  main_host().run_function(() => {
+    {
+      entries = io.walk("site/live", _ => true).filter(entry => entry.stat.kind is not :folder)
+      Map.of(entries, entry => {
+        (copy entry.name, io.read_text(system.any_path("site/live/{entry.name}")))
+      })
+    } catch e {
+      panic("{e}")
+    }
+  })
+}
+
+// Every link, and every address that goes through a language's folder, leads to a real file.
+fn check_nothing_leads_to_a_link() {
+  real = real_files("site/live").keys().map(line => copy line.cut(':').0)
+  for line in listing("site/live") {
+    if line.cut_text(" -> ").1 is some(target) { expect real.has(target.replace("../", "")) }
+    for image in line.split_text("<img src=").list()[1..] {
+      address = image.cut('>').0.replace("../", "")
+      if Code.from_name(address.cut('/').0) is not none { expect real.has(address) }
+    }
+  }
+}
+
+test "every address gives the same bytes with --link-identical, and none by way of two links" (
+  figures: [Pictures; 3],
+  changes: List<Change>,
+  marathi_lacks: List<Name>,
+  repoint: Bool,
+) with scenarios {
+  set_time_limit(180s)
+
+  // Everyone starts with the same files, and Marathi has to borrow some of Hindi's.
+  var sample = Sample.new(figures)
+  for code in [Code.en, :hi, :mr] {
+    for name in Name.all {
+      sample.apply(:save(code, name, Work { ..sample.files[(code, name)], wording: :common }))
+    }
+  }
+
+  for name in marathi_lacks { sample.apply(:remove(:mr, name)) }
+  for change in changes { sample.apply(change) }
+
+  scenarios.run(main, autostart: false, () => {
+    for path, contents in portal_files(sample) { put(path, contents) }
+    if run_command(command_line(Flags { repoint })).exit_code != 0 {
+      expect not sample.has_whole_source()
+      return
+    }
+
+    without = served()
+    check_run(sample, Flags { repoint, link_identical: true })
+    expect served() == without
+    check_nothing_leads_to_a_link()
   })
 }

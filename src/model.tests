@@ -176,3 +176,19 @@ pub fn Sample.repointed_tree(self, reader: Code) -> Map<Name, Code> {
 pub fn Sample.displaced(self, tree: Map<Name, Code>, page: Name) -> List<Name> {
   @captioned(tree[page], page).filter(picture => tree[picture] != tree[page])
 }
+
+// With --link-identical, whether the language's own tree has a link in place of this file of its.
+pub fn Sample.is_linked(self, code: Code, name: Name, repoint: Bool) -> Bool {
+  tree = if repoint { @repointed_tree(code) } else { @tree(code) }
+  if code is :en or name.is_page or tree.get(name) != code { return false }
+  is_identical = [code, :en].all(owner => @files.get((owner, name))?.wording == :common)
+  is_identical and not (repoint and @is_repointed_to(code, name))
+}
+
+// Whether some tree's copy of a page has an address that was changed to lead to this picture.
+fn Sample.is_repointed_to(self, lender: Code, picture: Name) -> Bool {
+  Code.all.any(reader => {
+    tree = @repointed_tree(reader)
+    tree.any((page, origin) => origin == lender and @displaced(tree, page).has(picture))
+  })
+}

@@ -830,9 +830,9 @@ test "a blank row is passed over if its file has another, or isn't there" with s
 }
 
 // Starts a run, and calls `meanwhile` once the source's part of the draft has been written.
-fn run_with_late_edit(meanwhile: concurrent fn()) -> CommandResult {
+fn run_with_late_edit(meanwhile: concurrent fn(), args: Str = "portal site") -> CommandResult {
   (outcome, _) = tasks.all(
-    () => run_command("portal site"),
+    () => run_command(args),
     () => {
       while stat_of("site/draft/hi") is none { _ = tasks.sleep(1ms) }
       meanwhile()
@@ -1574,5 +1574,35 @@ test "every address gives the same bytes with --link-identical, and none by way 
     check_run(sample, Flags { repoint, link_identical: true })
     expect served() == without
     check_nothing_leads_to_a_link()
+  })
+}
+
+test "whatever fails while files are compared and linked, the site is the old one or the new one"
+    with scenarios {
+  set_time_limit(180s)
+  with_photograph(`{"hi": []}`, () => {
+    // One link will give way to a copy, and one copy to a link.
+    put("content/hi/style.css", "a \{}")
+    expect run_command("--link-identical portal site").exit_code == 0
+    before = listing("site/live")
+    put("content/hi/style.css", "p \{}")
+    put("content/en/img/photo.jpg", "a pump")
+    expect run_command("--link-identical portal wanted").exit_code == 0
+    wanted = listing("wanted/live")
+
+    outcome = simulate(() => run_command("--link-identical portal site"))
+    found = listing("site/live")
+    expect found == wanted or (found == before and outcome.exit_code != 0)
+  })
+}
+
+test "a run fails if either file changes after they've been found identical" with scenarios {
+  with_photograph(`{"hi": []}`, () => {
+    build_site()
+    before = listing("site")
+    path = "content/{each("en", "hi")}/img/photo.jpg"
+    outcome = run_with_late_edit(() => tamper_with(path, :rewrite), "--link-identical portal site")
+    expect outcome.exit_code == 3 and outcome.stderr.contains("portal/{path}:")
+    expect listing("site") == before
   })
 }

@@ -2,6 +2,7 @@
 # Runs the built program on a large portal, edits that during a run, kills a run partway, and runs
 # two at once. After each, the site on the real disk is checked against what the portal should give.
 # It then does a run with --repoint, and follows each page's pictures as a browser would.
+# Last, it makes most pictures the same in every language, and compares runs with --link-identical.
 import json
 import os
 import random
@@ -93,6 +94,40 @@ def check_repointed(ready, revision):
     assert copies > 0
 
 
+def served():
+    """What each address in the site gives."""
+    contents = {}
+    for folder, _, names in os.walk("site/live"):
+        for name in names:
+            with open(f"{folder}/{name}") as file:
+                contents[f"{folder}/{name}"] = file.read()
+    return contents
+
+
+def check_linked(options):
+    plain = subprocess.check_output(COMMAND + options, text=True)
+    without = served()
+    copies = [at for at in without if not os.path.islink(at)]
+    report = subprocess.check_output(COMMAND + options + ["--link-identical"], text=True)
+    assert served() == without
+    assert re.sub("  identical to en, so linked: .*\n", "", report) == plain
+
+    repointed_to = {
+        f"site/live/{path}" for text in without.values()
+        for path in re.findall(r"=\.\./\.\./(.*?)>", text)
+    }
+    assert not any(os.path.islink(at) for at in repointed_to)
+    linked = [at for at in copies if os.path.islink(at)]
+    assert linked and linked == [
+        at for at in copies
+        if without[at] == without[re.sub("live/[a-z]+/", "live/en/", at)]
+        and "/live/en/" not in at and at not in repointed_to
+    ]
+    assert sum(map(int, re.findall("so linked: (.*)", report))) == len(linked)
+    for at in filter(os.path.islink, without):
+        assert not os.path.islink(f"{os.path.dirname(at)}/{os.readlink(at)}"), at
+
+
 def start(stderr=None):
     return subprocess.Popen(COMMAND, stdout=subprocess.DEVNULL, stderr=stderr, text=True)
 
@@ -131,3 +166,10 @@ subprocess.run(COMMAND + ["--repoint"], stdout=subprocess.DEVNULL, check=True)
 check_repointed(ready, 2)
 assert start().wait() == 0
 check(second, 2)
+
+for language in LANGUAGES:
+    for name in sorted(os.listdir(f"portal/content/{language}/img")):
+        if random.random() < 0.8:
+            write(f"portal/content/{language}/img/{name}", "photograph")
+check_linked([])
+check_linked(["--repoint"])

@@ -37,6 +37,17 @@ grep -q '^ignored: content/hi/pipe.html' report
 printf x | dd of=portal/content/en/film.mp4 bs=1 seek=4999999 conv=notrunc 2> /dev/null
 "$PROGRAM" portal site > report
 
+# Hindi's identical film is stored once, even for Marathi, until its last byte differs.
+cp portal/content/en/film.mp4 portal/content/hi/film.mp4
+"$PROGRAM" --link-identical portal site > report
+grep -qx '  identical to en, so linked: 1' report
+same "$(readlink site/live/hi/film.mp4)" ../en/film.mp4
+same "$(readlink site/live/mr/film.mp4)" ../en/film.mp4
+printf y | dd of=portal/content/hi/film.mp4 bs=1 seek=4999999 conv=notrunc 2> /dev/null
+"$PROGRAM" --link-identical portal site > report
+same "$(readlink site/live/mr/film.mp4)" ../hi/film.mp4
+cmp site/live/mr/film.mp4 portal/content/hi/film.mp4
+
 # The links survive a move.
 mv site moved
 same "$(cat "moved/live/ta/$odd")" odd

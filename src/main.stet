@@ -77,12 +77,7 @@ fn build(portal_path: Path, site_path: Path, repoints: Bool, links_identical: Bo
   // Even the portal's folder may have been replaced during the wait.
   output = site.open(site_path)
   supplied = portal.load(portal_path)
-  trees = if repoints {
-    plan.repointed_trees_for(supplied.languages, supplied.editions)
-  } else {
-    plan.trees_for(supplied.languages, supplied.editions)
-  }
-
+  trees = plan_for(supplied, repoints)
   if not links_identical {
     output.publish(trees, supplied)
     return whole_report(supplied, trees, OwnFiles())
@@ -92,6 +87,16 @@ fn build(portal_path: Path, site_path: Path, repoints: Bool, links_identical: Bo
   linked = duplicates.find(trees, supplied)
   output.publish(duplicates.link(trees, linked, supplied.languages.source), supplied)
   whole_report(supplied, trees, linked)
+}
+
+fn plan_for(supplied: Portal, repoints: Bool) -> Map<Language, Tree> {
+  claim site.is_publishable(result)
+
+  if repoints {
+    plan.repointed_trees_for(supplied.languages, supplied.editions)
+  } else {
+    plan.trees_for(supplied.languages, supplied.editions)
+  }
 }
 
 fn whole_report(supplied: Portal, trees: Map<Language, Tree>, linked: OwnFiles) -> Text {

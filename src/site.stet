@@ -9,6 +9,7 @@ import io
 import ./languages { Language }
 import ./links { leads_to, link_target }
 import ./names { is_name, leads_down, parent_leads_down }
+import ./pictures { is_page }
 import ./plan { Tree }
 import ./portal { Portal }
 import ./repoint
@@ -97,6 +98,22 @@ spec fn lends_only_own(trees: Map<Language, Tree>) -> Bool {
   }
 }
 
+// Each picture that a page is repointed for is a real file in the lender's tree.
+spec fn repoints_to_real_files(trees: Map<Language, Tree>) -> Bool {
+  every _, tree in trees {
+    every page, displaced in tree.repointed {
+      is_page(page) and tree.origins.get(page) is some(lender) and every picture in displaced {
+        trees.get(lender) is some(lenders_tree) and lenders_tree.origins.get(picture) == lender
+      }
+    }
+  }
+}
+
+pub spec fn is_publishable(trees: Map<Language, Tree>) -> Bool {
+  opaque
+  has_plain_names(trees) and lends_only_own(trees) and repoints_to_real_files(trees)
+}
+
 // The file that was opened last is the one that the editors supplied for this language and path.
 spec fn has_opened(supplied: Portal, language: Str, path: Str) -> Bool {
   last io.Folder.open(top, at) returned _
@@ -121,8 +138,7 @@ spec fn has_made(path: [u8], is_real: Bool) -> Bool {
 }
 
 pub fn Site.publish(self, trees: Map<Language, Tree>, supplied: Portal) {
-  proved require has_plain_names(trees)
-  proved require lends_only_own(trees)
+  proved require is_publishable(trees)
 
   // These are the only ways in which it changes anything. None of them follows a link, and the only
   // files that it can write to are those that it has just created.

@@ -112,16 +112,7 @@ fn add_displaced(edit files: OwnFiles, tree: Tree) {
     files.has(file) == ((old files).has(file) or repoints_to(tree, file.0, file.1))
   }
 
-  for page, displaced in tree.repointed {
-    invariant every file: (Language, Text) {
-      files.has(file)
-        == ((old files).has(file) or any done, listed in tree.repointed {
-          not _rest.has(done) and tree.origins.get(done) == file.0 and listed.has(file.1)
-        })
-    }
-
-    add_files(edit files, tree.origins[page], displaced)
-  }
+  for page, displaced in tree.repointed { add_files(edit files, tree.origins[page], displaced) }
 }
 
 fn add_files(edit files: OwnFiles, language: Str, paths: [Text]) {

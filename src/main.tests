@@ -1606,3 +1606,57 @@ test "a run fails if either file changes after they've been found identical" wit
     expect listing("site") == before
   })
 }
+
+const not_published = "not in the source, so not published"
+
+test "a withdrawn form doesn't stay up as another language's draft" with scenarios {
+  with_languages(`{"hi": ["mr"], "mr": []}`, () => {
+    for language in ["en", "hi", "mr"] { put("content/{language}/a.html", language) }
+    put("content/hi/form.pdf", "hi form")
+    put("content/mr/form.pdf", "mr draft")
+    put("content/mr/font.woff2", "font")
+    for language in ["en", "mr"] { put_revisions(language, ["a.html,1"]) }
+    put_revisions("hi", ["a.html,1", "form.pdf,2"])
+    expect run_command("portal site") == CommandResult {
+      stdout: """
+        hi: 1 of 1 translated
+          form.pdf: {not_published}
+        mr: 1 of 1 translated
+          form.pdf: {not_published}
+
+        """,
+    }
+
+    expect listing("site/live/hi") == ["a.html: hi", "font.woff2 -> ../mr/font.woff2"]
+    expect listing("site/live/mr") == ["a.html: mr", "font.woff2: font"]
+  })
+}
+
+test "a blank row withdraws a file, and a borrowed picture doesn't hide one" with scenarios {
+  with_languages(`{"hi": ["mr"], "mr": [], "ta": []}`, () => {
+    for path in ["en/a.html", "hi/chart.png", "mr/chart.png", "ta/a.html"] {
+      put("content/{path}", path[..2])
+    }
+
+    put("content/mr/a.html", figure_of("chart.png"))
+    for language in ["mr", "ta"] { put("content/{language}/form.pdf", "{language} draft") }
+    for language in ["en", "ta"] { put_revisions(language, ["a.html,1"]) }
+    put_revisions("hi", ["chart.png,1"])
+    put_revisions("mr", ["a.html,1", "form.pdf,"])
+    expect run_command("portal site") == CommandResult {
+      stdout: """
+        hi: 0 of 1 translated
+          a.html: missing; using mr
+          chart.png: {not_published}
+        mr: 1 of 1 translated
+          form.pdf: {not_published}
+        ta: 1 of 1 translated
+          form.pdf: {not_published}
+
+        """,
+    }
+
+    expect listing("site/live/hi") == ["a.html -> ../mr/a.html", "chart.png -> ../mr/chart.png"]
+    expect listing("site/live/ta") == ["a.html: ta"]
+  })
+}

@@ -8,7 +8,7 @@ import server/scenarios {
 import sim
 import system
 import tasks
-import ./model { Change, Code, Name, Picture, Pictures, Sample, Work }
+import ./model { Change, Code, Name, Picture, Pictures, Row, Sample, Work }
 
 const figure = "<figure><img src=map.png></figure>"
 
@@ -293,7 +293,10 @@ fn portal_files(sample: Sample) -> Map<Text, Text> {
     var rows = "path,revision\n"
     for name in sample.names_in(code) {
       files["content/{code.name}/{name.path}"] = contents_of(sample, code, name)
-      if name.has_revision { rows.add("{name.path},{sample.made_from[(code, name)]}\n") }
+    }
+
+    for name in Name.all {
+      if sample.label(code, name) is some(label) { rows.add("{name.path},{label}\n") }
     }
 
     files["revisions/{code.name}.csv"] = rows
@@ -415,6 +418,12 @@ fn check_run(sample: Sample, flags: Flags = Flags {}) {
       said = lines.lines().first_where(line => line.starts_with("  {page.path}: "))
       expect said?.cut_text("; using ").1 == if tree[page] == reader { none } else { ending[..] }
     }
+
+    // It names each of the language's withdrawn files that's left out.
+    left_out =
+      sample.names_in(reader).filter(name => sample.is_withdrawn(name) and tree.get(name) != reader)
+    expect lines.lines().filter_map(line => line.strip_suffix(": {not_published}")?.trim()).sorted()
+      == left_out.map(name => name.path).sorted()
 
     // It also counts the language's own files that are links.
     linked = Name.all.count(name => is_linked(sample, reader, name, flags))
@@ -1658,5 +1667,46 @@ test "a blank row withdraws a file, and a borrowed picture doesn't hide one" wit
 
     expect listing("site/live/hi") == ["a.html -> ../mr/a.html", "chart.png -> ../mr/chart.png"]
     expect listing("site/live/ta") == ["a.html: ta"]
+  })
+}
+
+// What a language has of a file that the source lacks.
+data Holding { has_copy: Bool, row: Row, has_page: Bool, page_captions_it: Bool }
+
+test "a file that the source lacks is served as an addition or a page's picture, or reported" (
+  holdings: [Holding; 3],
+  flags: Flags,
+) with scenarios {
+  set_time_limit(180s)
+  translations = [Code.hi, :mr, :ta]
+  var sample = Sample.new([[], [], []])
+  for code in Code.all { sample.apply(:remove(code, :x)) }
+  for at, holding in holdings {
+    code = translations[at]
+    sample.apply(:save(code, :a, Work {
+      pictures: if holding.page_captions_it { [:x] } else { [] },
+    }))
+
+    if not holding.has_page { sample.apply(:remove(code, :a)) }
+    if holding.has_copy { sample.apply(:save(code, :x, Work {})) }
+    sample.apply(:record(code, :x, holding.row))
+  }
+
+  scenarios.run(main, autostart: false, () => {
+    for path, contents in portal_files(sample) { put(path, contents) }
+    report = run_command(command_line(flags)).stdout
+    is_named = holdings.any(holding => holding.row is not :absent)
+    var left_out = 0
+    for at, reader in translations {
+      (file, page) = (served_to(reader, :x), served_to(reader, :a) else panic("a page is lost"))
+      if file is some(text) and is_named {
+        expect page.starts_with(text[..2]) and page.contains("x.png")  // They start with a code.
+      }
+
+      if holdings[at].has_copy and file != contents_of(sample, reader, :x) { left_out += 1 }
+    }
+
+    expect report.count("x.png: {not_published}") == left_out and (is_named or left_out == 0)
+    check_run(sample, flags)
   })
 }

@@ -27,17 +27,22 @@ pub type Wording = first | corrected | common
 pub data Work { wording: Wording = :first, pictures: Pictures = [], has_figure: Bool = true }
 pub type Pictures = List<Picture> where it.size <= 2
 
+// What a language's revisions say of a file, whether or not the language has it.
+pub type Row = labeled | blank | absent
+
 pub type Change =
   | save(Code, Name, Work)  // a translation of the present revision, or a correction of the source
   | remove(Code, Name)
   | revise(Name)    // The source moves on, and leaves the translations outdated.
   | catch_up(Code)  // A language translates all of the source, with its figures.
   | reorder(Code, List<Code>)
+  | record(Code, Name, Row)  // A translator edits the revisions, and leaves the file alone.
 
 pub data Sample {
   substitutes: Map<Code, List<Code>> = Map(),
   files: Map<(Code, Name), Work> = Map(),
   made_from: Map<(Code, Name), Int> = Map(),
+  edited_rows: Map<(Code, Name), Row> = Map(),
 }
 
 // Starts with a source that has these figures and every file, all of which hi and mr have too.
@@ -61,11 +66,23 @@ pub fn Sample.apply(edit self, change: Change) {
     :save(code, name, work) => {
       @files[(code, name)] = work
       @made_from[(code, name)] = @made_from.get((:en, name)) else 1
+      _ = @edited_rows.swap_remove((code, name))
     }
     :remove(code, name) => _ = @files.swap_remove((code, name))
     :revise(name) => @made_from.get_or_insert((:en, name), 1) += 1
     :catch_up(code) => for name in @names_in(:en) { @apply(:save(code, name, @files[(:en, name)])) }
     :reorder(code, list) => @substitutes[code] = list
+    :record(code, name, row) => if code is not :en { @edited_rows[(code, name)] = row }
+  }
+}
+
+// The revision in the file's row, which may be blank, or none if it has no row.
+pub fn Sample.label(self, code: Code, name: Name) -> Text? {
+  usual: Row = if name.has_revision and @files.has((code, name)) { :labeled } else { :absent }
+  match @edited_rows.get((code, name)) else usual {
+    :labeled => "{@made_from.get((code, name)) else 1}"
+    :blank => ""
+    :absent => none
   }
 }
 
@@ -109,14 +126,20 @@ fn Sample.unit(self, code: Code, name: Name) -> List<Name> { [name] + @captioned
 fn Sample.is_current(self, code: Code, name: Name) -> Bool {
   if not @files.has((code, name)) { return false }
   if not name.has_revision or not @files.has((:en, name)) { return true }
-  @made_from[(code, name)] == @made_from[(:en, name)]
+  @label(code, name) == @label(:en, name)
+}
+
+pub fn Sample.is_withdrawn(self, name: Name) -> Bool {
+  not @files.has((:en, name))
+    and (name.is_page or [Code.hi, :mr, :ta].any(code => @label(code, name) is not none))
 }
 
 fn Sample.is_ready(self, code: Code, name: Name) -> Bool {
-  is_withdrawn = name.has_revision and not @files.has((:en, name))
   pages = if @files.has((:en, name)) { @names_in(:en) } else { @names_in(code) }
   is_in_a_page = pages.any(page => @captioned(code, page).has(name))
-  not is_withdrawn and not is_in_a_page and @unit(code, name).all(file => @is_current(code, file))
+  not @is_withdrawn(name)
+    and not is_in_a_page
+    and @unit(code, name).all(file => @is_current(code, file))
 }
 
 // Drops units until none has a name that's taken, or a picture of a page that's still lacking.

@@ -219,7 +219,7 @@ test "whatever figures translations have, the rules hold" (
 fn files_in(sample: Sample, code: Code) -> Text {
   sample.names_in(code)
     .map(name => {
-      revision = if name.has_revision { "@{sample.made_from[(code, name)]}" } else { "" }
+      revision = sample.label(code, name).map(label => "@{label}") else ""
       "{name.path}{revision}:{sample.captioned(code, name).map(picture => picture.path).join(",")}"
     })
     .join(" ")

@@ -21,7 +21,8 @@
   address is outside a figure, the page is published, and a browser shows the English picture.
 - **What else in a figure has to match its page's language?** Decided: nothing else. An embedded
   page, subtitles in a `<track>`, a background, an image button, an SVG `<use>` and the files that a
-  picture itself loads all stand alone. Tying them in would let one shared icon hold back every page.
+  picture itself loads all stand alone. Tying them in would let one shared icon hold back every
+  page.
 - **Is an outdated translation better than a current page in another language?** Decided: never.
 - **Must there be exactly twelve languages?** Decided: no. Each language that's listed gets a tree.
 
@@ -51,10 +52,12 @@
 - A blank row in the source's revisions is passed over if another row gives that file a revision, or
   if it names no file of the source.
 - A translation with no revision, or a blank one, isn't current.
-- A translation may caption pictures that the source doesn't have, and add files such as fonts.
-  Languages that borrow from it get those too.
-- A page, or a file with a recorded revision, isn't published if the source doesn't have it, and the
-  report says so. The exception is a picture that a published page captions.
+- A translation may caption pictures that the source doesn't have, and add files such as fonts,
+  which no translation's revisions name. Languages that borrow from it get those too.
+- What the source lacks is withdrawn in every language if it's a page, or if any listed
+  translation's revisions name it, even with a blank revision or with no such file. It's neither
+  published nor lent, except as a picture that a published page captions. The report names it for
+  each language whose own copy is left out, even if a borrowed picture takes that name.
 - A picture that the source's page captions stays captioned where the translated page shows it
   outside a figure.
 - If a language has a picture that the source lacks, and any of its pages captions it, even an

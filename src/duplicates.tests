@@ -1,16 +1,11 @@
-import ./edition { Edition }
 import ./languages { Languages }
 import ./plan
-import ./samples { edition_of }
+import ./samples { editions_of }
 
 // Plans with repointing for English, for Hindi, and for Marathi, which borrows from Hindi.
 fn planned(english: Str, hindi: Str, marathi: Str = "") -> Map<Language, Tree> {
   languages = Languages { source: "en", substitutes: Map.of_pairs([("hi", []), ("mr", ["hi"])]) }
-  editions: Map<Language, Edition> = Map.of_pairs([
-    ("en", edition_of(english)),
-    ("hi", edition_of(hindi)),
-    ("mr", edition_of(marathi)),
-  ])
+  editions = editions_of(english, [("hi", hindi), ("mr", marathi)])
   plan.repointed_trees_for(languages, editions)
 }
 

@@ -1,15 +1,20 @@
 // What the editors have supplied in one language, and which of it is fit to publish.
+import ./languages { Language }
 import ./names { leads_down }
 import ./pictures { is_page }
-import ./revisions { Revisions }
+import ./revisions { Listing, Revisions }
 
 // Every path here starts at the top of the language's folder.
 pub type Edition {
   pub readonly revisions: Revisions,
+  pub readonly blank_rows: Set<Text>,  // the paths that are listed with a blank revision
   pub readonly files: Set<Text> = Set(),
   pub readonly captioned: Map<Text, List<Text>> = Map(),  // each page's captioned pictures
   // Those that a page addresses only through this language's folder, for the pages that have any.
   pub readonly anchored: Map<Text, List<Text>> = Map(),
+  // In the source, the paths that it has no file for, though some translation's revisions name
+  // them.
+  pub readonly withdrawn: Set<Text> = Set(),
 }
   // Only pages have pictures, and no picture is a page.
   claim every page, pictures in @captioned {
@@ -22,7 +27,9 @@ pub type Edition {
 // Why a file can't be published.
 pub type Flaw = missing | no_revision | outdated(has: Text, current: Text)
 
-pub fn Edition.new(take revisions: Revisions) -> Edition { Edition { revisions } }
+pub fn Edition.new(take listing: Listing) -> Edition {
+  Edition { revisions: listing.revisions, blank_rows: listing.blank }
+}
 
 // Adds a file. Only a page has pictures, and a page that's embedded in another isn't one of them.
 pub fn Edition.add(edit self, path: Str, captioned: [Text] = [], anchored: [Text] = []) {
@@ -75,10 +82,23 @@ pub spec fn Edition.has_current(self, path: Str, source: Edition) -> Bool {
     and (not source.revisions.has(path) or @revisions.get(path) == source.revisions.get(path))
 }
 
-// Whether the file translates something that the source doesn't have, or no longer has. Any other
-// file may be the language's own addition, such as a font.
-pub fn Edition.is_orphan(self, path: Str, source: Edition) -> Bool {
-  (is_page(path) or @revisions.has(path)) and not source.files.has(path)
+// Tells the source which files it has withdrawn. One language's row is enough to show that a file
+// was a translation, so this needs them all.
+pub fn note_withdrawn(edit editions: Map<Language, Edition>, source: Str) {
+  var named = Set<Text>()
+  for language, edition in editions {
+    if language == source { continue }
+    named.extend(edition.revisions.keys())
+    named.add_all(edition.blank_rows)
+  }
+
+  editions[source].withdrawn = named.difference(editions[source].files)
+}
+
+// Whether a file translates something that the source doesn't have, or no longer has. Any other
+// file may be a language's own addition, such as a font.
+pub fn is_orphan(path: Str, source: Edition) -> Bool {
+  (is_page(path) or source.withdrawn.has(path)) and not source.files.has(path)
 }
 
 // A captioned picture goes only where its page does, unless the source has dropped the page and
@@ -94,7 +114,7 @@ pub spec fn Edition.has_ready(self, unit: Str, source: Edition) -> Bool {
   @has_current(unit, source)
     and (every picture in @pictures_of(unit) { @has_current(picture, source) })
     and not @is_tied_to_page(unit, source)
-    and (source.files.has(unit) or not (is_page(unit) or @revisions.has(unit)))
+    and (source.files.has(unit) or not (is_page(unit) or source.withdrawn.has(unit)))
 }
 
 // Returns the units that are whole and current.
@@ -108,7 +128,7 @@ pub fn Edition.ready_units(self, source: Edition) -> List<Text> {
   in_pages = @tied_to_pages(source)
   @files.keys().filter(unit => {
     not in_pages.has(unit)
-      and not @is_orphan(unit, source)
+      and not is_orphan(unit, source)
       and @files_of(unit).all(path => @flaw_in(path, source) is none)
   })
 }

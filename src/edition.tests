@@ -1,8 +1,13 @@
-import ./samples { edition_of }
+import ./samples { edition_of, editions_of }
 
-fn english() -> Edition { edition_of("a.html@2:map.png map.png form.pdf@5 logo.png") }
+const english_files = "a.html@2:map.png map.png form.pdf@5 logo.png"
 
-fn ready(files: Str) -> List<Text> { edition_of(files).ready_units(english()) }
+fn english() -> Edition { edition_of(english_files) }
+
+fn ready(files: Str, marathi: Str = "") -> List<Text> {
+  editions = editions_of(english_files, [("hi", files), ("mr", marathi)])
+  editions["hi"].ready_units(editions["en"])
+}
 
 test "a translation has to be of the current revision" {
   expect edition_of("a.html@2").flaw_in("a.html", english()) is none
@@ -30,6 +35,15 @@ test "other files stand alone, and need a revision only if the source gives them
 test "a page that the source has dropped isn't published" { expect ready("gone.html@1") == [] }
 
 test "nor is any other translation of what it has dropped" { expect ready("old-form.pdf@1") == [] }
+
+test "any translation's row withdraws a file, even if it's blank or has no file" {
+  marathi = each("old.pdf@1", "old.pdf@", "-old.pdf@1", "-old.pdf@")
+  expect ready("old.pdf font.woff2", marathi) == ["font.woff2"]
+}
+
+test "a blank row in the source's own revisions withdraws nothing" {
+  expect editions_of("a.html@1 -font.woff2@", [("hi", "font.woff2")])["en"].withdrawn.is_empty()
+}
 
 test "a dropped page takes with it only the pictures that the source doesn't have" {
   expect ready("gone.html@1:own.png,logo.png own.png logo.png") == ["logo.png"]

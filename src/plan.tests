@@ -1,16 +1,14 @@
 import ./model { Change, Code, Name, Pictures, Sample }
-import ./samples { edition_of }
+import ./samples { editions_of }
 
 // Plans for English and these languages, each given as its code, its substitutes and its files.
 fn planned(english: Str, others: [(Str, Str, Str)], repoint: Bool = false) -> Map<Language, Tree> {
   var languages = Languages { source: "en", substitutes: Map() }
-  var editions = Map<Language, Edition>()
-  editions["en"] = edition_of(english)
-  for (language, substitutes, files) in others {
+  for (language, substitutes, _) in others {
     languages.substitutes[language] = substitutes.words().map(word => copy word)
-    editions[language] = edition_of(files)
   }
 
+  editions = editions_of(english, others.map(((language, _, files)) => (language, files)))
   if repoint { repointed_trees_for(languages, editions) } else { trees_for(languages, editions) }
 }
 
@@ -217,10 +215,12 @@ test "whatever figures translations have, the rules hold" (
 
 // One language's files, as `edition_of` takes them.
 fn files_in(sample: Sample, code: Code) -> Text {
-  sample.names_in(code)
+  Name.all
     .map(name => {
+      mark = if sample.files.has((code, name)) { "" } else { "-" }
       revision = sample.label(code, name).map(label => "@{label}") else ""
-      "{name.path}{revision}:{sample.captioned(code, name).map(picture => picture.path).join(",")}"
+      pictures = sample.captioned(code, name).map(picture => picture.path).join(",")
+      "{mark}{name.path}{revision}:{pictures}"
     })
     .join(" ")
 }

@@ -5,7 +5,7 @@
 //     revisions/hi.csv    the source revision behind each of them
 import io
 import system
-import ./edition { Edition }
+import ./edition { Edition, note_withdrawn }
 import ./languages { Language, Languages }
 import ./mistake { Mistake }
 import ./names { is_backup, is_name, is_plain }
@@ -18,8 +18,7 @@ pub type Portal {
   pub readonly ignored: Map<Text, Ignored> = Map(),  // by their paths in the portal
   location: Path,
   folder: io.Folder,
-  stats: Map<Text, io.Stat> = Map(),   // each file as it was first seen, by its path in the portal
-  blank_in_source: Set<Text> = Set(),  // the paths that the source lists with a blank revision
+  stats: Map<Text, io.Stat> = Map(),  // each file as it was first seen, by its path in the portal
 }
   // Each language's code is the name of one folder.
   claim every language, _ in @editions { is_name(language) }
@@ -50,6 +49,7 @@ pub fn load(take location: Path) -> Portal {
 
   var portal = Portal { languages: listed, location, folder, stats }
   for language in portal.languages.all() { portal.read_edition(language) }
+  note_withdrawn(edit portal.editions, portal.languages.source)
 
   messages = portal.gaps_in_source() + portal.name_clashes()
   if not messages.is_empty() { fail Mistakes { messages } }
@@ -155,10 +155,7 @@ fn Portal.read_edition(edit self, language: Str) {
   proved require is_name(language)
 
   // Revisions come first, so that a page which is replaced meanwhile can't pass for a newer one.
-  listing = @read_revisions(language)
-  if language == @languages.source { @blank_in_source = listing.blank }
-
-  var edition = Edition.new(listing.revisions), files = Map<Text, Pictures>()
+  var edition = Edition.new(@read_revisions(language)), files = Map<Text, Pictures>()
   top = "content/{language}"
   entries = if @folder.exists(top) {
     @folder.walk(top, path => is_plain(path) and not is_backup(path))
@@ -234,7 +231,7 @@ fn Portal.gaps_in_source(self) -> List<Text> {
   var gaps = List<Text>()
   if source.captioned.is_empty() { gaps.push("{top}: the source has no pages") }
   for path in source.files {
-    if (is_page(path) or @blank_in_source.has(path)) and not source.revisions.has(path) {
+    if (is_page(path) or source.blank_rows.has(path)) and not source.revisions.has(path) {
       gaps.push("{list}: {path} has no revision")
     }
 

@@ -1,6 +1,6 @@
 // Tells the editors what each language still lacks, and why.
 import printf
-import ./edition { Edition, Flaw }
+import ./edition { Edition, Flaw, is_orphan }
 import ./plan { Tree }
 
 // Returns a heading for one language, and a line for each thing that it borrows or can't publish.
@@ -18,7 +18,7 @@ pub fn describe(language: Str, tree: Tree, edition: Edition, source: Edition) ->
   }
 
   for path in edition.files {
-    if edition.is_orphan(path, source) and not tree.origins.has(path) {
+    if is_orphan(path, source) and tree.origins.get(path) != language {
       lines.push("  {path}: not in the source, so not published")
     }
   }

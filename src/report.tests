@@ -1,11 +1,10 @@
 import ./languages { Languages }
 import ./plan
-import ./samples { edition_of }
+import ./samples { editions_of }
 
 fn hindi_report(english: Str, hindi: Str) -> List<Text> {
   languages = Languages { source: "en", substitutes: Map() }
-  editions: Map<Text, Edition> =
-    Map.of_pairs([("en", edition_of(english)), ("hi", edition_of(hindi))])
+  editions = editions_of(english, [("hi", hindi)])
   describe("hi", plan.trees_for(languages, editions)["hi"], editions["hi"], editions["en"])
 }
 

@@ -1,17 +1,21 @@
 // A short way to write editions in tests.
-import ./edition { Edition }
-import ./revisions { Revisions }
+import ./edition { Edition, note_withdrawn }
+import ./languages { Language }
+import ./revisions { Listing }
 
 // Each word is a file. "a.html@2:x.png,y.png" is a page at revision 2 that captions two pictures.
-// One that's written "/x.png" is anchored.
+// One that's written "/x.png" is anchored. "x.png@" has a blank revision, and "-x.png@2" is a row
+// with no file.
 pub fn edition_of(files: Str) -> Edition {
-  var revisions = Revisions()
+  var listing = Listing {}
   for word in files.words() {
-    if word.cut(':').0.cut('@') is (path, some(revision)) { revisions[path] = revision }
+    (path, some(revision)) = word.trim_prefix("-").cut(':').0.cut('@') else continue
+    if revision == "" { listing.blank.add(path) } else { listing.revisions[path] = revision }
   }
 
-  var edition = Edition.new(revisions)
+  var edition = Edition.new(listing)
   for word in files.words() {
+    if word.starts_with("-") { continue }
     (file, pictures) = word.cut(':')
     captioned = (pictures else "").split(',').map(name => copy name).filter(name => name != "")
     anchored = captioned.filter_map(name => name.strip_prefix("/").map(rest => copy rest))
@@ -19,4 +23,13 @@ pub fn edition_of(files: Str) -> Edition {
   }
 
   edition
+}
+
+// The editions of a portal whose source is English, from each other language's code and files.
+pub fn editions_of(english: Str, others: [(Str, Str)]) -> Map<Language, Edition> {
+  var editions = Map<Language, Edition>()
+  editions["en"] = edition_of(english)
+  for (language, files) in others { editions[language] = edition_of(files) }
+  note_withdrawn(edit editions, "en")
+  editions
 }

@@ -1710,3 +1710,60 @@ test "a file that the source lacks is served as an addition or a page's picture,
     check_run(sample, flags)
   })
 }
+
+test "an empty page is neither published nor lent" with scenarios {
+  with_languages(`{"hi": ["mr"], "mr": [], "ta": ["hi", "mr"]}`, () => {
+    for language in ["en", "hi", "mr"] {
+      put("content/{language}/a.html", if language == "hi" { "" } else { language })
+      put_revisions(language, ["a.html,1"])
+    }
+
+    expect run_command("portal site") == CommandResult {
+      stdout: """
+        hi: 0 of 1 translated
+          a.html: empty; using mr
+        mr: 1 of 1 translated
+        ta: 0 of 1 translated
+          a.html: missing; using mr
+
+        """,
+    }
+
+    for language in ["hi", "ta"] {
+      expect listing(system.any_path("site/live/{language}")) == ["a.html -> ../mr/a.html"]
+    }
+  })
+}
+
+test "nor is an empty picture or form, but an empty style sheet is" with scenarios {
+  with_languages(`{"hi": []}`, () => {
+    for language in ["en", "hi"] {
+      put("content/{language}/a.html", figure_of("m.png"))
+      put("content/{language}/c.html", "")
+    }
+
+    for path in ["m.png", "b.html", "form.pdf", "style.css"] {
+      put("content/en/{path}", "en")
+      put("content/hi/{path}", "")
+    }
+
+    put_revisions("en", ["a.html,1", "b.html,2", "c.html,1", "form.pdf,1"])
+    put_revisions("hi", ["a.html,1", "b.html,1", "c.html,1", "form.pdf,1"])
+    expect_repointed("""
+      hi: 1 of 4 translated
+        a.html: its picture m.png is empty; using en
+        b.html: outdated (from revision 1, now 2); using en
+        form.pdf: empty; using en
+
+      """)
+
+    expect listing("site/live/hi") == [
+      "a.html -> ../en/a.html",
+      "b.html -> ../en/b.html",
+      "c.html: ",
+      "form.pdf -> ../en/form.pdf",
+      "m.png -> ../en/m.png",
+      "style.css: ",
+    ]
+  })
+}

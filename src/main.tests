@@ -312,6 +312,7 @@ fn contents_of(sample: Sample, code: Code, name: Name, displaced: [Name] = []) -
     :first => "{code.name} {name.name} 1"
     :corrected => "{code.name} {name.name} 2"
     :common => "the same everywhere"
+    :empty => return ""
   }
 
   if not name.is_page { return words }
@@ -1765,5 +1766,39 @@ test "nor is an empty picture or form, but an empty style sheet is" with scenari
       "m.png -> ../en/m.png",
       "style.css: ",
     ]
+  })
+}
+
+test "whichever files are empty, no page, captioned picture or form is, unless the source's is" (
+  figures: [Pictures; 3],
+  emptied: List<(Code, Name)>,
+  changes: List<Change>,
+  flags: Flags,
+) with scenarios {
+  set_time_limit(180s)
+  var sample = Sample.new(figures)
+  for change in changes { sample.apply(change) }
+  for (code, name) in emptied { sample.apply(:save(code, name, Work { wording: :empty })) }
+  scenarios.run(main, autostart: false, () => {
+    for path, contents in portal_files(sample) { put(path, contents) }
+    if run_command(command_line(flags)).exit_code == 0 {
+      site = served()
+      for reader in Code.all {
+        for name in sample.names_in(:en).filter(name => name.has_revision) {
+          text = site["{reader.name}/{name.path}"]
+          expect text != "" or sample.is_empty(:en, name)
+
+          // An address that's repointed starts with a language's code.
+          for image in (text.cut_text("<figure>").1 else "").split_text("<img src=").list()[1..] {
+            address = image.cut('>').0.replace("../", "")
+            picture = site.get(address) else site["{reader.name}/{address}"]
+            original = Name.all.first_where(other => address.ends_with(other.path))
+            expect picture != "" or (original is some(other) and sample.is_empty(:en, other))
+          }
+        }
+      }
+    }
+
+    check_run(sample, flags)
   })
 }

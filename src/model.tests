@@ -20,8 +20,9 @@ pub table Picture | file: Name {
   z               | :z
 }
 
-// A file may be corrected with no new revision, or have the same bytes in several languages.
-pub type Wording = first | corrected | common
+// A file may be corrected with no new revision, have the same bytes in several languages, or have
+// no bytes at all.
+pub type Wording = first | corrected | common | empty
 
 // What an editor wrote. Only a page shows its pictures.
 pub data Work { wording: Wording = :first, pictures: Pictures = [], has_figure: Bool = true }
@@ -92,7 +93,12 @@ pub fn Sample.names_in(self, code: Code) -> List<Name> {
 
 pub fn Sample.shown(self, code: Code, page: Name) -> List<Name> {
   work = @files.get((code, page)) else return []
-  if page.is_page { work.pictures.map(picture => picture.file) } else { [] }
+  if not page.is_page or work.wording is :empty { return [] }
+  work.pictures.map(picture => picture.file)
+}
+
+pub fn Sample.is_empty(self, code: Code, name: Name) -> Bool {
+  @files.get((code, name))?.wording == :empty
 }
 
 fn Sample.in_figure(self, code: Code, page: Name, picture: Name) -> Bool {
@@ -125,8 +131,13 @@ fn Sample.unit(self, code: Code, name: Name) -> List<Name> { [name] + @captioned
 
 fn Sample.is_current(self, code: Code, name: Name) -> Bool {
   if not @files.has((code, name)) { return false }
-  if not name.has_revision or not @files.has((:en, name)) { return true }
-  @label(code, name) == @label(:en, name)
+  is_listed = name.has_revision and @files.has((:en, name))
+  is_captioned = @names_in(:en).any(page => @captioned(code, page).has(name))
+  if (is_listed or is_captioned) and @is_empty(code, name) and not @is_empty(:en, name) {
+    return false
+  }
+
+  not is_listed or @label(code, name) == @label(:en, name)
 }
 
 pub fn Sample.is_withdrawn(self, name: Name) -> Bool {
@@ -204,7 +215,10 @@ pub fn Sample.displaced(self, tree: Map<Name, Code>, page: Name) -> List<Name> {
 pub fn Sample.is_linked(self, code: Code, name: Name, repoint: Bool) -> Bool {
   tree = if repoint { @repointed_tree(code) } else { @tree(code) }
   if code is :en or name.is_page or tree.get(name) != code { return false }
-  is_identical = [code, :en].all(owner => @files.get((owner, name))?.wording == :common)
+  is_identical = [Wording.common, :empty].any(wording => {
+    [code, :en].all(owner => @files.get((owner, name))?.wording == wording)
+  })
+
   is_identical and not (repoint and @is_repointed_to(code, name))
 }
 

@@ -43,6 +43,7 @@
 10. Every address in the site gives the same bytes with `--link-identical` as without it.
 11. Without `--link-identical`, a language's own file is never a link, and the report has no line
     about identical files.
+12. No empty translation replaces a page that has content.
 
 ## Other rules
 - A page is a file that ends in .html or .htm. Other files stand alone, unless a page captions them.
@@ -52,6 +53,10 @@
 - A blank row in the source's revisions is passed over if another row gives that file a revision, or
   if it names no file of the source.
 - A translation with no revision, or a blank one, isn't current.
+- Nor is a page, a picture that the translation's page captions, or a file that the source lists, if
+  it has no bytes and the source has no empty file of that name. The report says `empty` only if
+  nothing else is wrong with that file. Other empty files are published, and so is an unlisted
+  picture of the source's that only a dropped page captions.
 - A translation may caption pictures that the source doesn't have, and add files such as fonts,
   which no translation's revisions name. Languages that borrow from it get those too.
 - What the source lacks is withdrawn in every language if it's a page, or if any listed

@@ -9,11 +9,11 @@ pub type Edition {
   pub readonly revisions: Revisions,
   pub readonly blank_rows: Set<Text>,  // the paths that are listed with a blank revision
   pub readonly files: Set<Text> = Set(),
+  pub readonly empty: Set<Text> = Set(),                  // the files that have no bytes
   pub readonly captioned: Map<Text, List<Text>> = Map(),  // each page's captioned pictures
   // Those that a page addresses only through this language's folder, for the pages that have any.
   pub readonly anchored: Map<Text, List<Text>> = Map(),
-  // In the source, the paths that it has no file for, though some translation's revisions name
-  // them.
+  // In the source, the files that it lacks and that some translation's revisions name.
   pub readonly withdrawn: Set<Text> = Set(),
 }
   // Only pages have pictures, and no picture is a page.
@@ -25,17 +25,24 @@ pub type Edition {
   claim every path in @files { leads_down(path) }
 
 // Why a file can't be published.
-pub type Flaw = missing | no_revision | outdated(has: Text, current: Text)
+pub type Flaw = missing | no_revision | outdated(has: Text, current: Text) | empty
 
 pub fn Edition.new(take listing: Listing) -> Edition {
   Edition { revisions: listing.revisions, blank_rows: listing.blank }
 }
 
 // Adds a file. Only a page has pictures, and a page that's embedded in another isn't one of them.
-pub fn Edition.add(edit self, path: Str, captioned: [Text] = [], anchored: [Text] = []) {
+pub fn Edition.add(
+  edit self,
+  path: Str,
+  captioned: [Text] = [],
+  anchored: [Text] = [],
+  is_empty: Bool = false,
+) {
   proved require leads_down(path)
 
   @files.add(path)
+  if is_empty { @empty.add(path) }
   if is_page(path) {
     @captioned[path] = captioned.filter(picture => not is_page(picture))
     if not anchored.is_empty() { @anchored[path] = anchored }
@@ -68,18 +75,30 @@ pub spec fn Edition.captions(self, page: Str, picture: Str) -> Bool {
   @captioned.get(page) is some(pictures) and pictures.has(picture)
 }
 
-// A file that has no revision in the source, such as a logo, can't be outdated.
-pub fn Edition.flaw_in(self, path: Str, source: Edition) -> Flaw? {
+// A file that has no revision in the source, such as a logo, can't be outdated. It may be empty
+// too, unless it's a page or a captioned picture.
+pub fn Edition.flaw_in(self, path: Str, source: Edition, is_captioned: Bool = false) -> Flaw? {
   if not @files.has(path) { return :missing }
-  current = try source.revisions.get(path)
-  has = @revisions.get(path) else return :no_revision
-  if has == current { none } else { :outdated(has, current) }
+  if source.revisions.get(path) is some(current) {
+    has = @revisions.get(path) else return :no_revision
+    if has != current { return :outdated(has, current) }
+  }
+
+  if not @empty.has(path) or source.empty.has(path) { return none }
+  if is_captioned or is_page(path) or source.revisions.has(path) { :empty } else { none }
 }
 
-// The file is here, and was made from the source's present revision if that has one.
+// The file has bytes, or else the source's has none either.
+pub spec fn Edition.has_content(self, path: Str, source: Edition) -> Bool {
+  not @empty.has(path) or source.empty.has(path)
+}
+
+// The file is here, and was made from the source's present revision if that has one. A page or a
+// listed file also has content.
 pub spec fn Edition.has_current(self, path: Str, source: Edition) -> Bool {
   @files.has(path)
     and (not source.revisions.has(path) or @revisions.get(path) == source.revisions.get(path))
+    and (@has_content(path, source) or not (is_page(path) or source.revisions.has(path)))
 }
 
 // Tells the source which files it has withdrawn. One language's row is enough to show that a file
@@ -112,7 +131,9 @@ pub spec fn Edition.is_tied_to_page(self, path: Str, source: Edition) -> Bool {
 // The unit is whole and current, isn't part of a page, and isn't something that the source dropped.
 pub spec fn Edition.has_ready(self, unit: Str, source: Edition) -> Bool {
   @has_current(unit, source)
-    and (every picture in @pictures_of(unit) { @has_current(picture, source) })
+    and (every picture in @pictures_of(unit) {
+      @has_current(picture, source) and @has_content(picture, source)
+    })
     and not @is_tied_to_page(unit, source)
     and (source.files.has(unit) or not (is_page(unit) or source.withdrawn.has(unit)))
 }
@@ -129,7 +150,8 @@ pub fn Edition.ready_units(self, source: Edition) -> List<Text> {
   @files.keys().filter(unit => {
     not in_pages.has(unit)
       and not is_orphan(unit, source)
-      and @files_of(unit).all(path => @flaw_in(path, source) is none)
+      and @flaw_in(unit, source) is none
+      and @pictures_of(unit).all(picture => @flaw_in(picture, source, is_captioned: true) is none)
   })
 }
 

@@ -115,10 +115,22 @@ test "a file that hasn't changed is kept as it is" with scenarios {
 test "any correction is published, even with no new revision" with scenarios {
   with_portal(() => {
     build_site()
-    corrected = each("hi Home", "hi", "hi home page", "")
+    corrected = each("hi Home", "hi", "hi home page", " ")
     put("content/hi/index.html", corrected)
     build_site()
     expect read_file("site/live/hi/index.html") == corrected
+  })
+}
+
+test "a live page that's emptied gives way, unless the source's is emptied too" with scenarios {
+  with_portal(() => {
+    build_site()
+    put("content/hi/index.html", "")
+    is_source_emptied = each(false, true)
+    if is_source_emptied { put("content/en/index.html", "") }
+    build_site()
+    expect listing("site/live/hi").first()
+      == if is_source_emptied { "index.html: " } else { "index.html -> ../en/index.html" }
   })
 }
 

@@ -217,7 +217,14 @@ test "whatever figures translations have, the rules hold" (
 fn files_in(sample: Sample, code: Code) -> Text {
   Name.all
     .map(name => {
-      mark = if sample.files.has((code, name)) { "" } else { "-" }
+      mark = if not sample.files.has((code, name)) {
+        "-"
+      } else if sample.is_empty(code, name) {
+        "!"
+      } else {
+        ""
+      }
+
       revision = sample.label(code, name).map(label => "@{label}") else ""
       pictures = sample.captioned(code, name).map(picture => picture.path).join(",")
       "{mark}{name.path}{revision}:{pictures}"

@@ -177,7 +177,9 @@ fn Portal.read_edition(edit self, language: Str) {
 
   if language != @languages.source { extend_captions(edit files, @source()) }
   for path, shown in files {
-    edition.add(path, shown.captioned.keys(), shown.anchored.intersection(shown.captioned).keys())
+    anchored = shown.anchored.intersection(shown.captioned)
+    is_empty = @stats[content_path(language, path)].size == 0
+    edition.add(path, shown.captioned.keys(), anchored.keys(), is_empty)
   }
 
   @editions[language] = edition

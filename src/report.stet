@@ -29,7 +29,7 @@ pub fn describe(language: Str, tree: Tree, edition: Edition, source: Edition) ->
 fn why_borrowed(unit: Str, tree: Tree, edition: Edition, source: Edition) -> Text {
   if edition.flaw_in(unit, source) is some(flaw) { return explain(flaw) }
   for picture in edition.pictures_of(unit) {
-    flaw = edition.flaw_in(picture, source) else continue
+    flaw = edition.flaw_in(picture, source, is_captioned: true) else continue
     return "its picture {picture} is {explain(flaw)}"
   }
 
@@ -45,6 +45,7 @@ fn explain(flaw: Flaw) -> Text {
     :missing => "missing"
     :no_revision => "not in the revisions file"
     :outdated(has, current) => "outdated (from revision {has}, now {current})"
+    :empty => "empty"
   }
 }
 

@@ -23,6 +23,22 @@ test "each borrowed page has its reason" {
     ]
 }
 
+test "a file is called empty only if nothing else is wrong with it" {
+  expect hindi_report(
+    "a.html@2 b.html@2 c.html@2 d.html@2 e.html@2 f.html@2 x.png@7",
+    "!a.html@2 !b.html !c.html@1 d.html@2:own.png !own.png e.html@2:x.png !x.png@6 f.html@2",
+  )
+    == [
+      "hi: 1 of 7 translated",
+      "  a.html: empty; using en",
+      "  b.html: not in the revisions file; using en",
+      "  c.html: outdated (from revision 1, now 2); using en",
+      "  d.html: its picture own.png is empty; using en",
+      "  e.html: its picture x.png is outdated (from revision 6, now 7); using en",
+      "  x.png: outdated (from revision 6, now 7); using en",
+    ]
+}
+
 test "a page that's held back names the one that it waits for" {
   expect hindi_report("a.html@1:x.png b.html@1:x.png x.png", "a.html@1:x.png x.png") == [
     "hi: 0 of 2 translated",

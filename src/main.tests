@@ -1814,3 +1814,48 @@ test "whichever files are empty, no page, captioned picture or form is, unless t
     check_run(sample, flags)
   })
 }
+
+test "a form is counted in each tree where no published page captions it" with scenarios {
+  with_languages(`{"hi": [], "mr": [], "gu": [], "ta": []}`, () => {
+    for language in ["en", "mr"] {
+      put("content/{language}/a.html", `<figure><embed src="form.pdf"></figure>`)
+      put_revisions(language, ["a.html,1", "form.pdf,2"])
+    }
+
+    for language in ["hi", "gu"] {
+      put("content/{language}/a.html", `<a href="form.pdf">Form</a>`)
+    }
+
+    for language in ["en", "hi", "mr"] { put("content/{language}/form.pdf", language) }
+    put_revisions("hi", ["a.html,1", "form.pdf,1"])
+    put_revisions("gu", ["a.html,1"])
+    expect run_command("portal site") == CommandResult {
+      stdout: """
+        hi: 1 of 2 translated
+          form.pdf: outdated (from revision 1, now 2); using en
+        mr: 1 of 1 translated
+        gu: 1 of 2 translated
+          form.pdf: missing; using en
+        ta: 0 of 1 translated
+          a.html: missing; using en
+
+        """,
+    }
+
+    put(
+      "languages.json",
+      `{"source": "en", "substitutes": {"hi": [], "mr": [], "gu": [], "ta": ["hi"]}}`,
+    )
+    put_revisions("hi", ["a.html,1", "form.pdf,2"])
+    expect_repointed("""
+      hi: 2 of 2 translated
+      mr: 1 of 1 translated
+      gu: 1 of 2 translated
+        form.pdf: missing; using en
+      ta: 0 of 2 translated
+        a.html: missing; using hi
+        form.pdf: missing; using hi
+
+      """)
+  })
+}

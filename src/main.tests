@@ -420,16 +420,20 @@ fn check_run(sample: Sample, flags: Flags = Flags {}) {
   inodes = (published.values() + supplied.values()).map(stat => stat.inode)
   expect Set.of(inodes).size == inodes.size
 
-  // The report names the language that each borrowed page is really in, and marks the copies.
+  // The report names the language that each borrowed file is really in, and marks the copies.
   for reader in [Code.hi, :mr, :ta] {
     section = outcome.stdout.cut_text("{reader.name}: ").1 else panic("a language isn't reported")
     lines = section.cut_text("\n").1?.cut_text(" translated\n").0 else ""
     tree = expected_tree(sample, reader, flags.repoint)
-    for page in sample.names_in(:en).filter(name => name.is_page) {
-      is_copy = flags.repoint and not sample.displaced(tree, page).is_empty()
-      ending = "{tree[page].name}{if is_copy { ", repointed" } else { "" }}"
-      said = lines.lines().first_where(line => line.starts_with("  {page.path}: "))
-      expect said?.cut_text("; using ").1 == if tree[page] == reader { none } else { ending[..] }
+    counted = sample.counted(tree)
+    own = counted.count(name => tree[name] == reader)
+    expect section.starts_with("{own} of {counted.size} translated\n")
+    for name in sample.names_in(:en) {
+      is_copy = flags.repoint and not sample.displaced(tree, name).is_empty()
+      ending = "{tree[name].name}{if is_copy { ", repointed" } else { "" }}"
+      said = lines.lines().first_where(line => line.starts_with("  {name.path}: "))
+      is_lacking = counted.has(name) and tree[name] != reader
+      expect said?.cut_text("; using ").1 == if is_lacking { ending[..] } else { none }
     }
 
     // It names each of the language's withdrawn files that's left out.
@@ -1857,5 +1861,40 @@ test "a form is counted in each tree where no published page captions it" with s
         form.pdf: missing; using hi
 
       """)
+  })
+}
+
+test "a language is reported as complete just if it borrows nothing that the source lists" (
+  figures: [Pictures; 3],
+  hindi_figures: [Pictures; 3],
+  changes: List<Change>,
+  hindi_lacks: List<Picture>,
+  repoint: Bool,
+) with scenarios {
+  set_time_limit(180s)
+  var sample = Sample.new(figures)
+  for at, pictures in hindi_figures { sample.apply(:save(:hi, Name.all[at], Work { pictures })) }
+  for change in changes { sample.apply(change) }
+  for picture in hindi_lacks { sample.apply(:remove(:hi, picture.file)) }
+  scenarios.run(main, autostart: false, () => {
+    for path, contents in portal_files(sample) { put(path, contents) }
+    report = run_command(command_line(Flags { repoint })).stdout
+    site = listing("site/live")
+    listed = sample.names_in(:en).filter(name => name.has_revision)
+    for heading in report.lines().filter(line => line.ends_with(" translated")) {
+      [label, done, _, total, _] = heading.words().list() else panic("a heading has five words")
+      code = label.trim_suffix(":")
+      has_its_own = listed.all(name => {
+        site.any(line => {
+          line == "{code}/{name.path}: "
+            or line.starts_with("{code}/{name.path}: {code} ")
+            or line.starts_with("{code}/{name.path}: the same")
+        })
+      })
+
+      expect (done == total) == has_its_own
+    }
+
+    check_run(sample, Flags { repoint })
   })
 }

@@ -211,6 +211,15 @@ pub fn Sample.displaced(self, tree: Map<Name, Code>, page: Name) -> List<Name> {
   @captioned(tree[page], page).filter(picture => tree[picture] != tree[page])
 }
 
+// What the report counts for a tree: each file that the source lists, unless both the source and
+// one of the tree's pages caption it.
+pub fn Sample.counted(self, tree: Map<Name, Code>) -> List<Name> {
+  @names_in(:en).filter(name => {
+    is_in_a_page = tree.any((page, origin) => @captioned(origin, page).has(name))
+    name.has_revision and not (@in_any_figure(:en, name) and is_in_a_page)
+  })
+}
+
 // With --link-identical, whether the language's own tree has a link in place of this file of its.
 pub fn Sample.is_linked(self, code: Code, name: Name, repoint: Bool) -> Bool {
   tree = if repoint { @repointed_tree(code) } else { @tree(code) }

@@ -44,12 +44,16 @@
 11. Without `--link-identical`, a language's own file is never a link, and the report has no line
     about identical files.
 12. No empty translation replaces a page that has content.
+13. A language that's reported as complete borrows nothing that the source lists.
 
 ## Other rules
 - A page is a file that ends in .html or .htm. Other files stand alone, unless a page captions them.
   A page that the source has dropped takes with it only the pictures that the source doesn't have.
 - A file that the source's revisions don't list, such as a logo or a style sheet, is never outdated
   or reported as lacking. Each tree gets the first one along its order.
+- The report counts each file that the source lists. One that the source captions too counts as part
+  of a page, and has no line, only in a tree where some published page, own or borrowed, captions
+  it. So totals may differ between languages.
 - A blank row in the source's revisions is passed over if another row gives that file a revision, or
   if it names no file of the source.
 - A translation with no revision, or a blank one, isn't current.

@@ -101,9 +101,9 @@ fn plan_for(supplied: Portal, repoints: Bool) -> Map<Language, Tree> {
 
 fn whole_report(supplied: Portal, trees: Map<Language, Tree>, linked: OwnFiles) -> Text {
   var lines = List<Text>()
-  for language, edition in supplied.editions {
+  for language, _ in supplied.editions {
     if language == supplied.languages.source { continue }
-    lines.append(report.describe(language, trees[language], edition, supplied.source()))
+    lines.append(report.describe(language, trees[language], supplied.editions, supplied.source()))
     count = linked.count(((owner, _)) => owner == language)
     if count > 0 {
       lines.push("  identical to {supplied.languages.source}, so linked: {count}")

@@ -1,13 +1,18 @@
 // Tells the editors what each language still lacks, and why.
 import printf
 import ./edition { Edition, Flaw, is_orphan }
+import ./languages { Language }
 import ./plan { Tree }
 
 // Returns a heading for one language, and a line for each thing that it borrows or can't publish.
-pub fn describe(language: Str, tree: Tree, edition: Edition, source: Edition) -> List<Text> {
-  // Whatever has a revision needs translating. A captioned picture counts as part of its page.
-  in_pages = source.all_captioned()
-  needed = source.revisions.keys().filter(path => not in_pages.has(path)).sorted()
+pub fn describe(
+  language: Str,
+  tree: Tree,
+  editions: Map<Language, Edition>,
+  source: Edition,
+) -> List<Text> {
+  edition = editions[language]
+  needed = counted_in(tree, editions, source).sorted()
   borrowed = needed.filter(path => tree.origins[path] != language)
 
   var lines: List<Text> = ["{language}: {needed.size - borrowed.size} of {needed.size} translated"]
@@ -26,6 +31,15 @@ pub fn describe(language: Str, tree: Tree, edition: Edition, source: Edition) ->
   lines
 }
 
+// Whatever the source lists needs translating. A picture that the source captions counts as part of
+// a page, if one of this tree's pages captions it too.
+fn counted_in(tree: Tree, editions: Map<Language, Edition>, source: Edition) -> List<Text> {
+  var in_tree = Set<Text>()
+  for path, origin in tree.origins { in_tree.extend(editions[origin].pictures_of(path)) }
+  in_source = source.all_captioned()
+  source.revisions.keys().filter(path => not (in_source.has(path) and in_tree.has(path)))
+}
+
 fn why_borrowed(unit: Str, tree: Tree, edition: Edition, source: Edition) -> Text {
   if edition.flaw_in(unit, source) is some(flaw) { return explain(flaw) }
   for picture in edition.pictures_of(unit) {
@@ -37,7 +51,7 @@ fn why_borrowed(unit: Str, tree: Tree, edition: Edition, source: Edition) -> Tex
     return "shares a picture with {page}, and waits for it"
   }
 
-  "goes with a page that's borrowed"  // Only the translation has it in a figure.
+  "goes with a page that's borrowed"  // The language's own page captions it, and isn't used.
 }
 
 fn explain(flaw: Flaw) -> Text {

@@ -5,7 +5,7 @@ import ./samples { editions_of }
 fn hindi_report(english: Str, hindi: Str) -> List<Text> {
   languages = Languages { source: "en", substitutes: Map() }
   editions = editions_of(english, [("hi", hindi)])
-  describe("hi", plan.trees_for(languages, editions)["hi"], editions["hi"], editions["en"])
+  describe("hi", plan.trees_for(languages, editions)["hi"], editions, editions["en"])
 }
 
 test "each borrowed page has its reason" {
@@ -57,6 +57,16 @@ test "a file that only the translation captions goes with its page" {
     == "  form.pdf: goes with a page that's borrowed; using en"
 }
 
+test "a listed picture is part of a page only where the tree's page captions it too" {
+  english = "a.html@1:map.png map.png@2"
+  expect hindi_report(english, "a.html@1:map.png map.png@2") == ["hi: 1 of 1 translated"]
+  expect hindi_report(english, "a.html@1 map.png@2") == ["hi: 2 of 2 translated"]
+  expect hindi_report(english, "a.html@1 !map.png@2")
+    == ["hi: 1 of 2 translated", "  map.png: empty; using en"]
+  expect hindi_report(english, "a.html@0 map.png@2")
+    == ["hi: 0 of 1 translated", "  a.html: outdated (from revision 0, now 1); using en"]
+}
+
 test "a page that the source doesn't have is pointed out" {
   expect hindi_report("a.html@1", "a.html@1 b.html@1")
     == ["hi: 1 of 1 translated", "  b.html: not in the source, so not published"]
@@ -72,4 +82,17 @@ test "so is a withdrawn file, but not a picture that a translation adds" {
 test "a page that the source dropped doesn't hold back a file that the source kept" {
   expect hindi_report("a.html@1 map.png@1", "a.html@1 gone.html@1:map.png map.png@1")
     == ["hi: 2 of 2 translated", "  gone.html: not in the source, so not published"]
+}
+
+test "a form that waits for a page is named, if the borrowed page doesn't caption it" {
+  languages = Languages { source: "en", substitutes: Map.of_pairs([("hi", ["mr"])]) }
+  editions = editions_of("a.html@1:form.pdf form.pdf@1", [
+    ("hi", "form.pdf@1"),
+    ("mr", "a.html@1 form.pdf@1"),
+  ])
+  expect describe("hi", plan.trees_for(languages, editions)["hi"], editions, editions["en"]) == [
+    "hi: 0 of 2 translated",
+    "  a.html: missing; using mr",
+    "  form.pdf: shares a picture with a.html, and waits for it; using mr",
+  ]
 }

@@ -1898,3 +1898,24 @@ test "a language is reported as complete just if it borrows nothing that the sou
     check_run(sample, Flags { repoint })
   })
 }
+
+test "a folder's address is a page in an object or embed, but not in an img" with scenarios {
+  with_languages(`{"hi": []}`, () => {
+    put("content/en/a.html", `<figure><object type="text/html" data="map/"></object></figure>`)
+    put("content/en/map/index.html", "en")
+    put(
+      "content/hi/a.html",
+      `<figure><embed src="map"><embed src="/hi/"><object data="later/"></object></figure>`,
+    )
+    put_revisions("en", ["a.html,1", "map/index.html,1"])
+    put_revisions("hi", ["a.html,1"])
+    expect run_command("portal site")
+      == CommandResult { stdout: "hi: 1 of 2 translated\n  map/index.html: missing; using en\n" }
+
+    put("content/en/a.html", figure_of("map/"))
+    expect run_command("portal site") == CommandResult {
+      exit_code: 1,
+      stderr: "fill-translations: content/en/a.html: its picture map/ is missing\n",
+    }
+  })
+}

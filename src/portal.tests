@@ -200,3 +200,67 @@ test "a file that has changed since the portal was loaded isn't taken to match o
   put("content/{each("en", "hi")}/tax/map.png", "a new map")
   expect portal.matches_source("hi", "tax/map.png") fails io.Error { reason: :changed, .. }
 }
+
+// Each way for a figure to name something, with @ where the address goes.
+table Element | markup: Str                  | shows_pages: Bool {
+  object      | "<object data='@'></object>" | true
+  embed       | "<EMBED src='@'>"            | true
+  lazy_embed  | "<embed data-src='@'>"       | true
+  img         | "<img src='@'>"              | false
+  video       | "<video poster='@'></video>" | false
+}
+
+// What an address in tax/pan.html may lead to.
+type Reached = any_folder | folder_if_there | file
+
+table Target | address: Str     | path: Str      | reached: Reached {
+  slash      | "maps/"          | "tax/maps/"    | :any_folder
+  query      | "maps/?at=a.png" | "tax/maps/"    | :any_folder
+  backslash  | `maps\`          | "tax/maps/"    | :any_folder
+  dotted     | "map.png/"       | "tax/map.png/" | :any_folder
+  here       | "."              | "tax/"         | :any_folder
+  up         | "../"            | ""             | :any_folder
+  root       | "/"              | ""             | :any_folder
+  outside    | "../../"         | "../"          | :any_folder
+  bare_here  | "../tax"         | "tax"          | :any_folder
+  bare       | "maps"           | "tax/maps"     | :folder_if_there
+  bare_top   | "/tax/maps#top"  | "tax/maps"     | :folder_if_there
+  lost       | "lost"           | "tax/lost"     | :file
+  same_start | "map"            | "tax/map"      | :file
+  picture    | "map.png"        | "tax/map.png"  | :file
+}
+
+// What a language has under the name tax/maps.
+type Maps = nothing | bare_folder | folder_with_page
+
+test "a figure captions all that it names, except a folder in an element that can show a page" (
+  shown: List<(Element, Target)>,
+  maps: [Maps; 2],
+  is_in_source: Bool,
+) {
+  var rows = "path,revision\ntax/pan.html,2\n"
+  for at, language in ["en", "hi"] {
+    if maps[at] is :bare_folder { put("content/{language}/tax/maps/.keep", "") }
+    if maps[at] is :folder_with_page { put("content/{language}/tax/maps/old/index.html", "page") }
+  }
+
+  if maps[0] is :folder_with_page { rows.add("tax/maps/old/index.html,1\n") }
+  put("revisions/en.csv", rows)
+  markup = shown.map(((element, target)) => element.markup.replace("@", target.address)).join("")
+  put("content/{if is_in_source { "en" } else { "hi" }}/tax/pan.html", "<figure>{markup}")
+
+  is_there = maps[0] is not :nothing or (not is_in_source and maps[1] is not :nothing)
+  var captioned = List<Text>()
+  for (element, target) in shown {
+    is_folder = target.reached is :any_folder or (target.reached is :folder_if_there and is_there)
+    if not (is_folder and element.shows_pages) { captioned.push_unique(target.path) }
+  }
+
+  if is_in_source {
+    expect mistakes() == captioned
+      .filter(path => path != "tax/map.png")
+      .map(path => "content/en/tax/pan.html: its picture {path} is missing")
+  } else {
+    expect loaded().editions["hi"].pictures_of("tax/pan.html") == captioned
+  }
+}

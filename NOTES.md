@@ -5,6 +5,10 @@
   any file but a page can be linked. But a changed address has to lead directly to the lender's real
   file (rule 9), and can't be sent to the source's instead (rule 10). Decided: the rules win. Such a
   picture stays a real copy in the lender's tree, and the report doesn't count it as linked.
+- **Is `<object data="map">` a page if one language has an empty folder `map`, and the other a
+  file?** The ticket on embedded pages says that a folder in that language or the source makes it
+  one. But an empty folder isn't published, so readers would get the file, perhaps in another
+  language (rule 2). Decided: the rule wins, and it's a picture.
 - **Does a language inherit its substitutes' substitutes?** Decided: no. The spec says "its own
   fallback order", so a language tries the languages on its own list, and then the source.
 - **What makes a picture captioned?** Decided: an HTML page shows it inside a `<figure>`. No
@@ -74,6 +78,10 @@
 - Pictures are found in img, image, source, video, embed, object and iframe elements, including
   data-src and data-srcset. An iframe's has to be an SVG, PNG, JPEG, GIF, WebP, AVIF or PDF file.
   Those in styles, in scripts or on other sites aren't captioned, and nor is an embedded page.
+- In an object or embed, a folder's address is an embedded page. That's one like `map/`, `./` or
+  `/hi/`, whether or not the folder exists, or `map` if the page's language or the source has such a
+  folder that isn't ignored, and neither has a file of that name. In any other element but an
+  iframe, it's a missing picture.
 - A figure lasts from `<figure>` to its `</figure>`, or else to the end of the page.
 - An address is followed as a browser would, from any `<base>`, before it's matched to a file. In a
   Hindi page, one that comes to /hi/map.png, ../hi/map.png or /map.png is Hindi's map.png, and

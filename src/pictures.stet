@@ -14,6 +14,7 @@ pub data Pictures {
 pub data Address {
   picture: Text,
   is_in_figure: Bool,
+  can_be_page: Bool,  // It's in an object or an embed.
   // It goes through the language's folder, as /hi/m.png does, so it leads there from any tree.
   is_anchored: Bool,
   depth: Int,      // how many folders below the top of the site a relative address starts here
@@ -30,9 +31,10 @@ pub fn is_page(path: Str) -> Bool {
 }
 
 // Returns the pictures of the language's page at `path`, apart from those on other sites. A picture
-// is captioned if it's inside a <figure>.
-pub fn shown_by(language: Str, path: Str, contents: [u8]) -> Pictures {
+// is captioned if it's inside a <figure>. `folders` has the paths that are known to be folders.
+pub fn shown_by(language: Str, path: Str, contents: [u8], folders: Set<Text> = Set()) -> Pictures {
   addresses = addresses_in(language, path, text_of(contents))
+    .filter(address => not (address.can_be_page and is_folder(address.picture, folders)))
   var found = Pictures {}
   for address in addresses {
     edit kind = if address.is_in_figure { found.captioned } else { found.uncaptioned }
@@ -47,9 +49,14 @@ pub fn shown_by(language: Str, path: Str, contents: [u8]) -> Pictures {
   found
 }
 
+// The top of the language's folder has an empty path.
+fn is_folder(path: Str, folders: Set<Text>) -> Bool {
+  path.is_empty() or path.ends_with("/") or folders.has(path)
+}
+
 pub fn text_of(contents: [u8]) -> Text { mime.decode_web_page_lossy(contents, "text/html") }
 
-// Returns each address of those pictures in the page's text.
+// Returns each address in the page's text that may be a picture's.
 pub fn addresses_in(language: Str, path: Str, text: Str) -> List<Address> {
   page = Place { names: path.split('/').map(name => copy name) }
   var base: Place? = page, has_base = false, found = List<Address>()
@@ -76,6 +83,7 @@ pub fn addresses_in(language: Str, path: Str, text: Str) -> List<Address> {
         found.push(Address {
           picture,
           is_in_figure: open_figures > 0,
+          can_be_page: tag.name is "object" | "embed",
           is_anchored,
           depth: start.depth(),
           tag_start,

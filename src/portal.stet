@@ -19,6 +19,7 @@ pub type Portal {
   location: Path,
   folder: io.Folder,
   stats: Map<Text, io.Stat> = Map(),  // each file as it was first seen, by its path in the portal
+  source_folders: Set<Text> = Set(),
 }
   // Each language's code is the name of one folder.
   claim every language, _ in @editions { is_name(language) }
@@ -155,7 +156,7 @@ fn Portal.read_edition(edit self, language: Str) {
   proved require is_name(language)
 
   // Revisions come first, so that a page which is replaced meanwhile can't pass for a newer one.
-  var edition = Edition.new(@read_revisions(language)), files = Map<Text, Pictures>()
+  var edition = Edition.new(@read_revisions(language)), paths = Set<Text>(), folders = Set<Text>()
   top = "content/{language}"
   entries = if @folder.exists(top) {
     @folder.walk(top, path => is_plain(path) and not is_backup(path))
@@ -171,10 +172,21 @@ fn Portal.read_edition(edit self, language: Str) {
       @ignored[path] = :not_plain
     } else if entry.stat.kind is :file {
       @stats[path] = entry.stat
-      files[entry.name] = @read_pictures(language, entry.name)
+      paths.add(entry.name)
+    } else {
+      folders.add(entry.name)
     }
   }
 
+  if language == @languages.source {
+    @source_folders = folders
+  } else {
+    // An empty folder isn't published, so the other language's file of that name would be shown.
+    folders = folders.difference(@source().files).union(@source_folders.difference(paths))
+  }
+
+  var files = Map<Text, Pictures>()
+  for path in paths { files[path] = @read_pictures(language, path, folders) }
   if language != @languages.source { extend_captions(edit files, @source()) }
   for path, shown in files {
     anchored = shown.anchored.intersection(shown.captioned)
@@ -196,9 +208,9 @@ fn Portal.read_revisions(edit self, language: Str) -> Listing {
   }
 }
 
-fn Portal.read_pictures(self, language: Str, path: Str) -> Pictures {
+fn Portal.read_pictures(self, language: Str, path: Str, folders: Set<Text>) -> Pictures {
   if not is_page(path) { return Pictures {} }
-  pictures.shown_by(language, path, @folder.read(content_path(language, path)))
+  pictures.shown_by(language, path, @folder.read(content_path(language, path)), folders)
 }
 
 // Takes all of a translation's files. A picture that one shows outside a figure is captioned too if

@@ -264,3 +264,11 @@ test "a figure captions all that it names, except a folder in an element that ca
     expect loaded().editions["hi"].pictures_of("tax/pan.html") == captioned
   }
 }
+
+test "a folder with nothing to publish doesn't hide the other language's picture of that name" {
+  (with_file, with_folder) = each(("en", "hi"), ("hi", "en"))
+  put("content/{with_file}/tax/chart", "chart")
+  put("content/{with_folder}/tax/chart/.keep", "")
+  put("content/hi/tax/pan.html", "<figure><object data=chart>")
+  expect loaded().editions["hi"].pictures_of("tax/pan.html") == ["tax/chart"]
+}

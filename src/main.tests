@@ -1919,3 +1919,38 @@ test "a folder's address is a page in an object or embed, but not in an img" wit
     }
   })
 }
+
+fn set_umask(mask: Int) { main_host().edit_disk(disk => disk.default_umask = mask) }
+
+// The permissions of a folder and of each folder and real file below it, by their paths.
+fn modes(top: Path) -> Map<Text, Int> {
+  main_host().run_function(() => {
+    {
+      folder = io.Folder.open_to_read(top)
+      below = folder.walk("", _ => true).filter(entry => entry.stat.kind is not :link)
+      var found = Map.of_pairs([(copy "", file_details.metadata_of(folder).mode)])
+      for entry in below {
+        found[entry.name] =
+          file_details.metadata_in(folder, entry.name)?.mode else panic("it's gone")
+      }
+
+      found
+    } catch e {
+      panic("{e}")
+    }
+  })
+}
+
+test "a wrong umask doesn't outlast its run" with scenarios {
+  with_portal(() => {
+    set_umask(0o077)
+    build_site()
+    expect modes("site")["live/hi/index.html"] == 0o600
+
+    set_umask(0o022)
+    build_site()
+    after = modes("site")
+    expect after["live/hi/index.html"] == 0o644 and after["live/hi/tax"] == 0o755
+    expect after["live"] == 0o755 and after[""] == 0o700
+  })
+}

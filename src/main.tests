@@ -1954,3 +1954,64 @@ test "a wrong umask doesn't outlast its run" with scenarios {
     expect after["live"] == 0o755 and after[""] == 0o700
   })
 }
+
+type Umask = Int where 0 <= it <= 0o077
+type Mode = Int where 0 <= it <= 0o7777
+
+// One run. Before it, someone may have set the permissions of a live file by hand.
+data Visit { umask: Umask, flags: Flags, set_by_hand: Mode?, cant_swap: Bool }
+type Visits = List<Visit> where it.size <= 4
+
+test "whatever came before, a run leaves a first run's permissions, or else changes none" (
+  first_umask: Umask,
+  visits: Visits,
+) with scenarios {
+  set_time_limit(180s)
+  with_helpline(() => {
+    set_umask(first_umask)
+    for language in ["en", "hi"] { put("content/{language}/css/style.css", "p \{}") }
+    build_repointed()
+    for at, visit in visits {
+      if visit.set_by_hand is some(mode) {
+        main_host().run_function(() => {
+          file_details.chmod("site/live/en/h.png", mode | 0o400) catch e { panic("{e}") }
+        })
+      }
+
+      (before, kept, top) = (modes("site/live"), real_files("site/live"), modes("site")[""])
+      set_umask(visit.umask)
+      main_host().edit_disk(disk => disk.supports_swaps = not visit.cant_swap)
+      command = command_line(visit.flags)
+      expect run_command(command).exit_code == if visit.cant_swap { 3 } else { 0 }
+      expect run_command("{command}{at}").exit_code == 0  // It's a first run, in another folder.
+
+      after = modes("site/live")
+      expect after == if visit.cant_swap { before } else { modes(system.any_path("site{at}/live")) }
+      expect modes("site")[""] == top
+
+      // A file keeps its date unless its bytes or its permissions change.
+      for line, stat in real_files("site/live") {
+        path = line.cut(':').0
+        if kept.has(line) and before[path] == after[path] { expect stat == kept[line] }
+      }
+    }
+  })
+}
+
+test "whatever fails under a new umask, the permissions are all old or all new" with scenarios {
+  set_time_limit(180s)
+  with_languages(`{"hi": []}`, () => {
+    for page in ["a", "b"] { put("content/en/{page}.html", page) }
+    put_revisions("en", ["a.html,1", "b.html,1"])
+    set_umask(0o077)
+    build_site()
+    before = modes("site/live")
+    set_umask(0o022)
+    expect run_command("portal wanted").exit_code == 0
+    wanted = modes("wanted/live")
+
+    outcome = simulate(() => run_command("portal site"))
+    found = modes("site/live")
+    expect found == wanted or (found == before and outcome.exit_code != 0)
+  })
+}

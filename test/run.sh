@@ -52,3 +52,17 @@ cmp site/live/mr/film.mp4 portal/content/hi/film.mp4
 mv site moved
 same "$(cat "moved/live/ta/$odd")" odd
 cmp moved/live/ta/film.mp4 portal/content/en/film.mp4
+
+# A wrong umask doesn't outlast its run, whether it was too narrow or too wide.
+permissions() { (cd "$1" && stat -c '%a %n' live live/* live/*/*); }
+top=$(stat -c %a moved)
+for mask in 077 022 000 027; do
+  (umask $mask && "$PROGRAM" portal moved && "$PROGRAM" portal "first-$mask") > report
+  same "$(permissions moved)" "$(permissions "first-$mask")"
+done
+same "$(stat -c %a moved moved/live moved/live/hi/index.html | tr '\n' ' ')" "$top 750 640 "
+
+# Under the same umask again, the files keep their dates.
+hindi=$(stat -L -c '%i %y' moved/live/hi/*)
+(umask 027 && "$PROGRAM" portal moved) > report
+same "$(stat -L -c '%i %y' moved/live/hi/*)" "$hindi"

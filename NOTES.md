@@ -41,7 +41,7 @@
    language's list that is. With `--repoint`, a shared picture makes no exception to that.
 6. Updating one language never writes through a link into another, or into the editors' folders.
 7. A run that fails or is cut off leaves the old site or the new one, never a mixture.
-8. A run that fails before going live leaves the site as it was.
+8. A run that fails before going live leaves the site as it was, permissions included.
 9. A repointed page differs from the lender's only in picture addresses, and each of those leads
    directly to the lender's real file.
 10. Every address in the site gives the same bytes with `--link-identical` as without it.
@@ -124,6 +124,8 @@
 - SITE has to be new, empty or made by this program, and neither folder may be inside the other.
 - A second run on the same site waits for the first, and then reads the portal that's there. It
   fails if SITE was moved meanwhile.
-- A file whose contents haven't changed keeps its date, and so does a repointed copy. One that's
-  linked as identical has the source's date, and a new one when it becomes a copy again. New files
-  get the umask's permissions.
+- After a run, every file and folder in `live` has the permissions that a first run under that umask
+  would give, even if they were set by hand. SITE's own are left alone.
+- A file whose contents and permissions haven't changed keeps its date, and so does a repointed
+  copy. One that's linked as identical has the source's date, and a new one when it becomes a copy
+  again.

@@ -301,7 +301,7 @@ fn Site.write_tree(self, language: Str, tree: Tree, supplied: Portal) {
     and every path, origin in tree.origins { is_name(origin) and leads_down(path) }
   claim if succeeds { has_made_all(language, tree) }
 
-  var folders = Set<Text>()
+  var file_modes = Map<Text, Int>()  // what a new file gets, in each folder that has been made
   for path, origin in tree.origins {
     invariant every done, _ in tree.origins {
       _rest.has(done) or has_made("draft/{language}/{done}", is_real_in(tree, language, done))
@@ -310,13 +310,24 @@ fn Site.write_tree(self, language: Str, tree: Tree, supplied: Portal) {
     prove tree.origins[path] == origin
     at = draft_path(language, path)
     parent = at.cut_last('/').0
-    if folders.add(parent) { @folder.make_folders(parent, durable: false) }
+    if not file_modes.has(parent) {
+      @folder.make_folders(parent, durable: false)
+      file_modes[parent] = @new_file_mode(parent)
+    }
+
     if origin != language and not tree.repointed.has(path) {
       file_details.make_symlink_below(@folder, at, link_target(path, origin))
-    } else if not @carry_over(supplied, language, tree, path, at) {
+    } else if not @carry_over(supplied, language, tree, path, at, file_modes[parent]) {
       @copy_in(supplied, tree, path, at)
     }
   }
+}
+
+// The permissions that a file gets in a folder which this run made. They're the folder's own,
+// without the right to execute, since one umask or default ACL narrows both.
+fn Site.new_file_mode(self, folder: Str) -> Int {
+  made = file_details.metadata_in(@folder, folder) else fail @folder.error(folder, :missing)
+  made.mode & 0o666
 }
 
 fn draft_path(language: Str, path: Str) -> Text {
@@ -340,7 +351,15 @@ fn read_planned<E>(supplied: Portal, tree: Tree, path: Str, use: fn([u8]) fails 
 
 // Gives the draft a hard link to the live copy of a file that hasn't changed. That saves writing
 // it, and keeps its date, so readers' caches stay valid. Returns false if it has to be copied.
-fn Site.carry_over(self, supplied: Portal, language: Str, tree: Tree, path: Str, at: Str) -> Bool {
+fn Site.carry_over(
+  self,
+  supplied: Portal,
+  language: Str,
+  tree: Tree,
+  path: Str,
+  at: Str,
+  mode: Int,
+) -> Bool {
   previous = "{live}/{language}/{path}"
   file = @folder.open(previous) catch failure {
     if failure.reason is :missing | :link | :is_folder | :not_folder | :not_file | :denied {
@@ -350,13 +369,17 @@ fn Site.carry_over(self, supplied: Portal, language: Str, tree: Tree, path: Str,
     fail failure
   }
 
+  // Its permissions can't be mended in place, as that would change the site that's still live.
+  found = file_details.metadata_of(file)
+  if found.mode != mode { return false }
+
   var compared = 0, is_same = true
   read_planned(supplied, tree, path, chunk => {
     is_same = is_same and file.read_exact(compared, chunk.size) == chunk
     compared += chunk.size
   })
 
-  if not is_same or compared != file.size() { return false }
+  if not is_same or compared != found.size { return false }
 
   file_details.make_hard_link_in(@folder, previous, at) catch failure {
     // Linux may refuse a link to another user's file.

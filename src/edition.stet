@@ -101,11 +101,32 @@ pub spec fn Edition.has_current(self, path: Str, source: Edition) -> Bool {
     and (@has_content(path, source) or not (is_page(path) or source.revisions.has(path)))
 }
 
+spec fn Edition.has_row(self, path: Str) -> Bool { @revisions.has(path) or @blank_rows.has(path) }
+
+// The source's withdrawn files are just those that it lacks and that some translation has a row
+// for.
+pub spec fn knows_withdrawn(editions: Map<Language, Edition>, source: Str) -> Bool {
+  editions.has(source) and every path: Text {
+    editions[source].withdrawn.has(path)
+      == (not editions[source].files.has(path)
+        and any language, edition in editions { language != source and edition.has_row(path) })
+  }
+}
+
 // Tells the source which files it has withdrawn. One language's row is enough to show that a file
 // was a translation, so this needs them all.
 pub fn note_withdrawn(edit editions: Map<Language, Edition>, source: Str) {
+  claim knows_withdrawn(editions, source)
+  claim every language: Text { editions.has(language) == (old editions).has(language) }
+
   var named = Set<Text>()
   for language, edition in editions {
+    invariant every path: Text {
+      named.has(path) == any done, its_edition in editions {
+        not _rest.has(done) and done != source and its_edition.has_row(path)
+      }
+    }
+
     if language == source { continue }
     named.extend(edition.revisions.keys())
     named.add_all(edition.blank_rows)

@@ -52,6 +52,37 @@ spec fn is_in_ready_unit(path: Str, edition: Edition, source: Edition) -> Bool {
   }
 }
 
+spec fn sends_nothing_empty(
+  origins: Origins,
+  editions: Map<Language, Edition>,
+  source: Edition,
+) -> Bool {
+  every path, origin in origins {
+    editions.has(origin)
+      and (if editions[origin].empty.has(path) and (is_page(path) or source.revisions.has(path)) {
+        source.empty.has(path)
+      })
+      and every picture in editions[origin].pictures_of(path) {
+        if editions[origin].empty.has(picture) { source.empty.has(picture) }
+      }
+  }
+}
+
+spec fn hides_withdrawn(
+  origins: Origins,
+  editions: Map<Language, Edition>,
+  source: Edition,
+) -> Bool {
+  opaque
+  every path, origin in origins {
+    if source.withdrawn.has(path) and not source.files.has(path) {
+      editions.has(origin) and any page, its_origin in origins {
+        its_origin == origin and editions[origin].captions(page, path)
+      }
+    }
+  }
+}
+
 spec fn is_among(path: Str, units: [Text], edition: Edition) -> Bool {
   any unit in units { edition.paths_in(unit).has(path) }
 }
@@ -162,6 +193,17 @@ pub fn trees_for(languages: Languages, editions: Map<Language, Edition>) -> Map<
     }
   }
 
+  // No reader is sent an empty page, listed file or captioned picture, unless the source's is
+  // empty.
+  claim every _, tree in result {
+    sends_nothing_empty(tree.origins, editions, editions[languages.source])
+  }
+
+  // A withdrawn file is there only as the picture of a page that's there in the same language.
+  claim every _, tree in result {
+    hides_withdrawn(tree.origins, editions, editions[languages.source])
+  }
+
   // A picture that the source captions never gets into a tree ahead of its page.
   claim every reader, tree in result {
     pages_lead(tree.origins, reader, languages, editions[languages.source])
@@ -209,6 +251,7 @@ pub fn trees_for(languages: Languages, editions: Map<Language, Edition>) -> Map<
     }
 
     invariant every done, chosen in own { is_own_choice(chosen.units, editions[done], source) }
+    invariant every _, chosen in own { has_none_withdrawn(chosen.units, source) }
 
     own[language] = choose_own(edition, source)
   }
@@ -225,6 +268,7 @@ pub fn trees_for(languages: Languages, editions: Map<Language, Edition>) -> Map<
     }
 
     invariant every done, tree in trees { pages_lead(tree.origins, done, languages, source) }
+    invariant every _, tree in trees { hides_withdrawn(tree.origins, editions, source) }
 
     origins = origins_for(language, languages, editions, own)
     trees[language] = Tree { origins, held_back: chosen.held_back }
@@ -348,7 +392,7 @@ fn choose_own(edition: Edition, source: Edition) -> Choice {
     every path in edition.paths_in(unit) { edition.has_current(path, source) }
   }
 
-  claim is_own_choice(result.units, edition, source)
+  claim is_own_choice(result.units, edition, source) and has_none_withdrawn(result.units, source)
 
   choose(edition.ready_units(source), edition, source, Origins())
 }
@@ -369,9 +413,14 @@ fn origins_for(
     editions[languages.source],
     Origins(),
   )
+  proved require every _, chosen in own {
+    has_none_withdrawn(chosen.units, editions[languages.source])
+  }
+
   claim is_tree_for(language, result, languages, editions, own)
   claim is_best_for(language, result, languages, editions, own)
   claim pages_lead(result, language, languages, editions[languages.source])
+  claim hides_withdrawn(result, editions, editions[languages.source])
 
   source = editions[languages.source]
   var origins = Origins()
@@ -394,6 +443,7 @@ fn origins_for(
     }
 
     invariant pages_lead(origins, language, languages, source)
+    invariant hides_withdrawn(origins, editions, source)
 
     spec earlier = origins
     prove every _, origin in origins {
@@ -411,6 +461,7 @@ fn origins_for(
 
   spec borrowed = origins
   fill_gaps(edit origins, source.files, languages.source)
+  proof stays_hidden(borrowed, origins, [], languages.source, editions, source)
   prove every done in substitutes {
     takes_all_it_can(own[done].units, done, origins, language, languages, editions)
   } by {
@@ -446,6 +497,10 @@ fn borrow(
   }
 
   claim takes_all_it_can(offered, lender, origins, reader, languages, editions)
+  claim if hides_withdrawn(old origins, editions, editions[languages.source])
+      and has_none_withdrawn(offered, editions[languages.source]) {
+    hides_withdrawn(origins, editions, editions[languages.source])
+  }
 
   source = editions[languages.source]
   borrowed = choose(offered, editions[lender], source, origins)
@@ -495,6 +550,10 @@ fn place(
     }
   }
 
+  claim if hides_withdrawn(old origins, editions, source) and has_none_withdrawn(units, source) {
+    hides_withdrawn(origins, editions, source)
+  }
+
   for at, unit in units {
     invariant every path: Text {
       if is_among(path, units[..at], editions[language]) {
@@ -508,6 +567,11 @@ fn place(
   }
 
   prove every unit in units { origins.has(unit) }
+  prove if hides_withdrawn(old origins, editions, source) and has_none_withdrawn(units, source) {
+    hides_withdrawn(origins, editions, source)
+  } by {
+    stays_hidden(old origins, origins, units, language, editions, source)
+  }
 }
 
 fn assign(edit origins: Origins, paths: [Text], language: Str) {

@@ -5,10 +5,10 @@
 //     revisions/hi.csv    the source revision behind each of them
 import io
 import system
-import ./edition { Edition, note_withdrawn }
+import ./edition { Edition, knows_withdrawn, note_withdrawn }
 import ./languages { Language, Languages }
 import ./mistake { Mistake }
-import ./names { is_backup, is_name, is_plain }
+import ./names { is_backup, is_name, is_plain, leads_down }
 import ./pictures { Pictures, is_page }
 import ./revisions { Listing }
 
@@ -39,6 +39,9 @@ pub fn load(take location: Path) -> Portal {
   claim if succeeds {
     any io.Folder.open_to_read(_) returned opened { result.is_in(opened) }
   }
+
+  // Every language's revisions have a say in what's withdrawn.
+  claim if succeeds { knows_withdrawn(result.editions, result.languages.source) }
 
   folder = io.Folder.open_to_read(location)
   var stats = Map<Text, io.Stat>()
@@ -156,15 +159,37 @@ fn Portal.read_edition(edit self, language: Str) {
   proved require is_name(language)
 
   // Revisions come first, so that a page which is replaced meanwhile can't pass for a newer one.
-  var edition = Edition.new(@read_revisions(language)), paths = Set<Text>(), folders = Set<Text>()
-  top = "content/{language}"
-  entries = if @folder.exists(top) {
-    @folder.walk(top, path => is_plain(path) and not is_backup(path))
-  } else {
-    []
+  var edition = Edition.new(@read_revisions(language))
+  found = @list_contents(language)
+  if language == @languages.source { @source_folders = found.folders }
+
+  folders = if language == @languages.source { found.folders } else { @folders_for(found) }
+  var files = Map<Text, Pictures>()
+  for path in found.files { files[path] = @read_pictures(language, path, folders) }
+  if language != @languages.source { extend_captions(edit files, @source()) }
+  for path in found.files {
+    shown = files[path]
+    anchored = shown.anchored.intersection(shown.captioned)
+    is_empty = @stats[content_path(language, path)].size == 0
+    edition.add(path, shown.captioned.keys(), anchored.keys(), is_empty)
   }
 
-  for entry in entries {
+  @editions[language] = edition
+}
+
+// What's in a language's folder and isn't ignored, by its path from there.
+data Contents { files: Set<Text> = Set(), folders: Set<Text> = Set() }
+
+// Also notes each file's size and date, and what's ignored.
+fn Portal.list_contents(edit self, language: Str) -> Contents {
+  claim if succeeds {
+    every path in result.files { leads_down(path) }
+  }
+
+  var found = Contents {}
+  top = "content/{language}"
+  if not @folder.exists(top) { return found }
+  for entry in @folder.walk(top, path => is_plain(path) and not is_backup(path)) {
     path = content_path(language, entry.name)
     if is_plain(entry.name) and is_backup(entry.name) {
       @ignored[path] = :backup
@@ -172,29 +197,20 @@ fn Portal.read_edition(edit self, language: Str) {
       @ignored[path] = :not_plain
     } else if entry.stat.kind is :file {
       @stats[path] = entry.stat
-      paths.add(entry.name)
+      found.files.add(entry.name)
     } else {
-      folders.add(entry.name)
+      found.folders.add(entry.name)
     }
   }
 
-  if language == @languages.source {
-    @source_folders = folders
-  } else {
-    // An empty folder isn't published, so the other language's file of that name would be shown.
-    folders = folders.difference(@source().files).union(@source_folders.difference(paths))
-  }
+  found
+}
 
-  var files = Map<Text, Pictures>()
-  for path in paths { files[path] = @read_pictures(language, path, folders) }
-  if language != @languages.source { extend_captions(edit files, @source()) }
-  for path, shown in files {
-    anchored = shown.anchored.intersection(shown.captioned)
-    is_empty = @stats[content_path(language, path)].size == 0
-    edition.add(path, shown.captioned.keys(), anchored.keys(), is_empty)
-  }
-
-  @editions[language] = edition
+// The folders that a translation's pages can embed: its own and the source's. One that's empty
+// isn't published, so it gives way to the other language's file of that name.
+fn Portal.folders_for(self, translation: Contents) -> Set<Text> {
+  own = translation.folders.difference(@source().files)
+  own.union(@source_folders.difference(translation.files))
 }
 
 fn Portal.read_revisions(edit self, language: Str) -> Listing {

@@ -99,6 +99,17 @@ pub fn repointed_trees_for(
     }
   }
 
+  // No reader is sent an empty page, listed file or captioned picture, unless the source's is
+  // empty.
+  claim every _, tree in result {
+    sends_nothing_empty(tree.origins, editions, editions[languages.source])
+  }
+
+  // A withdrawn file is there only as the picture of a page that's there in the same language.
+  claim every _, tree in result {
+    hides_withdrawn(tree.origins, editions, editions[languages.source])
+  }
+
   // Nobody is shown a language that isn't their own, or on their own list as far as the source.
   claim every language, tree in result {
     editions.has(language) and every _, origin in tree.origins {
@@ -134,6 +145,7 @@ pub fn repointed_trees_for(
     invariant every done, tree in trees { is_first_ready(done, tree.origins, languages, editions) }
 
     invariant every _, tree in trees { lists_displaced(tree.repointed, tree.origins, editions) }
+    invariant every _, tree in trees { hides_withdrawn(tree.origins, editions, source) }
 
     origins = first_ready(language, languages, editions, ready)
     trees[language] = Tree { origins, held_back: Map(), repointed: displaced_in(origins, editions) }
@@ -161,11 +173,13 @@ fn first_ready(
   proved require editions.has(languages.source) and editions.has(reader)
   proved require lists_ready(ready, editions, editions[languages.source])
   claim is_first_ready(reader, result, languages, editions)
+  claim hides_withdrawn(result, editions, editions[languages.source])
 
   source = editions[languages.source]
   var origins = Origins()
   take_lacking(edit origins, ready[reader], reader, editions[reader])
   proof among_ready(ready[reader], editions[reader], source)
+  proof stays_hidden(Origins(), origins, ready[reader], reader, editions, source)
   substitutes = languages.substitutes_for(reader)
   for at, lender in substitutes {
     invariant every path: Text {
@@ -183,15 +197,21 @@ fn first_ready(
         and every unit in ready[done] { is_as_good(unit, origins, reader, done, languages) }
     }
 
+    invariant hides_withdrawn(origins, editions, source)
+
+    spec earlier = origins
     prove every _, origin in origins {
       languages.rank(reader, origin) < languages.rank(reader, lender)
     }
 
     take_lacking(edit origins, ready[lender], lender, editions[lender])
     proof among_ready(ready[lender], editions[lender], source)
+    proof stays_hidden(earlier, origins, ready[lender], lender, editions, source)
   }
 
+  spec borrowed = origins
   fill_gaps(edit origins, source.files, languages.source)
+  proof stays_hidden(borrowed, origins, [], languages.source, editions, source)
   prove every lender, edition in editions {
     every unit in source.files {
       if edition.has_ready(unit, source) { is_as_good(unit, origins, reader, lender, languages) }
@@ -222,9 +242,16 @@ fn take_lacking(edit origins: Origins, units: [Text], lender: Str, edition: Edit
     (old origins).has(unit) or every path in edition.paths_in(unit) { origins.has(path) }
   }
 
+  claim every path, _ in origins {
+    (old origins).has(path) or came_with_unit(path, units, lender, origins, edition)
+  }
+
   var paths = Set<Text>()
   for at, unit in units {
-    invariant every path in paths { is_among(path, units, edition) }
+    invariant every path in paths {
+      any done in units[..at] { not origins.has(done) and edition.paths_in(done).has(path) }
+    }
+
     invariant every done in units[..at] {
       origins.has(done) or every path in edition.paths_in(done) { paths.has(path) }
     }

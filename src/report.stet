@@ -34,8 +34,28 @@ pub fn describe(
 // Whatever the source lists needs translating. A picture that the source captions counts as part of
 // a page, if one of this tree's pages captions it too.
 fn counted_in(tree: Tree, editions: Map<Language, Edition>, source: Edition) -> List<Text> {
+  claim every path: Text {
+    result.has(path)
+      == (source.revisions.has(path)
+        and not ((any _, pictures in source.captioned { pictures.has(path) })
+          and any page, origin in tree.origins {
+            editions.has(origin) and editions[origin].captions(page, path)
+          }))
+  }
+
   var in_tree = Set<Text>()
-  for path, origin in tree.origins { in_tree.extend(editions[origin].pictures_of(path)) }
+  for path, origin in tree.origins {
+    invariant every picture: Text {
+      in_tree.has(picture) == any page, its_origin in tree.origins {
+        not _rest.has(page)
+          and editions.has(its_origin)
+          and editions[its_origin].captions(page, picture)
+      }
+    }
+
+    in_tree.extend(editions[origin].pictures_of(path))
+  }
+
   in_source = source.all_captioned()
   source.revisions.keys().filter(path => not (in_source.has(path) and in_tree.has(path)))
 }

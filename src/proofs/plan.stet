@@ -168,3 +168,40 @@ proof fn lender_has_it(
   claim lender == languages.source
     or is_in_ready_unit(path, editions[lender], editions[languages.source])
 }
+
+spec fn has_none_withdrawn(units: [Text], source: Edition) -> Bool {
+  every unit in units { source.files.has(unit) or not source.withdrawn.has(unit) }
+}
+
+// The tree has the file along with one of the lender's units that it's part of.
+spec fn came_with_unit(
+  path: Str,
+  units: [Text],
+  lender: Str,
+  origins: Origins,
+  edition: Edition,
+) -> Bool {
+  origins.get(path) == lender and any unit in units {
+    origins.get(unit) == lender and edition.paths_in(unit).has(path)
+  }
+}
+
+// If a tree gains only whole units and the source's files, a withdrawn one comes only with a page.
+proof fn stays_hidden(
+  earlier: Origins,
+  origins: Origins,
+  units: [Text],
+  lender: Str,
+  editions: Map<Language, Edition>,
+  source: Edition,
+) {
+  require hides_withdrawn(earlier, editions, source) and has_none_withdrawn(units, source)
+  require editions.has(lender) and every path, origin in earlier { origins.get(path) == origin }
+  require every path, _ in origins {
+    earlier.has(path)
+      or source.files.has(path)
+      or came_with_unit(path, units, lender, origins, editions[lender])
+  }
+
+  claim hides_withdrawn(origins, editions, source)
+}

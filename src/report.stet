@@ -1,7 +1,8 @@
 // Tells the editors what each language still lacks, and why.
 import printf
 import ./edition { Edition, Flaw, is_orphan }
-import ./languages { Language }
+import ./languages { Language, Languages }
+import ./pictures { is_page }
 import ./plan { Tree }
 
 // Returns a heading for one language, and a line for each thing that it borrows or can't publish.
@@ -58,6 +59,62 @@ fn counted_in(tree: Tree, editions: Map<Language, Edition>, source: Edition) -> 
 
   in_source = source.all_captioned()
   source.revisions.keys().filter(path => not (in_source.has(path) and in_tree.has(path)))
+}
+
+// With either plan, a language that has all that's counted borrows nothing that the source lists.
+pub proof fn complete_means_nothing_borrowed(
+  languages: Languages,
+  editions: Map<Language, Edition>,
+  reader: Text,
+) {
+  require editions.has(languages.source) and editions[languages.source].has_its_pictures()
+  require editions.has(reader) and every path in editions[languages.source].files {
+    if is_page(path) { editions[languages.source].revisions.has(path) }
+  }
+
+  claim if plan.trees_for(languages, editions) returns trees
+      and counted_in(trees[reader], editions, editions[languages.source]) returns counted {
+    hides_no_borrowing(counted, reader, trees[reader], editions[languages.source])
+  }
+
+  claim if plan.repointed_trees_for(languages, editions) returns trees
+      and counted_in(trees[reader], editions, editions[languages.source]) returns counted {
+    hides_no_borrowing(counted, reader, trees[reader], editions[languages.source])
+  }
+
+  // Each page is counted, and a language's own page has its own pictures.
+  source = editions[languages.source]
+  if plan.trees_for(languages, editions) returns trees
+      and counted_in(trees[reader], editions, source) returns counted {
+    prove every page, origin in trees[reader].origins {
+      if editions[origin].captioned.has(page) { source.files.has(page) and counted.has(page) }
+    }
+
+    prove every page, origin in trees[reader].origins {
+      every picture in editions[origin].pictures_of(page) {
+        if origin == reader { trees[reader].origins.get(picture) == reader }
+      }
+    }
+  }
+
+  if plan.repointed_trees_for(languages, editions) returns trees
+      and counted_in(trees[reader], editions, source) returns counted {
+    prove every page, origin in trees[reader].origins {
+      if editions[origin].captioned.has(page) { source.files.has(page) and counted.has(page) }
+    }
+
+    prove every page, origin in trees[reader].origins {
+      every picture in editions[origin].pictures_of(page) {
+        if origin == reader { trees[reader].origins.get(picture) == reader }
+      }
+    }
+  }
+}
+
+spec fn hides_no_borrowing(counted: [Text], reader: Str, tree: Tree, source: Edition) -> Bool {
+  if every path in counted { tree.origins.get(path) == reader } {
+    every path, _ in source.revisions { tree.origins.get(path) == reader }
+  }
 }
 
 fn why_borrowed(unit: Str, tree: Tree, edition: Edition, source: Edition) -> Text {

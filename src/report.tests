@@ -1,5 +1,3 @@
-import ./languages { Languages }
-import ./plan
 import ./samples { editions_of }
 
 fn hindi_report(english: Str, hindi: Str) -> List<Text> {

@@ -154,19 +154,20 @@ fn read_list(folder: io.Folder, path: Str, edit stats: Map<Text, io.Stat>) -> Li
   file.read_all()
 }
 
-// The source has to be read before the others. A language that has no folder has no files yet.
+// The source has to be read before the others.
 fn Portal.read_edition(edit self, language: Str) {
   proved require is_name(language)
 
   // Revisions come first, so that a page which is replaced meanwhile can't pass for a newer one.
   var edition = Edition.new(@read_revisions(language))
   found = @list_contents(language)
-  if language == @languages.source { @source_folders = found.folders }
+  is_source = language == @languages.source
+  if is_source { @source_folders = found.folders }
 
-  folders = if language == @languages.source { found.folders } else { @folders_for(found) }
+  folders = if is_source { found.folders } else { @folders_for(found) }
   var files = Map<Text, Pictures>()
   for path in found.files { files[path] = @read_pictures(language, path, folders) }
-  if language != @languages.source { extend_captions(edit files, @source()) }
+  if not is_source { extend_captions(edit files, @source()) }
   for path in found.files {
     shown = files[path]
     anchored = shown.anchored.intersection(shown.captioned)
@@ -180,7 +181,8 @@ fn Portal.read_edition(edit self, language: Str) {
 // What's in a language's folder and isn't ignored, by its path from there.
 data Contents { files: Set<Text> = Set(), folders: Set<Text> = Set() }
 
-// Also notes each file's size and date, and what's ignored.
+// Also notes each file's size and date, and what's ignored. A language that has no folder has no
+// files yet.
 fn Portal.list_contents(edit self, language: Str) -> Contents {
   claim if succeeds {
     every path in result.files { leads_down(path) }

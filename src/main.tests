@@ -12,19 +12,28 @@ import ./model { Change, Code, Name, Picture, Pictures, Row, Sample, Work }
 
 const figure = "<figure><img src=map.png></figure>"
 
+// Starts a machine that has the program, and nothing on its disk.
+fn with_machine(scene: fn()) { scenarios.run(main, autostart: false, scene) }
+
+// Starts with these languages, and nothing else in the portal.
+fn with_languages(substitutes: Str, scene: fn()) {
+  with_machine(() => {
+    put_languages(substitutes)
+    scene()
+  })
+}
+
 // Hindi has both pages. Marathi's home page is outdated, and Tamil has nothing.
-fn with_portal(scene: fn()) {
-  scenarios.run(main, autostart: false, () => {
-    put("languages.json", `{"source": "en", "substitutes": {"hi": ["mr"], "mr": ["hi"], "ta": []}}`)
-    put("revisions/en.csv", "path,revision\nindex.html,2\ntax/pan.html,1\n")
-    put("revisions/hi.csv", "path,revision\nindex.html,2\ntax/pan.html,1\n")
-    put("revisions/mr.csv", "path,revision\nindex.html,1\n")
+fn with_two_pages(scene: fn()) {
+  with_languages(`{"hi": ["mr"], "mr": ["hi"], "ta": []}`, () => {
     for language in ["en", "hi"] {
+      put_revisions(language, ["index.html,2", "tax/pan.html,1"])
       put("content/{language}/index.html", "{language} home")
       put("content/{language}/tax/pan.html", "{language} pan {figure}")
       put("content/{language}/tax/map.png", "{language} map")
     }
 
+    put_revisions("mr", ["index.html,1"])
     put("content/mr/index.html", "mr home")
     scene()
   })
@@ -32,7 +41,26 @@ fn with_portal(scene: fn()) {
 
 fn put(path: Str, contents: Str) { write_file("portal/{path}", contents) }
 
-fn build_site() { expect run_command("portal site").exit_code == 0 }
+fn put_languages(substitutes: Str) {
+  put("languages.json", `{"source": "en", "substitutes": ` + substitutes + "}")
+}
+
+fn put_revisions(language: Str, rows: [Str]) {
+  put("revisions/{language}.csv", "path,revision\n{rows.join("\n")}\n")
+}
+
+fn run(options: Str = "", site: Str = "site") -> CommandResult {
+  run_command("{options} portal {site}".trim())
+}
+
+fn build_site(options: Str = "", site: Str = "site") { expect run(options, site).exit_code == 0 }
+
+// Builds the site, and returns the report.
+fn report_of(options: Str = "") -> Text {
+  outcome = run(options)
+  expect outcome == CommandResult { stdout: outcome.stdout }
+  outcome.stdout
+}
 
 // Lists a folder's files with their contents, and its links with their targets.
 fn listing(top: Path) -> List<Text> {
@@ -59,12 +87,12 @@ fn update_portal() {
   put("content/mr/index.html", "mr news")
   put("content/mr/tax/pan.html", "mr pan {figure}")
   put("content/mr/tax/map.png", "mr map")
-  put("revisions/en.csv", "path,revision\nindex.html,3\ntax/pan.html,1\n")
-  put("revisions/mr.csv", "path,revision\nindex.html,3\ntax/pan.html,1\n")
+  put_revisions("en", ["index.html,3", "tax/pan.html,1"])
+  put_revisions("mr", ["index.html,3", "tax/pan.html,1"])
 }
 
 test "current translations are copied, and the rest is linked" with scenarios {
-  with_portal(() => {
+  with_two_pages(() => {
     build_site()
     expect listing("site/live") == [
       "en/index.html: en home",
@@ -84,7 +112,7 @@ test "current translations are copied, and the rest is linked" with scenarios {
 }
 
 test "a later run replaces links without writing through them" with scenarios {
-  with_portal(() => {
+  with_two_pages(() => {
     build_site()
     update_portal()
     supplied = listing("portal")
@@ -103,7 +131,7 @@ fn stat_of(path: Path) -> io.Stat? {
 }
 
 test "a file that hasn't changed is kept as it is" with scenarios {
-  with_portal(() => {
+  with_two_pages(() => {
     build_site()
     before = stat_of("site/live/hi/tax/map.png")
     update_portal()
@@ -113,7 +141,7 @@ test "a file that hasn't changed is kept as it is" with scenarios {
 }
 
 test "any correction is published, even with no new revision" with scenarios {
-  with_portal(() => {
+  with_two_pages(() => {
     build_site()
     corrected = each("hi Home", "hi", "hi home page", " ")
     put("content/hi/index.html", corrected)
@@ -123,7 +151,7 @@ test "any correction is published, even with no new revision" with scenarios {
 }
 
 test "a live page that's emptied gives way, unless the source's is emptied too" with scenarios {
-  with_portal(() => {
+  with_two_pages(() => {
     build_site()
     put("content/hi/index.html", "")
     is_source_emptied = each(false, true)
@@ -135,21 +163,21 @@ test "a live page that's emptied gives way, unless the source's is emptied too" 
 }
 
 test "a translation that equals what was borrowed still replaces the link" with scenarios {
-  with_portal(() => {
+  with_two_pages(() => {
     build_site()
     put("content/mr/index.html", "hi home")
-    put("revisions/mr.csv", "path,revision\nindex.html,2\n")
+    put_revisions("mr", ["index.html,2"])
     build_site()
     expect listing("site/live/mr").first() == "index.html: hi home"
   })
 }
 
 test "a page or a language that's dropped leaves the site" with scenarios {
-  with_portal(() => {
+  with_two_pages(() => {
     build_site()
     remove_file("portal/content/en/index.html")
-    put("revisions/en.csv", "path,revision\ntax/pan.html,1\n")
-    put("languages.json", `{"source": "en", "substitutes": {"hi": []}}`)
+    put_revisions("en", ["tax/pan.html,1"])
+    put_languages(`{"hi": []}`)
     build_site()
     expect listing("site/live").map(line => copy line.cut(':').0)
       == ["en/tax/map.png", "en/tax/pan.html", "hi/tax/map.png", "hi/tax/pan.html"]
@@ -157,9 +185,9 @@ test "a page or a language that's dropped leaves the site" with scenarios {
 }
 
 test "someone else's folder is left alone" with scenarios {
-  with_portal(() => {
+  with_two_pages(() => {
     write_file("site/live/notes.txt", "mine")
-    expect run_command("portal site") == CommandResult {
+    expect run() == CommandResult {
       exit_code: 2,
       stderr: "fill-translations: site has other files in it: name an empty folder\n",
     }
@@ -169,7 +197,7 @@ test "someone else's folder is left alone" with scenarios {
 }
 
 test "the two folders can't overlap" with scenarios {
-  with_portal(() => {
+  with_two_pages(() => {
     expect run_command("portal {each("portal", "portal/content/en/out", ".")}") == CommandResult {
       exit_code: 2,
       stderr: "fill-translations: neither PORTAL nor SITE may be inside the other\n",
@@ -178,30 +206,28 @@ test "the two folders can't overlap" with scenarios {
 }
 
 test "the report says what each language lacks" with scenarios {
-  with_portal(() => {
+  with_two_pages(() => {
     put("content/ta/.draft.html", "")
-    expect run_command("portal site") == CommandResult {
-      stdout: """
-        hi: 2 of 2 translated
-        mr: 0 of 2 translated
-          index.html: outdated (from revision 1, now 2); using hi
-          tax/pan.html: missing; using hi
-        ta: 0 of 2 translated
-          index.html: missing; using en
-          tax/pan.html: missing; using en
-        ignored: content/ta/.draft.html (hidden, or not a plain file)
+    expect report_of() == """
+      hi: 2 of 2 translated
+      mr: 0 of 2 translated
+        index.html: outdated (from revision 1, now 2); using hi
+        tax/pan.html: missing; using hi
+      ta: 0 of 2 translated
+        index.html: missing; using en
+        tax/pan.html: missing; using en
+      ignored: content/ta/.draft.html (hidden, or not a plain file)
 
-        """,
-    }
+      """
   })
 }
 
 test "mistakes in the portal are listed, and the site stays as it was" with scenarios {
-  with_portal(() => {
+  with_two_pages(() => {
     build_site()
     remove_file("portal/content/en/index.html")
     remove_file("portal/content/en/tax/map.png")
-    expect run_command("portal site") == CommandResult {
+    expect run() == CommandResult {
       exit_code: 1,
       stderr: """
         fill-translations: content/en/tax/pan.html: its picture tax/map.png is missing
@@ -215,7 +241,7 @@ test "mistakes in the portal are listed, and the site stays as it was" with scen
 }
 
 test "a portal that isn't there is reported" with scenarios {
-  with_portal(() => {
+  with_two_pages(() => {
     expect run_command("nowhere site") == CommandResult {
       exit_code: 3,
       stderr: "fill-translations: nowhere: no such file or folder\n",
@@ -227,14 +253,14 @@ test "a portal that isn't there is reported" with scenarios {
 
 test "whatever fails, the site is the old one or the new one" (is_first_run: Bool) with scenarios {
   set_time_limit(180s)
-  with_portal(() => {
+  with_two_pages(() => {
     if not is_first_run { build_site() }
     before = listing("site/live")
     update_portal()
-    expect run_command("portal wanted").exit_code == 0
+    build_site(site: "wanted")
     wanted = listing("wanted/live")
 
-    outcome = simulate(() => run_command("portal site"))
+    outcome = simulate(() => run())
     found = listing("site/live")
     expect found == wanted or (found == before and outcome.exit_code != 0)
 
@@ -248,7 +274,7 @@ test "whatever fails, the site is the old one or the new one" (is_first_run: Boo
 
 test "two runs at once act as if one ran after the other" (is_first_run: Bool) with scenarios {
   set_time_limit(180s)
-  with_portal(() => {
+  with_two_pages(() => {
     write_file("other/languages.json", `{"source": "hi", "substitutes": {"mr": []}}`)
     write_file("other/revisions/hi.csv", "path,revision\nindex.html,1\n")
     write_file("other/content/hi/index.html", "another home")
@@ -258,12 +284,12 @@ test "two runs at once act as if one ran after the other" (is_first_run: Bool) w
 }
 
 test "a disk that can't swap keeps the old site" with scenarios {
-  with_portal(() => {
+  with_two_pages(() => {
     build_site()
     before = listing("site/live")
     update_portal()
     main_host().edit_disk(disk => disk.supports_swaps = false)
-    expect run_command("portal site") == CommandResult {
+    expect run() == CommandResult {
       exit_code: 3,
       stderr: "fill-translations: SITE has to be on a disk that can swap two folders at once\n",
     }
@@ -273,7 +299,7 @@ test "a disk that can't swap keeps the old site" with scenarios {
 }
 
 test "links that were planted in the site aren't written through" with scenarios {
-  with_portal(() => {
+  with_two_pages(() => {
     build_site()
     write_file("site/elsewhere/index.html", "untouched")
     main_host().run_function(() => {
@@ -291,6 +317,25 @@ test "links that were planted in the site aren't written through" with scenarios
     expect read_file("site/live/mr/index.html") == "mr news"
     expect listing("site/elsewhere") == ["index.html: untouched"]
   })
+}
+
+fn with_sample(sample: Sample, scene: fn()) {
+  with_machine(() => {
+    put_sample(sample, earlier: Map())
+    scene()
+  })
+}
+
+// Writes the sample over the portal's `earlier` files, and leaves alone those that are the same.
+fn put_sample(sample: Sample, earlier: Map<Text, Text>) {
+  files = portal_files(sample)
+  for path, _ in earlier {
+    if not files.has(path) { remove_file("portal/{path}") }
+  }
+
+  for path, contents in files {
+    if earlier.get(path) != contents { put(path, contents) }
+  }
 }
 
 // What the editors' folder holds for a generated portal, by each file's path.
@@ -372,10 +417,10 @@ fn expected_listing(sample: Sample, flags: Flags) -> List<Text> {
   lines.sorted()
 }
 
-fn command_line(flags: Flags) -> Text {
-  repoint = if flags.repoint { "--repoint " } else { "" }
-  link_identical = if flags.link_identical { "--link-identical " } else { "" }
-  "{repoint}{link_identical}portal site"
+fn Flags.options(self) -> Text {
+  repoint = if @repoint { "--repoint" } else { "" }
+  link_identical = if @link_identical { "--link-identical" } else { "" }
+  "{repoint} {link_identical}"
 }
 
 // The real files below a folder, by the lines that `listing` has for them.
@@ -395,7 +440,7 @@ fn real_files(top: Path) -> Map<Text, io.Stat> {
 // Runs the program on the sample, which is on the disk, and checks all that it leaves there.
 fn check_run(sample: Sample, flags: Flags = Flags {}) {
   (supplied, before, kept) = (real_files("portal"), listing("site/live"), real_files("site/live"))
-  outcome = run_command(command_line(flags))
+  outcome = run(flags.options())
   expect real_files("portal") == supplied
   if not sample.has_whole_source() {
     expect outcome.exit_code == 1 and listing("site/live") == before
@@ -460,22 +505,14 @@ test "run after run, the site on the disk matches a plain model" (
   last_flags: Flags,
 ) with scenarios {
   set_time_limit(180s)
-  scenarios.run(main, autostart: false, () => {
+  with_sample(Sample.new(figures), () => {
     var sample = Sample.new(figures)
-    for path, contents in portal_files(sample) { put(path, contents) }
     check_run(sample)
 
     for round in rounds {
       earlier = portal_files(sample)
       for change in round.changes { sample.apply(change) }
-      files = portal_files(sample)
-      for path, _ in earlier {
-        if not files.has(path) { remove_file("portal/{path}") }
-      }
-
-      for path, contents in files {
-        if earlier.get(path) != contents { put(path, contents) }
-      }
+      put_sample(sample, earlier)
 
       some(operation) = round.killed_at else {
         check_run(sample, round.flags)
@@ -487,7 +524,7 @@ test "run after run, the site on the disk matches a plain model" (
       _ = sim.pause_at_file_operation(
         operation,
         1m,
-        () => run_command(command_line(round.flags)),
+        () => run(round.flags.options()),
         _ => scenarios.kill(),
       )
       found = listing("site/live").sorted()
@@ -500,7 +537,7 @@ test "run after run, the site on the disk matches a plain model" (
 }
 
 test "a name that was a file can become a folder, and a file again" with scenarios {
-  with_portal(() => {
+  with_two_pages(() => {
     put("content/en/forms", "one form")
     build_site()
     before = listing("site/live")
@@ -519,8 +556,8 @@ test "a name that was a file can become a folder, and a file again" with scenari
 }
 
 test "an unchanged file is copied again if the disk refuses a hard link" with scenarios {
-  with_portal(() => {
-    put("languages.json", `{"source": "en", "substitutes": {"hi": []}}`)
+  with_two_pages(() => {
+    put_languages(`{"hi": []}`)
     build_site()
     before = listing("site/live")
     main_host().edit_disk(disk => disk.supports_links = false)
@@ -531,10 +568,9 @@ test "an unchanged file is copied again if the disk refuses a hard link" with sc
 
 test "a page that's saved during a run is never published without its new picture" with scenarios {
   set_time_limit(180s)
-  scenarios.run(main, autostart: false, () => {
-    put("languages.json", `{"source": "en", "substitutes": {"hi": []}}`)
+  with_languages(`{"hi": []}`, () => {
     for language in ["en", "hi"] {
-      put("revisions/{language}.csv", "path,revision\nindex.html,1\n")
+      put_revisions(language, ["index.html,1"])
       put("content/{language}/index.html", "{language} home")
     }
 
@@ -547,7 +583,7 @@ test "a page that's saved during a run is never published without its new pictur
     (outcome, save) = sim.pause_at_file_operation(
       operation,
       1m,
-      () => run_command("portal site"),
+      () => run(),
       _ => put("content/hi/index.html", "hi home {figure}"),
     )
 
@@ -579,7 +615,7 @@ fn run_after_waiting(meanwhile: concurrent fn()) -> CommandResult {
     }),
     () => {
       _ = tasks.sleep(1s)
-      run_command("portal site")
+      run()
     },
     () => {
       _ = tasks.sleep(2s)
@@ -592,15 +628,15 @@ fn run_after_waiting(meanwhile: concurrent fn()) -> CommandResult {
 // A whole new folder takes the portal's place, as after a fresh checkout. Hindi is now outdated.
 fn replace_portal() {
   move("portal", "old-portal")
-  put("languages.json", `{"source": "en", "substitutes": {"hi": []}}`)
-  put("revisions/en.csv", "path,revision\nindex.html,3\n")
-  put("revisions/hi.csv", "path,revision\nindex.html,2\n")
+  put_languages(`{"hi": []}`)
+  put_revisions("en", ["index.html,3"])
+  put_revisions("hi", ["index.html,2"])
   put("content/en/index.html", "en news")
   put("content/hi/index.html", "hi home")
 }
 
 test "a run that had to wait publishes the portal that's there now" with scenarios {
-  with_portal(() => {
+  with_two_pages(() => {
     build_site()
     expect run_after_waiting(() => replace_portal()).exit_code == 0
     expect listing("site/live") == ["en/index.html: en news", "hi/index.html -> ../en/index.html"]
@@ -608,7 +644,7 @@ test "a run that had to wait publishes the portal that's there now" with scenari
 }
 
 test "a site that's moved away while a run waits is left alone" with scenarios {
-  with_portal(() => {
+  with_two_pages(() => {
     build_site()
     before = listing("site")
     update_portal()
@@ -620,7 +656,7 @@ test "a site that's moved away while a run waits is left alone" with scenarios {
 
 test "whenever SITE is moved, a run builds only in a folder that it has checked" with scenarios {
   set_time_limit(180s)
-  with_portal(() => {
+  with_two_pages(() => {
     is_ours = each(false, true)
     if is_ours { build_site() } else { write_file("site/live/notes.txt", "mine") }
     before = listing("site")
@@ -630,7 +666,7 @@ test "whenever SITE is moved, a run builds only in a folder that it has checked"
     (outcome, had_draft) = sim.pause_at_file_operation(
       operation,
       1m,
-      () => run_command("portal site"),
+      () => run(),
       _ => {
         move("site", "moved")
         stat_of("moved/draft") is not none
@@ -651,18 +687,6 @@ test "whenever SITE is moved, a run builds only in a folder that it has checked"
   })
 }
 
-// Starts with these languages, and nothing else in the portal.
-fn with_languages(substitutes: Str, scene: fn()) {
-  scenarios.run(main, autostart: false, () => {
-    put("languages.json", `{"source": "en", "substitutes": ` + substitutes + "}")
-    scene()
-  })
-}
-
-fn put_revisions(language: Str, rows: [Str]) {
-  put("revisions/{language}.csv", "path,revision\n{rows.join("\n")}\n")
-}
-
 fn figure_of(address: Str) -> Text {
   "<figure><img src=\"{address}\"><figcaption>c</figcaption></figure>"
 }
@@ -675,9 +699,8 @@ test "a picture may be addressed by its language's folder" with scenarios {
       put_revisions(language, ["a.html,1"])
     }
 
-    expect run_command("portal site") == CommandResult {
-      stdout: "hi: 1 of 1 translated\nmr: 0 of 1 translated\n  a.html: missing; using hi\n",
-    }
+    expect report_of()
+      == "hi: 1 of 1 translated\nmr: 0 of 1 translated\n  a.html: missing; using hi\n"
 
     expect listing("site/live/mr") == ["a.html -> ../hi/a.html", "m.png -> ../hi/m.png"]
   })
@@ -691,16 +714,14 @@ test "an address may climb back into its own language, but not into another" wit
     put("content/gu/tax/a.html", `<img src="/gu/img/m.png">`)
     for language in ["en", "hi", "mr"] { put("content/{language}/img/m.png", language) }
     for language in ["en", "hi", "mr", "gu"] { put_revisions(language, ["tax/a.html,1"]) }
-    expect run_command("portal site") == CommandResult {
-      stdout: """
-        hi: 1 of 1 translated
-        mr: 0 of 1 translated
-          tax/a.html: its picture en/img/m.png is missing; using hi
-        gu: 0 of 1 translated
-          tax/a.html: its picture img/m.png is missing; using hi
+    expect report_of() == """
+      hi: 1 of 1 translated
+      mr: 0 of 1 translated
+        tax/a.html: its picture en/img/m.png is missing; using hi
+      gu: 0 of 1 translated
+        tax/a.html: its picture img/m.png is missing; using hi
 
-        """,
-    }
+      """
   })
 }
 
@@ -713,8 +734,7 @@ test "a language's code has to be a whole name, and may be in the base element" 
     put("content/mr/a.html", `<base href="/mr/">` + figure_of("m.png"))
     put("content/mr/m.png", "mr")
     for language in ["en", "hi", "mr"] { put_revisions(language, ["a.html,1"]) }
-    expect run_command("portal site")
-      == CommandResult { stdout: "hi: 1 of 1 translated\nmr: 1 of 1 translated\n" }
+    expect report_of() == "hi: 1 of 1 translated\nmr: 1 of 1 translated\n"
   })
 }
 
@@ -724,7 +744,7 @@ fn check_own_picture_is_published(captioner: Str, report: Str) {
   put("content/hi/a.html", `<img src="own.png">`)
   put("content/hi/{captioner}", figure_of("own.png"))
   put("content/hi/own.png", "hi")
-  expect run_command("portal site") == CommandResult { stdout: report }
+  expect report_of() == report
   expect listing("site/live/hi").has("own.png: hi")
   expect listing("site/live/mr").has("own.png -> ../hi/own.png")
 }
@@ -795,9 +815,8 @@ test "wherever a Hindi page is published, so are the pictures that Hindi added t
     }
   }
 
-  scenarios.run(main, autostart: false, () => {
-    for path, contents in portal_files(sample) { put(path, contents) }
-    _ = run_command("portal site")
+  with_sample(sample, () => {
+    _ = run()
     for reader in Code.all {
       served = Map.of(Name.all, name => (name, served_to(reader, name)))
       expect not sample.has_whole_source()
@@ -837,7 +856,7 @@ test "a source file with a blank revision stops the run" with scenarios {
     build_site()
     before = listing("site")
     put_revisions("en", ["a.html,1", "form.pdf,"])
-    expect run_command("portal site") == CommandResult {
+    expect run() == CommandResult {
       exit_code: 1,
       stderr: "fill-translations: revisions/en.csv: form.pdf has no revision\n",
     }
@@ -849,16 +868,15 @@ test "a source file with a blank revision stops the run" with scenarios {
 test "a blank row is passed over if its file has another, or isn't there" with scenarios {
   with_old_form(() => {
     put_revisions("en", ["a.html,1", "form.pdf,", "form.pdf,2027", "later.html,", ","])
-    expect run_command("portal site") == CommandResult {
-      stdout: "hi: 1 of 2 translated\n  form.pdf: outdated (from revision 2019, now 2027); using en\n",
-    }
+    expect report_of()
+      == "hi: 1 of 2 translated\n  form.pdf: outdated (from revision 2019, now 2027); using en\n"
   })
 }
 
 // Starts a run, and calls `meanwhile` once the source's part of the draft has been written.
-fn run_with_late_edit(meanwhile: concurrent fn(), args: Str = "portal site") -> CommandResult {
+fn run_with_late_edit(meanwhile: concurrent fn(), options: Str = "") -> CommandResult {
   (outcome, _) = tasks.all(
-    () => run_command(args),
+    () => run(options),
     () => {
       while stat_of("site/draft/hi") is none { _ = tasks.sleep(1ms) }
       meanwhile()
@@ -868,7 +886,7 @@ fn run_with_late_edit(meanwhile: concurrent fn(), args: Str = "portal site") -> 
 }
 
 test "a run fails if a revision is raised while its draft is being written" with scenarios {
-  with_portal(() => {
+  with_two_pages(() => {
     build_site()
     before = listing("site")
     outcome = run_with_late_edit(() => put_revisions("en", ["index.html,3", "tax/pan.html,1"]))
@@ -902,7 +920,7 @@ fn tamper_with(path: Str, how: Tampering) {
 
 test "whichever file changes or goes during a run, the run fails and names it" with scenarios {
   set_time_limit(180s)
-  with_portal(() => {
+  with_two_pages(() => {
     put("content/mr/tax/map.png", "mr map")  // It isn't published, and nor is Marathi's page.
     is_first_run = each(false, true)
     if not is_first_run { build_site() }
@@ -919,7 +937,7 @@ test "whichever file changes or goes during a run, the run fails and names it" w
 }
 
 test "a run fails if the portal's whole folder is replaced under it" with scenarios {
-  with_portal(() => {
+  with_two_pages(() => {
     build_site()
     before = listing("site")
     outcome = run_with_late_edit(() => replace_portal())
@@ -929,9 +947,9 @@ test "a run fails if the portal's whole folder is replaced under it" with scenar
 }
 
 test "new files wait for the next run, and ignored ones may change" with scenarios {
-  with_portal(() => {
+  with_two_pages(() => {
     put("content/hi/.notes", "")
-    first = run_command("portal wanted")
+    first = run(site: "wanted")
     outcome = run_with_late_edit(() => {
       put("content/hi/.notes", "changed")
       put("content/en/new.html", "en new")
@@ -960,7 +978,7 @@ test "whenever a list changes before the draft is whole, the run uses it or fail
     (outcome, was_whole) = sim.pause_at_file_operation(
       operation,
       1m,
-      () => run_command("portal site"),
+      () => run(),
       _ => {
         put(path, contents)
         ["draft", "live"].any(top => read_file("site/{top}/hi/a.html") == "hi")
@@ -992,21 +1010,19 @@ test "backups and unlisted languages are reported, and not published" with scena
       put("content/{path}", "x")
     }
 
-    expect run_command("portal site") == CommandResult {
-      stdout: """
-        hi: 1 of 1 translated
-        mr: 0 of 1 translated
-          a.html: missing; using hi
-        ta: 0 of 1 translated
-          a.html: missing; using en
-        ignored: content/en/a.html.orig (a backup)
-        ignored: content/hi/a.html~ (a backup)
-        ignored: content/mr/old.bak (a backup)
-        ignored: content/Ta (not a listed language)
-        ignored: content/kok (not a listed language)
+    expect report_of() == """
+      hi: 1 of 1 translated
+      mr: 0 of 1 translated
+        a.html: missing; using hi
+      ta: 0 of 1 translated
+        a.html: missing; using en
+      ignored: content/en/a.html.orig (a backup)
+      ignored: content/hi/a.html~ (a backup)
+      ignored: content/mr/old.bak (a backup)
+      ignored: content/Ta (not a listed language)
+      ignored: content/kok (not a listed language)
 
-        """,
-    }
+      """
 
     expect listing("site/live") == [
       "en/a.html: en",
@@ -1078,7 +1094,7 @@ test "whatever else content holds is either published or reported, as its name s
       })
     }
 
-    outcome = run_command("portal site")
+    outcome = run()
     expect outcome.exit_code == 0
     expect Set.of(listing("site/live").filter(line => line.ends_with(": extra"))) == published
     lines =
@@ -1087,10 +1103,6 @@ test "whatever else content holds is either published or reported, as its name s
     ending = folders.map(folder => "ignored: content/{folder.text} (not a listed language)\n")
     expect outcome.stdout.ends_with(ending.join("").replace(Unlisted.not_utf8.text, "\u{fffd}"))
   })
-}
-
-fn expect_repointed(report: Str) {
-  expect run_command("--repoint portal site") == CommandResult { stdout: report }
 }
 
 // Both of English's pages show the helpline, and Hindi has translated one of them.
@@ -1107,8 +1119,6 @@ fn with_helpline(scene: fn()) {
   })
 }
 
-fn build_repointed() { expect run_command("--repoint portal site").exit_code == 0 }
-
 const all_in_english: List<Text> = [
   "a.html -> ../en/a.html",
   "b.html -> ../en/b.html",
@@ -1117,7 +1127,7 @@ const all_in_english: List<Text> = [
 
 test "with --repoint, no translation waits for a shared picture" with scenarios {
   with_helpline(() => {
-    expect_repointed("""
+    expect report_of("--repoint") == """
       hi: 1 of 2 translated
         b.html: missing; using en, repointed
       mr: 0 of 2 translated
@@ -1127,7 +1137,7 @@ test "with --repoint, no translation waits for a shared picture" with scenarios 
         a.html: missing; using en
         b.html: missing; using en
 
-      """)
+      """
 
     copied = "b.html: en b{figure_of("../en/h.png")}"
     expect listing("site/live/hi") == ["a.html: hi a{figure_of("h.png")}", copied, "h.png: hi"]
@@ -1139,28 +1149,26 @@ test "with --repoint, no translation waits for a shared picture" with scenarios 
 
 test "each later run, with the option or without, gives what a first run would" with scenarios {
   with_helpline(() => {
-    build_repointed()
-    expect run_command("portal site") == CommandResult {
-      stdout: """
-        hi: 0 of 2 translated
-          a.html: shares a picture with b.html, and waits for it; using en
-          b.html: missing; using en
-        mr: 0 of 2 translated
-          a.html: missing; using en
-          b.html: missing; using en
-        ta: 0 of 2 translated
-          a.html: missing; using en
-          b.html: missing; using en
+    build_site("--repoint")
+    expect report_of() == """
+      hi: 0 of 2 translated
+        a.html: shares a picture with b.html, and waits for it; using en
+        b.html: missing; using en
+      mr: 0 of 2 translated
+        a.html: missing; using en
+        b.html: missing; using en
+      ta: 0 of 2 translated
+        a.html: missing; using en
+        b.html: missing; using en
 
-        """,
-    }
+      """
 
     expect listing("site/live/hi") == all_in_english
 
     put("content/mr/b.html", "mr b{figure_of("h.png")}")
     put("content/mr/h.png", "mr")
     put_revisions("mr", ["b.html,1"])
-    expect_repointed("""
+    expect report_of("--repoint") == """
       hi: 1 of 2 translated
         b.html: missing; using mr, repointed
       mr: 1 of 2 translated
@@ -1169,7 +1177,7 @@ test "each later run, with the option or without, gives what a first run would" 
         a.html: missing; using en
         b.html: missing; using en
 
-      """)
+      """
 
     expect read_file("site/live/hi/b.html") == "mr b{figure_of("../mr/h.png")}"
     expect read_file("site/live/mr/a.html") == "hi a{figure_of("../hi/h.png")}"
@@ -1178,24 +1186,24 @@ test "each later run, with the option or without, gives what a first run would" 
 
 test "a copy keeps its date until the lender's page is edited" with scenarios {
   with_helpline(() => {
-    build_repointed()
+    build_site("--repoint")
     before = stat_of("site/live/hi/b.html")
-    build_repointed()
+    build_site("--repoint")
     expect before is not none and stat_of("site/live/hi/b.html") == before
 
     put("content/en/b.html", "en B{figure_of("h.png")}")
-    build_repointed()
+    build_site("--repoint")
     expect read_file("site/live/hi/b.html") == "en B{figure_of("../en/h.png")}"
   })
 }
 
 test "a page that can't be copied exactly stops the run, if it needs repointing" with scenarios {
   with_helpline(() => {
-    build_repointed()
+    build_site("--repoint")
     before = listing("site")
     wide = concat([[0xff, 0xfe], figure_of("h.png").bytes.flat_map(byte => [byte, 0])])
     write_file("portal/content/en/b.html", wide)
-    expect run_command("--repoint portal site") == CommandResult {
+    expect run("--repoint") == CommandResult {
       exit_code: 1,
       stderr: "fill-translations: content/en/b.html can't be repointed: save it as UTF-8\n",
     }
@@ -1204,7 +1212,7 @@ test "a page that can't be copied exactly stops the run, if it needs repointing"
 
     remove_file("portal/content/hi/a.html")
     remove_file("portal/content/hi/h.png")
-    build_repointed()
+    build_site("--repoint")
     expect listing("site/live/hi") == all_in_english
   })
 }
@@ -1213,14 +1221,14 @@ test "whatever fails while copies are written, the site is the old one or the ne
     with scenarios {
   set_time_limit(180s)
   with_helpline(() => {
-    put("languages.json", `{"source": "en", "substitutes": {"hi": []}}`)
-    build_repointed()
+    put_languages(`{"hi": []}`)
+    build_site("--repoint")
     before = listing("site/live")
     put("content/en/b.html", "en news{figure_of("h.png")}")
-    expect run_command("--repoint portal wanted").exit_code == 0
+    build_site("--repoint", site: "wanted")
     wanted = listing("wanted/live")
 
-    outcome = simulate(() => run_command("--repoint portal site"))
+    outcome = simulate(() => run("--repoint"))
     found = listing("site/live")
     expect found == wanted or (found == before and outcome.exit_code != 0)
   })
@@ -1253,7 +1261,7 @@ test "a page is repointed only if one of its addresses has to change" with scena
     put("content/hi/a.html", figure_of("img/h.png"))
     put("content/hi/img/h.png", "hi")
     put_revisions("hi", ["a.html,1"])
-    expect_repointed("""
+    expect report_of("--repoint") == """
       hi: 1 of 7 translated
         b.html: missing; using en
         c.html: missing; using en
@@ -1262,7 +1270,7 @@ test "a page is repointed only if one of its addresses has to change" with scena
         f.html: missing; using en, repointed
         tax/g.html: missing; using en, repointed
 
-      """)
+      """
 
     expect listing("site/live/hi") == [
       "a.html: {figure_of("img/h.png")}",
@@ -1288,7 +1296,7 @@ test "each tree repoints the real translation, and never borrows a copy" with sc
     put_revisions("en", ["a.html,1", "b.html,1", "c.html,2"])
     put_revisions("hi", ["a.html,1", "b.html,1", "c.html,1"])
     put_revisions("mr", ["b.html,1"])
-    expect_repointed("""
+    expect report_of("--repoint") == """
       hi: 2 of 3 translated
         c.html: outdated (from revision 1, now 2); using en, repointed
       mr: 1 of 3 translated
@@ -1303,7 +1311,7 @@ test "each tree repoints the real translation, and never borrows a copy" with sc
         b.html: missing; using en
         c.html: missing; using en
 
-      """)
+      """
 
     expect read_file("site/live/gu/a.html") == figure_of("../hi/h.png")
     expect listing("site/live/pa").has("c.html -> ../en/c.html")
@@ -1312,12 +1320,12 @@ test "each tree repoints the real translation, and never borrows a copy" with sc
 
 test "with --repoint, a page still needs its own current pictures" with scenarios {
   with_helpline(() => {
-    put("languages.json", `{"source": "en", "substitutes": {"hi": ["mr"], "mr": ["hi"]}}`)
+    put_languages(`{"hi": ["mr"], "mr": ["hi"]}`)
     put("content/mr/b.html", figure_of("h.png"))
     put_revisions("en", ["a.html,1", "b.html,1", "h.png,2"])
     put_revisions("hi", ["a.html,1", "h.png,1"])
     put_revisions("mr", ["b.html,1"])
-    expect_repointed("""
+    expect report_of("--repoint") == """
       hi: 0 of 2 translated
         a.html: its picture h.png is outdated (from revision 1, now 2); using en
         b.html: missing; using en
@@ -1325,10 +1333,10 @@ test "with --repoint, a page still needs its own current pictures" with scenario
         a.html: missing; using en
         b.html: its picture h.png is missing; using en
 
-      """)
+      """
 
     remove_file("portal/content/en/h.png")
-    outcome = run_command("--repoint portal site")
+    outcome = run("--repoint")
     expect outcome.exit_code == 1 and outcome.stdout == ""
     expect outcome.stderr.contains("content/en/a.html: its picture h.png is missing")
   })
@@ -1345,14 +1353,14 @@ test "a file that stands alone takes its name, and borrowed pages are repointed"
     put_revisions("en", ["a.html,1", "b.html,1", "form.pdf,1"])
     put_revisions("hi", ["form.pdf,1"])
     put_revisions("mr", ["b.html,1", "form.pdf,1"])
-    expect_repointed("""
+    expect report_of("--repoint") == """
       hi: 1 of 3 translated
         a.html: missing; using en, repointed
         b.html: missing; using mr, repointed
       mr: 2 of 3 translated
         a.html: missing; using en
 
-      """)
+      """
 
     expect listing("site/live/hi") == [
       "a.html: {figure_of("../en/x.png")}",
@@ -1368,10 +1376,6 @@ test "the help explains --link-identical" with scenarios {
     help = run_command("--help").stdout
     expect help.contains("--link-identical") and help.contains("an identical copy")
   })
-}
-
-fn expect_linked(report: Str, options: Str = "--link-identical") {
-  expect run_command("{options} portal site") == CommandResult { stdout: report }
 }
 
 // Hindi has translated the page, and copied English's photograph and style sheet.
@@ -1392,19 +1396,20 @@ test "an identical file is a link until the option goes, or either file is edite
   with_photograph(`{"hi": [], "ta": []}`, () => {
     page = "a.html: hi{figure_of("img/photo.jpg")}"
     tamil = "ta: 0 of 1 translated\n  a.html: missing; using en\n"
-    expect_linked("hi: 1 of 1 translated\n  identical to en, so linked: 2\n{tamil}")
+    expect report_of("--link-identical")
+      == "hi: 1 of 1 translated\n  identical to en, so linked: 2\n{tamil}"
     expect listing("site/live/hi")
       == [page, "img/photo.jpg -> ../../en/img/photo.jpg", "style.css -> ../en/style.css"]
 
     if each(true, false) {
-      expect run_command("portal site")
-        == CommandResult { stdout: "hi: 1 of 1 translated\n{tamil}" }
+      expect report_of() == "hi: 1 of 1 translated\n{tamil}"
       expect listing("site/live/hi") == [page, "img/photo.jpg: a well", "style.css: p \{}"]
     }
 
     (edited, english, hindi) = each(("en", "a pump", "a well"), ("hi", "a well", "a pump"))
     put("content/{edited}/img/photo.jpg", "a pump")
-    expect_linked("hi: 1 of 1 translated\n  identical to en, so linked: 1\n{tamil}")
+    expect report_of("--link-identical")
+      == "hi: 1 of 1 translated\n  identical to en, so linked: 1\n{tamil}"
     expect listing("site/live/hi")
       == [page, "img/photo.jpg: {hindi}", "style.css -> ../en/style.css"]
     expect listing("site/live/en/img") == ["photo.jpg: {english}"]
@@ -1430,7 +1435,8 @@ test "only the same name and bytes are linked, even if empty, and never a page" 
       put("content/{path}", contents)
     }
 
-    expect_linked("hi: 1 of 1 translated\nmr: 1 of 1 translated\n  identical to en, so linked: 1\n")
+    expect report_of("--link-identical")
+      == "hi: 1 of 1 translated\nmr: 1 of 1 translated\n  identical to en, so linked: 1\n"
     expect listing("site/live/hi") == [
       "a.html: <p>112</p>",
       "empty.css -> ../en/empty.css",
@@ -1455,7 +1461,7 @@ test "an identical file counts only if its own tree would have had a copy" with 
     put("content/hi/new.pdf.bak", "form A")
     put_revisions("en", ["a.html,2", "new.pdf,2", "old.pdf,2"])
     put_revisions("hi", ["a.html,1", "new.pdf,2", "old.pdf,1", "gone.html,1"])
-    expect_linked("""
+    expect report_of("--link-identical") == """
       hi: 1 of 3 translated
         a.html: outdated (from revision 1, now 2); using en
         old.pdf: outdated (from revision 1, now 2); using en
@@ -1463,12 +1469,12 @@ test "an identical file counts only if its own tree would have had a copy" with 
         identical to en, so linked: 1
       ignored: content/hi/new.pdf.bak (a backup)
 
-      """)
+      """
   })
 }
 
 test "files are compared with the source's alone, whichever language that is" with scenarios {
-  scenarios.run(main, autostart: false, () => {
+  with_machine(() => {
     put("languages.json", `{"source": "hi", "substitutes": {"mr": [], "gu": []}}`)
     for language in ["hi", "mr", "gu"] {
       put("content/{language}/a.html", language)
@@ -1480,7 +1486,8 @@ test "files are compared with the source's alone, whichever language that is" wi
     }
 
     for language in ["hi", "mr"] { put("content/{language}/style.css", "p \{}") }
-    expect_linked("mr: 1 of 1 translated\n  identical to hi, so linked: 1\ngu: 1 of 1 translated\n")
+    expect report_of("--link-identical")
+      == "mr: 1 of 1 translated\n  identical to hi, so linked: 1\ngu: 1 of 1 translated\n"
     for language in ["mr", "gu"] {
       expect listing(system.any_path("site/live/{language}"))
         == ["a.html: {language}", "logo.png: western logo", "style.css -> ../hi/style.css"]
@@ -1490,13 +1497,13 @@ test "files are compared with the source's alone, whichever language that is" wi
 
 test "a tree that borrows a linked file links straight to the source's" with scenarios {
   with_photograph(`{"hi": ["mr"], "mr": ["hi"]}`, () => {
-    expect_linked("""
+    expect report_of("--link-identical") == """
       hi: 1 of 1 translated
         identical to en, so linked: 2
       mr: 0 of 1 translated
         a.html: missing; using hi
 
-      """)
+      """
 
     expect listing("site/live/mr") == [
       "a.html -> ../hi/a.html",
@@ -1508,12 +1515,10 @@ test "a tree that borrows a linked file links straight to the source's" with sce
 
 test "a page is repointed even if the picture that displaced its own is linked" with scenarios {
   with_helpline(() => {
-    put("languages.json", `{"source": "en", "substitutes": {"hi": []}}`)
+    put_languages(`{"hi": []}`)
     put("content/hi/h.png", "en")
-    expect_linked(
-      "hi: 1 of 2 translated\n  b.html: missing; using en, repointed\n  identical to en, so linked: 1\n",
-      "--repoint --link-identical",
-    )
+    expect report_of("--repoint --link-identical")
+      == "hi: 1 of 2 translated\n  b.html: missing; using en, repointed\n  identical to en, so linked: 1\n"
     expect listing("site/live/hi") == [
       "a.html: hi a{figure_of("h.png")}",
       "b.html: en b{figure_of("../en/h.png")}",
@@ -1525,21 +1530,18 @@ test "a page is repointed even if the picture that displaced its own is linked" 
 test "an identical picture is a real file while a repointed page leads to it" with scenarios {
   with_photograph(`{"hi": [], "mr": ["hi"]}`, () => {
     put("content/mr/img/photo.jpg", "a pump")
-    expect_linked(
-      """
-        hi: 1 of 1 translated
-          identical to en, so linked: 1
-        mr: 0 of 1 translated
-          a.html: missing; using hi, repointed
+    expect report_of("--repoint --link-identical") == """
+      hi: 1 of 1 translated
+        identical to en, so linked: 1
+      mr: 0 of 1 translated
+        a.html: missing; using hi, repointed
 
-        """,
-      "--repoint --link-identical",
-    )
+      """
     expect read_file("site/live/mr/a.html") == "hi{figure_of("../hi/img/photo.jpg")}"
     expect listing("site/live/hi/img") == ["photo.jpg: a well"]
 
     remove_file("portal/content/mr/img/photo.jpg")
-    expect run_command("--repoint --link-identical portal site").exit_code == 0
+    build_site("--repoint --link-identical")
     expect listing("site/live/hi/img") == ["photo.jpg -> ../../en/img/photo.jpg"]
   })
 }
@@ -1589,9 +1591,8 @@ test "every address gives the same bytes with --link-identical, and none by way 
   for name in marathi_lacks { sample.apply(:remove(:mr, name)) }
   for change in changes { sample.apply(change) }
 
-  scenarios.run(main, autostart: false, () => {
-    for path, contents in portal_files(sample) { put(path, contents) }
-    if run_command(command_line(Flags { repoint })).exit_code != 0 {
+  with_sample(sample, () => {
+    if run(Flags { repoint }.options()).exit_code != 0 {
       expect not sample.has_whole_source()
       return
     }
@@ -1609,14 +1610,14 @@ test "whatever fails while files are compared and linked, the site is the old on
   with_photograph(`{"hi": []}`, () => {
     // One link will give way to a copy, and one copy to a link.
     put("content/hi/style.css", "a \{}")
-    expect run_command("--link-identical portal site").exit_code == 0
+    build_site("--link-identical")
     before = listing("site/live")
     put("content/hi/style.css", "p \{}")
     put("content/en/img/photo.jpg", "a pump")
-    expect run_command("--link-identical portal wanted").exit_code == 0
+    build_site("--link-identical", site: "wanted")
     wanted = listing("wanted/live")
 
-    outcome = simulate(() => run_command("--link-identical portal site"))
+    outcome = simulate(() => run("--link-identical"))
     found = listing("site/live")
     expect found == wanted or (found == before and outcome.exit_code != 0)
   })
@@ -1627,7 +1628,7 @@ test "a run fails if either file changes after they've been found identical" wit
     build_site()
     before = listing("site")
     path = "content/{each("en", "hi")}/img/photo.jpg"
-    outcome = run_with_late_edit(() => tamper_with(path, :rewrite), "--link-identical portal site")
+    outcome = run_with_late_edit(() => tamper_with(path, :rewrite), "--link-identical")
     expect outcome.exit_code == 3 and outcome.stderr.contains("portal/{path}:")
     expect listing("site") == before
   })
@@ -1643,15 +1644,13 @@ test "a withdrawn form doesn't stay up as another language's draft" with scenari
     put("content/mr/font.woff2", "font")
     for language in ["en", "mr"] { put_revisions(language, ["a.html,1"]) }
     put_revisions("hi", ["a.html,1", "form.pdf,2"])
-    expect run_command("portal site") == CommandResult {
-      stdout: """
-        hi: 1 of 1 translated
-          form.pdf: {not_published}
-        mr: 1 of 1 translated
-          form.pdf: {not_published}
+    expect report_of() == """
+      hi: 1 of 1 translated
+        form.pdf: {not_published}
+      mr: 1 of 1 translated
+        form.pdf: {not_published}
 
-        """,
-    }
+      """
 
     expect listing("site/live/hi") == ["a.html: hi", "font.woff2 -> ../mr/font.woff2"]
     expect listing("site/live/mr") == ["a.html: mr", "font.woff2: font"]
@@ -1669,18 +1668,16 @@ test "a blank row withdraws a file, and a borrowed picture doesn't hide one" wit
     for language in ["en", "ta"] { put_revisions(language, ["a.html,1"]) }
     put_revisions("hi", ["chart.png,1"])
     put_revisions("mr", ["a.html,1", "form.pdf,"])
-    expect run_command("portal site") == CommandResult {
-      stdout: """
-        hi: 0 of 1 translated
-          a.html: missing; using mr
-          chart.png: {not_published}
-        mr: 1 of 1 translated
-          form.pdf: {not_published}
-        ta: 1 of 1 translated
-          form.pdf: {not_published}
+    expect report_of() == """
+      hi: 0 of 1 translated
+        a.html: missing; using mr
+        chart.png: {not_published}
+      mr: 1 of 1 translated
+        form.pdf: {not_published}
+      ta: 1 of 1 translated
+        form.pdf: {not_published}
 
-        """,
-    }
+      """
 
     expect listing("site/live/hi") == ["a.html -> ../mr/a.html", "chart.png -> ../mr/chart.png"]
     expect listing("site/live/ta") == ["a.html: ta"]
@@ -1709,9 +1706,8 @@ test "a file that the source lacks is served as an addition or a page's picture,
     sample.apply(:record(code, :x, holding.row))
   }
 
-  scenarios.run(main, autostart: false, () => {
-    for path, contents in portal_files(sample) { put(path, contents) }
-    report = run_command(command_line(flags)).stdout
+  with_sample(sample, () => {
+    report = run(flags.options()).stdout
     is_named = holdings.any(holding => holding.row is not :absent)
     var left_out = 0
     for at, reader in translations {
@@ -1735,16 +1731,14 @@ test "an empty page is neither published nor lent" with scenarios {
       put_revisions(language, ["a.html,1"])
     }
 
-    expect run_command("portal site") == CommandResult {
-      stdout: """
-        hi: 0 of 1 translated
-          a.html: empty; using mr
-        mr: 1 of 1 translated
-        ta: 0 of 1 translated
-          a.html: missing; using mr
+    expect report_of() == """
+      hi: 0 of 1 translated
+        a.html: empty; using mr
+      mr: 1 of 1 translated
+      ta: 0 of 1 translated
+        a.html: missing; using mr
 
-        """,
-    }
+      """
 
     for language in ["hi", "ta"] {
       expect listing(system.any_path("site/live/{language}")) == ["a.html -> ../mr/a.html"]
@@ -1766,13 +1760,13 @@ test "nor is an empty picture or form, but an empty style sheet is" with scenari
 
     put_revisions("en", ["a.html,1", "b.html,2", "c.html,1", "form.pdf,1"])
     put_revisions("hi", ["a.html,1", "b.html,1", "c.html,1", "form.pdf,1"])
-    expect_repointed("""
+    expect report_of("--repoint") == """
       hi: 1 of 4 translated
         a.html: its picture m.png is empty; using en
         b.html: outdated (from revision 1, now 2); using en
         form.pdf: empty; using en
 
-      """)
+      """
 
     expect listing("site/live/hi") == [
       "a.html -> ../en/a.html",
@@ -1795,9 +1789,8 @@ test "whichever files are empty, no page, captioned picture or form is, unless t
   var sample = Sample.new(figures)
   for change in changes { sample.apply(change) }
   for (code, name) in emptied { sample.apply(:save(code, name, Work { wording: :empty })) }
-  scenarios.run(main, autostart: false, () => {
-    for path, contents in portal_files(sample) { put(path, contents) }
-    if run_command(command_line(flags)).exit_code == 0 {
+  with_sample(sample, () => {
+    if run(flags.options()).exit_code == 0 {
       site = served()
       for reader in Code.all {
         for name in sample.names_in(:en).filter(name => name.has_revision) {
@@ -1833,25 +1826,20 @@ test "a form is counted in each tree where no published page captions it" with s
     for language in ["en", "hi", "mr"] { put("content/{language}/form.pdf", language) }
     put_revisions("hi", ["a.html,1", "form.pdf,1"])
     put_revisions("gu", ["a.html,1"])
-    expect run_command("portal site") == CommandResult {
-      stdout: """
-        hi: 1 of 2 translated
-          form.pdf: outdated (from revision 1, now 2); using en
-        mr: 1 of 1 translated
-        gu: 1 of 2 translated
-          form.pdf: missing; using en
-        ta: 0 of 1 translated
-          a.html: missing; using en
+    expect report_of() == """
+      hi: 1 of 2 translated
+        form.pdf: outdated (from revision 1, now 2); using en
+      mr: 1 of 1 translated
+      gu: 1 of 2 translated
+        form.pdf: missing; using en
+      ta: 0 of 1 translated
+        a.html: missing; using en
 
-        """,
-    }
+      """
 
-    put(
-      "languages.json",
-      `{"source": "en", "substitutes": {"hi": [], "mr": [], "gu": [], "ta": ["hi"]}}`,
-    )
+    put_languages(`{"hi": [], "mr": [], "gu": [], "ta": ["hi"]}`)
     put_revisions("hi", ["a.html,1", "form.pdf,2"])
-    expect_repointed("""
+    expect report_of("--repoint") == """
       hi: 2 of 2 translated
       mr: 1 of 1 translated
       gu: 1 of 2 translated
@@ -1860,7 +1848,7 @@ test "a form is counted in each tree where no published page captions it" with s
         a.html: missing; using hi
         form.pdf: missing; using hi
 
-      """)
+      """
   })
 }
 
@@ -1876,9 +1864,8 @@ test "a language is reported as complete just if it borrows nothing that the sou
   for at, pictures in hindi_figures { sample.apply(:save(:hi, Name.all[at], Work { pictures })) }
   for change in changes { sample.apply(change) }
   for picture in hindi_lacks { sample.apply(:remove(:hi, picture.file)) }
-  scenarios.run(main, autostart: false, () => {
-    for path, contents in portal_files(sample) { put(path, contents) }
-    report = run_command(command_line(Flags { repoint })).stdout
+  with_sample(sample, () => {
+    report = run(Flags { repoint }.options()).stdout
     site = listing("site/live")
     listed = sample.names_in(:en).filter(name => name.has_revision)
     for heading in report.lines().filter(line => line.ends_with(" translated")) {
@@ -1909,11 +1896,10 @@ test "a folder's address is a page in an object or embed, but not in an img" wit
     )
     put_revisions("en", ["a.html,1", "map/index.html,1"])
     put_revisions("hi", ["a.html,1"])
-    expect run_command("portal site")
-      == CommandResult { stdout: "hi: 1 of 2 translated\n  map/index.html: missing; using en\n" }
+    expect report_of() == "hi: 1 of 2 translated\n  map/index.html: missing; using en\n"
 
     put("content/en/a.html", figure_of("map/"))
-    expect run_command("portal site") == CommandResult {
+    expect run() == CommandResult {
       exit_code: 1,
       stderr: "fill-translations: content/en/a.html: its picture map/ is missing\n",
     }
@@ -1942,7 +1928,7 @@ fn modes(top: Path) -> Map<Text, Int> {
 }
 
 test "a wrong umask doesn't outlast its run" with scenarios {
-  with_portal(() => {
+  with_two_pages(() => {
     set_umask(0o077)
     build_site()
     expect modes("site")["live/hi/index.html"] == 0o600
@@ -1970,7 +1956,7 @@ test "whatever came before, a run leaves a first run's permissions, or else chan
   with_helpline(() => {
     set_umask(first_umask)
     for language in ["en", "hi"] { put("content/{language}/css/style.css", "p \{}") }
-    build_repointed()
+    build_site("--repoint")
     for at, visit in visits {
       if visit.set_by_hand is some(mode) {
         main_host().run_function(() => {
@@ -1981,9 +1967,8 @@ test "whatever came before, a run leaves a first run's permissions, or else chan
       (before, kept, top) = (modes("site/live"), real_files("site/live"), modes("site")[""])
       set_umask(visit.umask)
       main_host().edit_disk(disk => disk.supports_swaps = not visit.cant_swap)
-      command = command_line(visit.flags)
-      expect run_command(command).exit_code == if visit.cant_swap { 3 } else { 0 }
-      expect run_command("{command}{at}").exit_code == 0  // It's a first run, in another folder.
+      expect run(visit.flags.options()).exit_code == if visit.cant_swap { 3 } else { 0 }
+      build_site(visit.flags.options(), site: "site{at}")  // It's a first run, in another folder.
 
       after = modes("site/live")
       expect after == if visit.cant_swap { before } else { modes(system.any_path("site{at}/live")) }
@@ -2007,10 +1992,10 @@ test "whatever fails under a new umask, the permissions are all old or all new" 
     build_site()
     before = modes("site/live")
     set_umask(0o022)
-    expect run_command("portal wanted").exit_code == 0
+    build_site(site: "wanted")
     wanted = modes("wanted/live")
 
-    outcome = simulate(() => run_command("portal site"))
+    outcome = simulate(() => run())
     found = modes("site/live")
     expect found == wanted or (found == before and outcome.exit_code != 0)
   })

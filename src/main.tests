@@ -62,23 +62,68 @@ fn report_of(options: Str = "") -> Text {
   outcome.stdout
 }
 
-// Lists a folder's files with their contents, and its links with their targets.
-fn listing(top: Path) -> List<Text> {
-  main_host().run_function(() => {
-    {
-      io.walk(top, _ => true).filter_map(entry => match entry.stat.kind {
-        :folder => none
-        :link => "{entry.name} -> {file_details.link_target(entry.path).utf8_lossy()}"
-        else => "{entry.name}: {io.read_text(entry.path)}"
-      })
-    } catch e {
-      ["{e}"]
-    }
+// Uses the machine's disk, where nothing is expected to fail.
+fn on_disk<T>(work: fn() -> T fails io.Error) -> T {
+  main_host().run_function(() => work() catch e { panic("{e}") })
+}
+
+fn stat_of(path: Path) -> io.Stat? { on_disk(() => io.stat(path)) }
+
+fn move(from: Path, to: Path) { on_disk(() => io.rename_new(from, to)) }
+
+fn site_names() -> List<Text> { on_disk(() => io.list_names("site")) }
+
+// What `look` finds for each file, folder or link below `top` that it doesn't pass over, by its
+// path from there.
+fn survey<T: Owned>(top: Path, look: fn(io.WalkEntry) -> T? fails io.Error) -> Map<Text, T> {
+  on_disk(() => {
+    var found = Map<Text, T>()
+    for entry in io.walk(top, _ => true) { found[entry.name] = look(entry) else continue }
+    found
   })
 }
 
-fn site_names() -> List<Text> {
-  main_host().run_function(() => io.list_names("site") catch e { ["{e}"] })
+// Lists a folder's files with their contents, and its links with their targets.
+fn listing(top: Path) -> List<Text> {
+  if stat_of(top) is none { return ["no such folder"] }
+  survey(top, entry => match entry.stat.kind {
+    :folder => none
+    :link => "{entry.name} -> {target_of(entry)}"
+    else => "{entry.name}: {io.read_text(entry.path)}"
+  }).values()
+}
+
+fn target_of(link: io.WalkEntry) -> Text { file_details.link_target(link.path).utf8_lossy() }
+
+data RealFile { text: Text, stat: io.Stat }
+
+// The files below a folder that aren't links. A folder that's missing has none.
+fn real_files(top: Path) -> Map<Text, RealFile> {
+  if stat_of(top) is none { return Map() }
+  survey(top, entry => {
+    if entry.stat.kind is not :file { return none }
+    RealFile { text: io.read_text(entry.path), stat: entry.stat }
+  })
+}
+
+// All that a web server would send, following any link, by each address in the site.
+fn served() -> Map<Text, Text> {
+  survey("site/live", entry => {
+    if entry.stat.kind is :folder { return none }
+    io.read_text(system.any_path("site/live/{entry.name}"))
+  })
+}
+
+// The permissions of a folder, under "", and of each folder and real file below it.
+fn modes(top: Path) -> Map<Text, Int> {
+  var found =
+    survey(top, entry => if entry.stat.kind is :link { none } else { mode_of(entry.path) })
+  found[""] = on_disk(() => mode_of(top))
+  found
+}
+
+fn mode_of(path: Path) -> Int {
+  file_details.metadata(path, follow: false)?.mode else panic("it's gone")
 }
 
 // Marathi catches up, and the home page changes, which leaves Hindi's outdated.
@@ -124,10 +169,6 @@ test "a later run replaces links without writing through them" with scenarios {
     expect listing("portal") == supplied
     expect site_names() == [".fill-translations", "live"]
   })
-}
-
-fn stat_of(path: Path) -> io.Stat? {
-  main_host().run_function(() => io.stat(path) catch e { panic("{e}") })
 }
 
 test "a file that hasn't changed is kept as it is" with scenarios {
@@ -179,7 +220,7 @@ test "a page or a language that's dropped leaves the site" with scenarios {
     put_revisions("en", ["tax/pan.html,1"])
     put_languages(`{"hi": []}`)
     build_site()
-    expect listing("site/live").map(line => copy line.cut(':').0)
+    expect served().keys()
       == ["en/tax/map.png", "en/tax/pan.html", "hi/tax/map.png", "hi/tax/pan.html"]
   })
 }
@@ -302,14 +343,10 @@ test "links that were planted in the site aren't written through" with scenarios
   with_two_pages(() => {
     build_site()
     write_file("site/elsewhere/index.html", "untouched")
-    main_host().run_function(() => {
-      {
-        io.remove_tree("site/live/mr")
-        file_details.make_symlink("../elsewhere", "site/live/mr")
-        file_details.make_symlink("elsewhere", "site/draft")
-      } catch e {
-        panic("{e}")
-      }
+    on_disk(() => {
+      io.remove_tree("site/live/mr")
+      file_details.make_symlink("../elsewhere", "site/live/mr")
+      file_details.make_symlink("elsewhere", "site/draft")
     })
 
     update_portal()
@@ -423,20 +460,6 @@ fn Flags.options(self) -> Text {
   "{repoint} {link_identical}"
 }
 
-// The real files below a folder, by the lines that `listing` has for them.
-fn real_files(top: Path) -> Map<Text, io.Stat> {
-  main_host().run_function(() => {
-    {
-      entries = if io.exists(top) { io.walk(top, _ => true) } else { [] }
-      Map.of(entries.filter(entry => entry.stat.kind is :file), entry => {
-        ("{entry.name}: {io.read_text(entry.path)}", entry.stat)
-      })
-    } catch e {
-      panic("{e}")
-    }
-  })
-}
-
 // Runs the program on the sample, which is on the disk, and checks all that it leaves there.
 fn check_run(sample: Sample, flags: Flags = Flags {}) {
   (supplied, before, kept) = (real_files("portal"), listing("site/live"), real_files("site/live"))
@@ -453,16 +476,16 @@ fn check_run(sample: Sample, flags: Flags = Flags {}) {
 
   // An unchanged file is kept with its date, and any other is new, so none was written over.
   published = real_files("site/live")
-  for line, stat in published {
-    if kept.get(line) is some(earlier) {
-      expect stat == earlier
+  for path, file in published {
+    if kept.get(path) is some(earlier) and earlier.text == file.text {
+      expect file.stat == earlier.stat
     } else {
-      expect not kept.any((_, earlier) => earlier.is_same_file(stat))
+      expect not kept.any((_, earlier) => earlier.stat.is_same_file(file.stat))
     }
   }
 
   // No file is shared between two languages, or with the editors.
-  inodes = (published.values() + supplied.values()).map(stat => stat.inode)
+  inodes = (published.values() + supplied.values()).map(file => file.stat.inode)
   expect Set.of(inodes).size == inodes.size
 
   // The report names the language that each borrowed file is really in, and marks the copies.
@@ -547,8 +570,7 @@ test "a name that was a file can become a folder, and a file again" with scenari
     build_site()
     expect listing("site/live/ta/forms") == ["pan.pdf -> ../../en/forms/pan.pdf"]
 
-    main_host()
-      .run_function(() => io.remove_tree("portal/content/en/forms") catch e { panic("{e}") })
+    on_disk(() => io.remove_tree("portal/content/en/forms"))
     put("content/en/forms", "one form")
     build_site()
     expect listing("site/live") == before
@@ -602,15 +624,11 @@ test "a page that's saved during a run is never published without its new pictur
   })
 }
 
-fn move(from: Path, to: Path) {
-  main_host().run_function(() => io.rename_new(from, to) catch e { panic("{e}") })
-}
-
 // Starts a run while the site is locked, and lets it wait until `meanwhile` has finished.
 fn run_after_waiting(meanwhile: concurrent fn()) -> CommandResult {
   (_, outcome, _) = tasks.all(
-    () => main_host().run_function(() => {
-      _lock = io.lock("site/") catch e { panic("{e}") }
+    () => on_disk(() => {
+      _lock = io.lock("site/")
       _ = tasks.sleep(3s)
     }),
     () => {
@@ -787,11 +805,8 @@ test "a current page keeps a picture that only a dropped page captions" with sce
 
 // What a web server would send, following any link.
 fn served_to(reader: Code, name: Name) -> Text? {
-  main_host().run_function(() => {
-    io.read_text(system.any_path("site/live/{reader.name}/{name.path}")) catch e {
-      if e.reason is :missing { none } else { panic("{e}") }
-    }
-  })
+  path = system.any_path("site/live/{reader.name}/{name.path}")
+  on_disk(() => if io.exists(path) { io.read_text(path) } else { none })
 }
 
 // What becomes of a page after Hindi has translated it.
@@ -818,16 +833,16 @@ test "wherever a Hindi page is published, so are the pictures that Hindi added t
   with_sample(sample, () => {
     _ = run()
     for reader in Code.all {
-      served = Map.of(Name.all, name => (name, served_to(reader, name)))
+      sent = Map.of(Name.all, name => (name, served_to(reader, name)))
       expect not sample.has_whole_source()
-        or sample.names_in(:en).all(name => served[name] is not none)
+        or sample.names_in(:en).all(name => sent[name] is not none)
       for page in sample.names_in(:hi)
-          .filter(name => served[name] == contents_of(sample, :hi, name)) {
+          .filter(name => sent[name] == contents_of(sample, :hi, name)) {
         for picture in sample.shown(:hi, page) {
           if sample.in_any_figure(:hi, picture) {
-            expect served[picture] == contents_of(sample, :hi, picture)
+            expect sent[picture] == contents_of(sample, :hi, picture)
           } else {
-            expect served[picture] is not none or picture.has_revision  // It may be withdrawn.
+            expect sent[picture] is not none or picture.has_revision  // It may be withdrawn.
           }
         }
       }
@@ -899,21 +914,17 @@ test "a run fails if a revision is raised while its draft is being written" with
 type Tampering = rewrite | extend | remove
 
 fn tamper_with(path: Str, how: Tampering) {
-  main_host().run_function(() => {
-    {
-      at = system.any_path("portal/{path}")
-      file = io.open_to_write(at)
-      seen = file.stat()
-      match how {
-        :rewrite => file.write_at(0, " ")
-        :extend => {
-          file.add("\n")
-          file_details.set_times(at, seen.modified, seen.modified)
-        }
-        :remove => io.remove(at)
+  on_disk(() => {
+    at = system.any_path("portal/{path}")
+    file = io.open_to_write(at)
+    seen = file.stat()
+    match how {
+      :rewrite => file.write_at(0, " ")
+      :extend => {
+        file.add("\n")
+        file_details.set_times(at, seen.modified, seen.modified)
       }
-    } catch e {
-      panic("{e}")
+      :remove => io.remove(at)
     }
   })
 }
@@ -926,7 +937,7 @@ test "whichever file changes or goes during a run, the run fails and names it" w
     if not is_first_run { build_site() }
     before = listing("site/live")
 
-    paths = real_files("portal").keys().map(line => copy line.cut(':').0)
+    paths = real_files("portal").keys()
     path = paths[each(0..12)]
     expect paths.size == 12
     how = each(Tampering.all)
@@ -1089,9 +1100,7 @@ test "whatever else content holds is either published or reported, as its name s
     folders = Unlisted.all.filter(folder => unlisted.has(folder))
     for folder in folders {
       put("content/{folder.text}/a.html", "extra")
-      main_host().run_function(() => {
-        file_details.chmod("portal/content/{folder.text}", 0) catch e { panic("{e}") }
-      })
+      on_disk(() => file_details.chmod("portal/content/{folder.text}", 0))
     }
 
     outcome = run()
@@ -1546,23 +1555,9 @@ test "an identical picture is a real file while a repointed page leads to it" wi
   })
 }
 
-// All that a web server would send, by each address in the site.
-fn served() -> Map<Text, Text> {
-  main_host().run_function(() => {
-    {
-      entries = io.walk("site/live", _ => true).filter(entry => entry.stat.kind is not :folder)
-      Map.of(entries, entry => {
-        (copy entry.name, io.read_text(system.any_path("site/live/{entry.name}")))
-      })
-    } catch e {
-      panic("{e}")
-    }
-  })
-}
-
 // Every link, and every address that goes through a language's folder, leads to a real file.
 fn check_nothing_leads_to_a_link() {
-  real = real_files("site/live").keys().map(line => copy line.cut(':').0)
+  real = real_files("site/live")
   for line in listing("site/live") {
     if line.cut_text(" -> ").1 is some(target) { expect real.has(target.replace("../", "")) }
     for image in line.split_text("<img src=").list()[1..] {
@@ -1908,25 +1903,6 @@ test "a folder's address is a page in an object or embed, but not in an img" wit
 
 fn set_umask(mask: Int) { main_host().edit_disk(disk => disk.default_umask = mask) }
 
-// The permissions of a folder and of each folder and real file below it, by their paths.
-fn modes(top: Path) -> Map<Text, Int> {
-  main_host().run_function(() => {
-    {
-      folder = io.Folder.open_to_read(top)
-      below = folder.walk("", _ => true).filter(entry => entry.stat.kind is not :link)
-      var found = Map.of_pairs([(copy "", file_details.metadata_of(folder).mode)])
-      for entry in below {
-        found[entry.name] =
-          file_details.metadata_in(folder, entry.name)?.mode else panic("it's gone")
-      }
-
-      found
-    } catch e {
-      panic("{e}")
-    }
-  })
-}
-
 test "a wrong umask doesn't outlast its run" with scenarios {
   with_two_pages(() => {
     set_umask(0o077)
@@ -1959,9 +1935,7 @@ test "whatever came before, a run leaves a first run's permissions, or else chan
     build_site("--repoint")
     for at, visit in visits {
       if visit.set_by_hand is some(mode) {
-        main_host().run_function(() => {
-          file_details.chmod("site/live/en/h.png", mode | 0o400) catch e { panic("{e}") }
-        })
+        on_disk(() => file_details.chmod("site/live/en/h.png", mode | 0o400))
       }
 
       (before, kept, top) = (modes("site/live"), real_files("site/live"), modes("site")[""])
@@ -1975,9 +1949,10 @@ test "whatever came before, a run leaves a first run's permissions, or else chan
       expect modes("site")[""] == top
 
       // A file keeps its date unless its bytes or its permissions change.
-      for line, stat in real_files("site/live") {
-        path = line.cut(':').0
-        if kept.has(line) and before[path] == after[path] { expect stat == kept[line] }
+      for path, file in real_files("site/live") {
+        if kept.get(path)?.text == file.text and before[path] == after[path] {
+          expect file.stat == kept[path].stat
+        }
       }
     }
   })

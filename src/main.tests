@@ -292,18 +292,25 @@ test "a portal that isn't there is reported" with scenarios {
   })
 }
 
+// Runs under simulated faults. What `look` sees of the live site has to be what a sound run gives,
+// or else what it saw before, if the run failed. Returns the first of those.
+fn check_old_or_new<T: Equal>(options: Str, look: fn(Path) -> T) -> T {
+  before = look("site/live")
+  build_site(options, site: "wanted")
+  wanted = look("wanted/live")
+
+  outcome = simulate(() => run(options))
+  found = look("site/live")
+  expect found == wanted or (found == before and outcome.exit_code != 0)
+  wanted
+}
+
 test "whatever fails, the site is the old one or the new one" (is_first_run: Bool) with scenarios {
   set_time_limit(180s)
   with_two_pages(() => {
     if not is_first_run { build_site() }
-    before = listing("site/live")
     update_portal()
-    build_site(site: "wanted")
-    wanted = listing("wanted/live")
-
-    outcome = simulate(() => run())
-    found = listing("site/live")
-    expect found == wanted or (found == before and outcome.exit_code != 0)
+    wanted = check_old_or_new("", listing)
 
     // The next run finishes the work and tidies up, and that lasts.
     build_site()
@@ -471,50 +478,63 @@ fn check_run(sample: Sample, flags: Flags = Flags {}) {
   }
 
   expect outcome.exit_code == 0
+  check_site(sample, flags)
+
+  published = real_files("site/live")
+  check_dates(published, kept)
+  check_none_is_shared(published.values() + supplied.values())
+  for reader in [Code.hi, :mr, :ta] { check_report(outcome.stdout, sample, reader, flags) }
+}
+
+fn check_site(sample: Sample, flags: Flags) {
   expect listing("site/live").sorted() == expected_listing(sample, flags)
   expect site_names() == [".fill-translations", "live"]
+}
 
-  // An unchanged file is kept with its date, and any other is new, so none was written over.
-  published = real_files("site/live")
+// An unchanged file is kept with its date, and any other is new, so none was written over.
+fn check_dates(published: Map<Text, RealFile>, earlier: Map<Text, RealFile>) {
   for path, file in published {
-    if kept.get(path) is some(earlier) and earlier.text == file.text {
-      expect file.stat == earlier.stat
+    if earlier.get(path)?.text == file.text {
+      expect file.stat == earlier[path].stat
     } else {
-      expect not kept.any((_, earlier) => earlier.stat.is_same_file(file.stat))
+      expect not earlier.any((_, other) => other.stat.is_same_file(file.stat))
     }
   }
+}
 
-  // No file is shared between two languages, or with the editors.
-  inodes = (published.values() + supplied.values()).map(file => file.stat.inode)
-  expect Set.of(inodes).size == inodes.size
+// No file is shared between two languages, or with the editors.
+fn check_none_is_shared(files: [RealFile]) {
+  expect Set.of(files.map(file => file.stat.inode)).size == files.size
+}
 
-  // The report names the language that each borrowed file is really in, and marks the copies.
-  for reader in [Code.hi, :mr, :ta] {
-    section = outcome.stdout.cut_text("{reader.name}: ").1 else panic("a language isn't reported")
-    lines = section.cut_text("\n").1?.cut_text(" translated\n").0 else ""
-    tree = expected_tree(sample, reader, flags.repoint)
-    counted = sample.counted(tree)
-    own = counted.count(name => tree[name] == reader)
-    expect section.starts_with("{own} of {counted.size} translated\n")
-    for name in sample.names_in(:en) {
-      is_copy = flags.repoint and not sample.displaced(tree, name).is_empty()
-      ending = "{tree[name].name}{if is_copy { ", repointed" } else { "" }}"
-      said = lines.lines().first_where(line => line.starts_with("  {name.path}: "))
-      is_lacking = counted.has(name) and tree[name] != reader
-      expect said?.cut_text("; using ").1 == if is_lacking { ending[..] } else { none }
-    }
+// Checks one language's part of the report.
+fn check_report(report: Str, sample: Sample, reader: Code, flags: Flags) {
+  section = report.cut_text("{reader.name}: ").1 else panic("a language isn't reported")
+  lines = (section.cut_text("\n").1?.cut_text(" translated\n").0 else "").lines()
+  tree = expected_tree(sample, reader, flags.repoint)
+  counted = sample.counted(tree)
+  own = counted.count(name => tree[name] == reader)
+  expect section.starts_with("{own} of {counted.size} translated\n")
 
-    // It names each of the language's withdrawn files that's left out.
-    left_out =
-      sample.names_in(reader).filter(name => sample.is_withdrawn(name) and tree.get(name) != reader)
-    expect lines.lines().filter_map(line => line.strip_suffix(": {not_published}")?.trim()).sorted()
-      == left_out.map(name => name.path).sorted()
-
-    // It also counts the language's own files that are links.
-    linked = Name.all.count(name => is_linked(sample, reader, name, flags))
-    counts = lines.lines().filter_map(line => line.strip_prefix("  identical to en, so linked: "))
-    expect counts.join(" ") == if linked == 0 { "" } else { "{linked}" }
+  // It names the language that each borrowed file is really in, and marks the copies.
+  for name in sample.names_in(:en) {
+    is_copy = flags.repoint and not sample.displaced(tree, name).is_empty()
+    ending = "{tree[name].name}{if is_copy { ", repointed" } else { "" }}"
+    said = lines.first_where(line => line.starts_with("  {name.path}: "))
+    is_lacking = counted.has(name) and tree[name] != reader
+    expect said?.cut_text("; using ").1 == if is_lacking { ending[..] } else { none }
   }
+
+  // It names each of the language's withdrawn files that's left out.
+  left_out =
+    sample.names_in(reader).filter(name => sample.is_withdrawn(name) and tree.get(name) != reader)
+  expect lines.filter_map(line => line.strip_suffix(": {not_published}")?.trim()).sorted()
+    == left_out.map(name => name.path).sorted()
+
+  // It also counts the language's own files that are links.
+  linked = Name.all.count(name => is_linked(sample, reader, name, flags))
+  counts = lines.filter_map(line => line.strip_prefix("  identical to en, so linked: "))
+  expect counts.join(" ") == if linked == 0 { "" } else { "{linked}" }
 }
 
 // The editors make some changes, and the program is run. It may be killed at a file operation.
@@ -1232,14 +1252,8 @@ test "whatever fails while copies are written, the site is the old one or the ne
   with_helpline(() => {
     put_languages(`{"hi": []}`)
     build_site("--repoint")
-    before = listing("site/live")
     put("content/en/b.html", "en news{figure_of("h.png")}")
-    build_site("--repoint", site: "wanted")
-    wanted = listing("wanted/live")
-
-    outcome = simulate(() => run("--repoint"))
-    found = listing("site/live")
-    expect found == wanted or (found == before and outcome.exit_code != 0)
+    _ = check_old_or_new("--repoint", listing)
   })
 }
 
@@ -1606,15 +1620,9 @@ test "whatever fails while files are compared and linked, the site is the old on
     // One link will give way to a copy, and one copy to a link.
     put("content/hi/style.css", "a \{}")
     build_site("--link-identical")
-    before = listing("site/live")
     put("content/hi/style.css", "p \{}")
     put("content/en/img/photo.jpg", "a pump")
-    build_site("--link-identical", site: "wanted")
-    wanted = listing("wanted/live")
-
-    outcome = simulate(() => run("--link-identical"))
-    found = listing("site/live")
-    expect found == wanted or (found == before and outcome.exit_code != 0)
+    _ = check_old_or_new("--link-identical", listing)
   })
 }
 
@@ -1965,13 +1973,7 @@ test "whatever fails under a new umask, the permissions are all old or all new" 
     put_revisions("en", ["a.html,1", "b.html,1"])
     set_umask(0o077)
     build_site()
-    before = modes("site/live")
     set_umask(0o022)
-    build_site(site: "wanted")
-    wanted = modes("wanted/live")
-
-    outcome = simulate(() => run())
-    found = modes("site/live")
-    expect found == wanted or (found == before and outcome.exit_code != 0)
+    _ = check_old_or_new("", modes)
   })
 }

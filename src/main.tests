@@ -1,140 +1,29 @@
 // These tests run the real main on a simulated machine.
 import file_details
 import io
+import sim
+import system
+import tasks
 import server/scenarios {
   CommandResult, check_concurrent, main_host, power_loss, read_file, remove_file, run_command,
   write_file,
 }
-import sim
-import system
-import tasks
 import ./model { Change, Code, Name, Picture, Pictures, Row, Sample, Work }
-
-const figure = "<figure><img src=map.png></figure>"
+import ./scenes/helpers/generated {
+  Flags, check_run, contents_of, expected_listing, not_published, portal_files, put_sample,
+  served_to, with_sample,
+}
+import ./scenes/helpers/machine {
+  build_site, listing, modes, move, on_disk, real_files, report_of, run, served, set_umask,
+  site_names, stat_of,
+}
+import ./scenes/helpers/portals {
+  figure, figure_of, put, put_languages, put_revisions, replace_portal, update_portal,
+  with_helpline, with_languages, with_photograph, with_two_pages,
+}
 
 // Starts a machine that has the program, and nothing on its disk.
-fn with_machine(scene: fn()) { scenarios.run(main, autostart: false, scene) }
-
-// Starts with these languages, and nothing else in the portal.
-fn with_languages(substitutes: Str, scene: fn()) {
-  with_machine(() => {
-    put_languages(substitutes)
-    scene()
-  })
-}
-
-// Hindi has both pages. Marathi's home page is outdated, and Tamil has nothing.
-fn with_two_pages(scene: fn()) {
-  with_languages(`{"hi": ["mr"], "mr": ["hi"], "ta": []}`, () => {
-    for language in ["en", "hi"] {
-      put_revisions(language, ["index.html,2", "tax/pan.html,1"])
-      put("content/{language}/index.html", "{language} home")
-      put("content/{language}/tax/pan.html", "{language} pan {figure}")
-      put("content/{language}/tax/map.png", "{language} map")
-    }
-
-    put_revisions("mr", ["index.html,1"])
-    put("content/mr/index.html", "mr home")
-    scene()
-  })
-}
-
-fn put(path: Str, contents: Str) { write_file("portal/{path}", contents) }
-
-fn put_languages(substitutes: Str) {
-  put("languages.json", `{"source": "en", "substitutes": ` + substitutes + "}")
-}
-
-fn put_revisions(language: Str, rows: [Str]) {
-  put("revisions/{language}.csv", "path,revision\n{rows.join("\n")}\n")
-}
-
-fn run(options: Str = "", site: Str = "site") -> CommandResult {
-  run_command("{options} portal {site}".trim())
-}
-
-fn build_site(options: Str = "", site: Str = "site") { expect run(options, site).exit_code == 0 }
-
-// Builds the site, and returns the report.
-fn report_of(options: Str = "") -> Text {
-  outcome = run(options)
-  expect outcome == CommandResult { stdout: outcome.stdout }
-  outcome.stdout
-}
-
-// Uses the machine's disk, where nothing is expected to fail.
-fn on_disk<T>(work: fn() -> T fails io.Error) -> T {
-  main_host().run_function(() => work() catch e { panic("{e}") })
-}
-
-fn stat_of(path: Path) -> io.Stat? { on_disk(() => io.stat(path)) }
-
-fn move(from: Path, to: Path) { on_disk(() => io.rename_new(from, to)) }
-
-fn site_names() -> List<Text> { on_disk(() => io.list_names("site")) }
-
-// What `look` finds for each file, folder or link below `top` that it doesn't pass over, by its
-// path from there.
-fn survey<T: Owned>(top: Path, look: fn(io.WalkEntry) -> T? fails io.Error) -> Map<Text, T> {
-  on_disk(() => {
-    var found = Map<Text, T>()
-    for entry in io.walk(top, _ => true) { found[entry.name] = look(entry) else continue }
-    found
-  })
-}
-
-// Lists a folder's files with their contents, and its links with their targets.
-fn listing(top: Path) -> List<Text> {
-  if stat_of(top) is none { return ["no such folder"] }
-  survey(top, entry => match entry.stat.kind {
-    :folder => none
-    :link => "{entry.name} -> {target_of(entry)}"
-    else => "{entry.name}: {io.read_text(entry.path)}"
-  }).values()
-}
-
-fn target_of(link: io.WalkEntry) -> Text { file_details.link_target(link.path).utf8_lossy() }
-
-data RealFile { text: Text, stat: io.Stat }
-
-// The files below a folder that aren't links. A folder that's missing has none.
-fn real_files(top: Path) -> Map<Text, RealFile> {
-  if stat_of(top) is none { return Map() }
-  survey(top, entry => {
-    if entry.stat.kind is not :file { return none }
-    RealFile { text: io.read_text(entry.path), stat: entry.stat }
-  })
-}
-
-// All that a web server would send, following any link, by each address in the site.
-fn served() -> Map<Text, Text> {
-  survey("site/live", entry => {
-    if entry.stat.kind is :folder { return none }
-    io.read_text(system.any_path("site/live/{entry.name}"))
-  })
-}
-
-// The permissions of a folder, under "", and of each folder and real file below it.
-fn modes(top: Path) -> Map<Text, Int> {
-  var found =
-    survey(top, entry => if entry.stat.kind is :link { none } else { mode_of(entry.path) })
-  found[""] = on_disk(() => mode_of(top))
-  found
-}
-
-fn mode_of(path: Path) -> Int {
-  file_details.metadata(path, follow: false)?.mode else panic("it's gone")
-}
-
-// Marathi catches up, and the home page changes, which leaves Hindi's outdated.
-fn update_portal() {
-  put("content/en/index.html", "en news")
-  put("content/mr/index.html", "mr news")
-  put("content/mr/tax/pan.html", "mr pan {figure}")
-  put("content/mr/tax/map.png", "mr map")
-  put_revisions("en", ["index.html,3", "tax/pan.html,1"])
-  put_revisions("mr", ["index.html,3", "tax/pan.html,1"])
-}
+pub fn with_machine(scene: fn()) { scenarios.run(main, autostart: false, scene) }
 
 test "current translations are copied, and the rest is linked" with scenarios {
   with_two_pages(() => {
@@ -363,180 +252,6 @@ test "links that were planted in the site aren't written through" with scenarios
   })
 }
 
-fn with_sample(sample: Sample, scene: fn()) {
-  with_machine(() => {
-    put_sample(sample, earlier: Map())
-    scene()
-  })
-}
-
-// Writes the sample over the portal's `earlier` files, and leaves alone those that are the same.
-fn put_sample(sample: Sample, earlier: Map<Text, Text>) {
-  files = portal_files(sample)
-  for path, _ in earlier {
-    if not files.has(path) { remove_file("portal/{path}") }
-  }
-
-  for path, contents in files {
-    if earlier.get(path) != contents { put(path, contents) }
-  }
-}
-
-// What the editors' folder holds for a generated portal, by each file's path.
-fn portal_files(sample: Sample) -> Map<Text, Text> {
-  var files = Map<Text, Text>()
-  lists = sample.substitutes.map((code, list) => {
-    "\"{code.name}\": [{list.map(other => "\"{other.name}\"").join(", ")}]"
-  })
-
-  files["languages.json"] = `{"source": "en", "substitutes": {` + lists.join(", ") + "}}"
-  for code in Code.all {
-    var rows = "path,revision\n"
-    for name in sample.names_in(code) {
-      files["content/{code.name}/{name.path}"] = contents_of(sample, code, name)
-    }
-
-    for name in Name.all {
-      if sample.label(code, name) is some(label) { rows.add("{name.path},{label}\n") }
-    }
-
-    files["revisions/{code.name}.csv"] = rows
-  }
-
-  files
-}
-
-// The `displaced` pictures are addressed through the language's folder, as in a repointed copy.
-fn contents_of(sample: Sample, code: Code, name: Name, displaced: [Name] = []) -> Text {
-  work = sample.files[(code, name)]
-  words = match work.wording {
-    :first => "{code.name} {name.name} 1"
-    :corrected => "{code.name} {name.name} 2"
-    :common => "the same everywhere"
-    :empty => return ""
-  }
-
-  if not name.is_page { return words }
-  images = work.pictures
-    .map(picture => {
-      detour = if displaced.has(picture.file) { "../{code.name}/" } else { "" }
-      "<img src={way_up(name)}{detour}{picture.file.path}>"
-    })
-    .join("")
-  if work.has_figure { "{words} <figure>{images}</figure>" } else { "{words} {images}" }
-}
-
-// The way from a file's folder to the top of its tree.
-fn way_up(name: Name) -> Text { name.path.split('/').list()[1..].map(_ => "../").join("") }
-
-fn expected_tree(sample: Sample, reader: Code, repoint: Bool) -> Map<Name, Code> {
-  if repoint { sample.repointed_tree(reader) } else { sample.tree(reader) }
-}
-
-// The options of one run.
-data Flags { repoint: Bool = false, link_identical: Bool = false }
-
-fn is_linked(sample: Sample, code: Code, name: Name, flags: Flags) -> Bool {
-  flags.link_identical and sample.is_linked(code, name, flags.repoint)
-}
-
-// What `listing` should say of the live site, in sorted order.
-fn expected_listing(sample: Sample, flags: Flags) -> List<Text> {
-  var lines = List<Text>()
-  for reader in Code.all {
-    tree = expected_tree(sample, reader, flags.repoint)
-    for name, origin in tree {
-      displaced = if flags.repoint { sample.displaced(tree, name) } else { [] }
-      holder = if is_linked(sample, origin, name, flags) { Code.en } else { origin }
-      lines.push(
-        if holder == reader or not displaced.is_empty() {
-          "{reader.name}/{name.path}: {contents_of(sample, origin, name, displaced)}"
-        } else {
-          "{reader.name}/{name.path} -> {way_up(name)}../{holder.name}/{name.path}"
-        }
-      )
-    }
-  }
-
-  lines.sorted()
-}
-
-fn Flags.options(self) -> Text {
-  repoint = if @repoint { "--repoint" } else { "" }
-  link_identical = if @link_identical { "--link-identical" } else { "" }
-  "{repoint} {link_identical}"
-}
-
-// Runs the program on the sample, which is on the disk, and checks all that it leaves there.
-fn check_run(sample: Sample, flags: Flags = Flags {}) {
-  (supplied, before, kept) = (real_files("portal"), listing("site/live"), real_files("site/live"))
-  outcome = run(flags.options())
-  expect real_files("portal") == supplied
-  if not sample.has_whole_source() {
-    expect outcome.exit_code == 1 and listing("site/live") == before
-    return
-  }
-
-  expect outcome.exit_code == 0
-  check_site(sample, flags)
-
-  published = real_files("site/live")
-  check_dates(published, kept)
-  check_none_is_shared(published.values() + supplied.values())
-  for reader in [Code.hi, :mr, :ta] { check_report(outcome.stdout, sample, reader, flags) }
-}
-
-fn check_site(sample: Sample, flags: Flags) {
-  expect listing("site/live").sorted() == expected_listing(sample, flags)
-  expect site_names() == [".fill-translations", "live"]
-}
-
-// An unchanged file is kept with its date, and any other is new, so none was written over.
-fn check_dates(published: Map<Text, RealFile>, earlier: Map<Text, RealFile>) {
-  for path, file in published {
-    if earlier.get(path)?.text == file.text {
-      expect file.stat == earlier[path].stat
-    } else {
-      expect not earlier.any((_, other) => other.stat.is_same_file(file.stat))
-    }
-  }
-}
-
-// No file is shared between two languages, or with the editors.
-fn check_none_is_shared(files: [RealFile]) {
-  expect Set.of(files.map(file => file.stat.inode)).size == files.size
-}
-
-// Checks one language's part of the report.
-fn check_report(report: Str, sample: Sample, reader: Code, flags: Flags) {
-  section = report.cut_text("{reader.name}: ").1 else panic("a language isn't reported")
-  lines = (section.cut_text("\n").1?.cut_text(" translated\n").0 else "").lines()
-  tree = expected_tree(sample, reader, flags.repoint)
-  counted = sample.counted(tree)
-  own = counted.count(name => tree[name] == reader)
-  expect section.starts_with("{own} of {counted.size} translated\n")
-
-  // It names the language that each borrowed file is really in, and marks the copies.
-  for name in sample.names_in(:en) {
-    is_copy = flags.repoint and not sample.displaced(tree, name).is_empty()
-    ending = "{tree[name].name}{if is_copy { ", repointed" } else { "" }}"
-    said = lines.first_where(line => line.starts_with("  {name.path}: "))
-    is_lacking = counted.has(name) and tree[name] != reader
-    expect said?.cut_text("; using ").1 == if is_lacking { ending[..] } else { none }
-  }
-
-  // It names each of the language's withdrawn files that's left out.
-  left_out =
-    sample.names_in(reader).filter(name => sample.is_withdrawn(name) and tree.get(name) != reader)
-  expect lines.filter_map(line => line.strip_suffix(": {not_published}")?.trim()).sorted()
-    == left_out.map(name => name.path).sorted()
-
-  // It also counts the language's own files that are links.
-  linked = Name.all.count(name => is_linked(sample, reader, name, flags))
-  counts = lines.filter_map(line => line.strip_prefix("  identical to en, so linked: "))
-  expect counts.join(" ") == if linked == 0 { "" } else { "{linked}" }
-}
-
 // The editors make some changes, and the program is run. It may be killed at a file operation.
 data Round { changes: List<Change>, flags: Flags, killed_at: Operation? }
 type Operation = Int where 1 <= it <= 900  // A whole run takes about 800.
@@ -663,16 +378,6 @@ fn run_after_waiting(meanwhile: concurrent fn()) -> CommandResult {
   outcome
 }
 
-// A whole new folder takes the portal's place, as after a fresh checkout. Hindi is now outdated.
-fn replace_portal() {
-  move("portal", "old-portal")
-  put_languages(`{"hi": []}`)
-  put_revisions("en", ["index.html,3"])
-  put_revisions("hi", ["index.html,2"])
-  put("content/en/index.html", "en news")
-  put("content/hi/index.html", "hi home")
-}
-
 test "a run that had to wait publishes the portal that's there now" with scenarios {
   with_two_pages(() => {
     build_site()
@@ -723,10 +428,6 @@ test "whenever SITE is moved, a run builds only in a folder that it has checked"
       expect (outcome.exit_code == 0) == (read_file("site/live/en/index.html") == "en news")
     }
   })
-}
-
-fn figure_of(address: Str) -> Text {
-  "<figure><img src=\"{address}\"><figcaption>c</figcaption></figure>"
 }
 
 test "a picture may be addressed by its language's folder" with scenarios {
@@ -821,12 +522,6 @@ test "a current page keeps a picture that only a dropped page captions" with sce
         """,
     )
   })
-}
-
-// What a web server would send, following any link.
-fn served_to(reader: Code, name: Name) -> Text? {
-  path = system.any_path("site/live/{reader.name}/{name.path}")
-  on_disk(() => if io.exists(path) { io.read_text(path) } else { none })
 }
 
 // What becomes of a page after Hindi has translated it.
@@ -1134,20 +829,6 @@ test "whatever else content holds is either published or reported, as its name s
   })
 }
 
-// Both of English's pages show the helpline, and Hindi has translated one of them.
-fn with_helpline(scene: fn()) {
-  with_languages(`{"hi": ["mr"], "mr": ["hi"], "ta": []}`, () => {
-    for page in ["en/a", "en/b", "hi/a"] {
-      put("content/{page}.html", page.replace("/", " ") + figure_of("h.png"))
-    }
-
-    for language in ["en", "hi"] { put("content/{language}/h.png", language) }
-    put_revisions("en", ["a.html,1", "b.html,1"])
-    put_revisions("hi", ["a.html,1"])
-    scene()
-  })
-}
-
 const all_in_english: List<Text> = [
   "a.html -> ../en/a.html",
   "b.html -> ../en/b.html",
@@ -1401,20 +1082,6 @@ test "the help explains --link-identical" with scenarios {
   })
 }
 
-// Hindi has translated the page, and copied English's photograph and style sheet.
-fn with_photograph(substitutes: Str, scene: fn()) {
-  with_languages(substitutes, () => {
-    for language in ["en", "hi"] {
-      put("content/{language}/a.html", language + figure_of("img/photo.jpg"))
-      put("content/{language}/img/photo.jpg", "a well")
-      put("content/{language}/style.css", "p \{}")
-      put_revisions(language, ["a.html,1"])
-    }
-
-    scene()
-  })
-}
-
 test "an identical file is a link until the option goes, or either file is edited" with scenarios {
   with_photograph(`{"hi": [], "ta": []}`, () => {
     page = "a.html: hi{figure_of("img/photo.jpg")}"
@@ -1636,8 +1303,6 @@ test "a run fails if either file changes after they've been found identical" wit
     expect listing("site") == before
   })
 }
-
-const not_published = "not in the source, so not published"
 
 test "a withdrawn form doesn't stay up as another language's draft" with scenarios {
   with_languages(`{"hi": ["mr"], "mr": []}`, () => {
@@ -1908,8 +1573,6 @@ test "a folder's address is a page in an object or embed, but not in an img" wit
     }
   })
 }
-
-fn set_umask(mask: Int) { main_host().edit_disk(disk => disk.default_umask = mask) }
 
 test "a wrong umask doesn't outlast its run" with scenarios {
   with_two_pages(() => {

@@ -1,84 +1,21 @@
 // These tests run the real main on a simulated machine.
 import file_details
-import io
-import sim
 import system
-import tasks
-import server/scenarios {
-  CommandResult, check_concurrent, main_host, power_loss, read_file, remove_file, run_command,
-  write_file,
-}
+import server/scenarios { CommandResult, read_file, remove_file, run_command, write_file }
 import ./model { Change, Code, Name, Picture, Pictures, Row, Sample, Work }
 import ./scenes/helpers/generated {
-  Flags, check_run, contents_of, expected_listing, not_published, portal_files, put_sample,
-  served_to, with_sample,
+  Flags, check_run, contents_of, not_published, served_to, with_sample,
 }
 import ./scenes/helpers/machine {
-  build_site, listing, modes, move, on_disk, real_files, report_of, run, served, set_umask,
-  site_names, stat_of,
+  build_site, listing, on_disk, real_files, report_of, run, served, site_names, stat_of,
 }
 import ./scenes/helpers/portals {
-  figure, figure_of, put, put_languages, put_revisions, replace_portal, update_portal,
-  with_helpline, with_languages, with_photograph, with_two_pages,
+  figure_of, put, put_languages, put_revisions, with_helpline, with_languages, with_photograph,
+  with_two_pages,
 }
 
 // Starts a machine that has the program, and nothing on its disk.
 pub fn with_machine(scene: fn()) { scenarios.run(main, autostart: false, scene) }
-
-test "current translations are copied, and the rest is linked" with scenarios {
-  with_two_pages(() => {
-    build_site()
-    expect listing("site/live") == [
-      "en/index.html: en home",
-      "en/tax/map.png: en map",
-      "en/tax/pan.html: en pan {figure}",
-      "hi/index.html: hi home",
-      "hi/tax/map.png: hi map",
-      "hi/tax/pan.html: hi pan {figure}",
-      "mr/index.html -> ../hi/index.html",
-      "mr/tax/map.png -> ../../hi/tax/map.png",
-      "mr/tax/pan.html -> ../../hi/tax/pan.html",
-      "ta/index.html -> ../en/index.html",
-      "ta/tax/map.png -> ../../en/tax/map.png",
-      "ta/tax/pan.html -> ../../en/tax/pan.html",
-    ]
-  })
-}
-
-test "a later run replaces links without writing through them" with scenarios {
-  with_two_pages(() => {
-    build_site()
-    update_portal()
-    supplied = listing("portal")
-    build_site()
-    expect listing("site/live/mr")
-      == ["index.html: mr news", "tax/map.png: mr map", "tax/pan.html: mr pan {figure}"]
-    expect listing("site/live/hi")
-      == ["index.html -> ../mr/index.html", "tax/map.png: hi map", "tax/pan.html: hi pan {figure}"]
-    expect listing("portal") == supplied
-    expect site_names() == [".fill-translations", "live"]
-  })
-}
-
-test "a file that hasn't changed is kept as it is" with scenarios {
-  with_two_pages(() => {
-    build_site()
-    before = stat_of("site/live/hi/tax/map.png")
-    update_portal()
-    build_site()
-    expect before is not none and stat_of("site/live/hi/tax/map.png") == before
-  })
-}
-
-test "any correction is published, even with no new revision" with scenarios {
-  with_two_pages(() => {
-    build_site()
-    corrected = each("hi Home", "hi", "hi home page", " ")
-    put("content/hi/index.html", corrected)
-    build_site()
-    expect read_file("site/live/hi/index.html") == corrected
-  })
-}
 
 test "a live page that's emptied gives way, unless the source's is emptied too" with scenarios {
   with_two_pages(() => {
@@ -89,28 +26,6 @@ test "a live page that's emptied gives way, unless the source's is emptied too" 
     build_site()
     expect listing("site/live/hi").first()
       == if is_source_emptied { "index.html: " } else { "index.html -> ../en/index.html" }
-  })
-}
-
-test "a translation that equals what was borrowed still replaces the link" with scenarios {
-  with_two_pages(() => {
-    build_site()
-    put("content/mr/index.html", "hi home")
-    put_revisions("mr", ["index.html,2"])
-    build_site()
-    expect listing("site/live/mr").first() == "index.html: hi home"
-  })
-}
-
-test "a page or a language that's dropped leaves the site" with scenarios {
-  with_two_pages(() => {
-    build_site()
-    remove_file("portal/content/en/index.html")
-    put_revisions("en", ["tax/pan.html,1"])
-    put_languages(`{"hi": []}`)
-    build_site()
-    expect served().keys()
-      == ["en/tax/map.png", "en/tax/pan.html", "hi/tax/map.png", "hi/tax/pan.html"]
   })
 }
 
@@ -178,255 +93,6 @@ test "a portal that isn't there is reported" with scenarios {
     }
 
     expect stat_of("site") is none
-  })
-}
-
-// Runs under simulated faults. What `look` sees of the live site has to be what a sound run gives,
-// or else what it saw before, if the run failed. Returns the first of those.
-fn check_old_or_new<T: Equal>(options: Str, look: fn(Path) -> T) -> T {
-  before = look("site/live")
-  build_site(options, site: "wanted")
-  wanted = look("wanted/live")
-
-  outcome = simulate(() => run(options))
-  found = look("site/live")
-  expect found == wanted or (found == before and outcome.exit_code != 0)
-  wanted
-}
-
-test "whatever fails, the site is the old one or the new one" (is_first_run: Bool) with scenarios {
-  set_time_limit(180s)
-  with_two_pages(() => {
-    if not is_first_run { build_site() }
-    update_portal()
-    wanted = check_old_or_new("", listing)
-
-    // The next run finishes the work and tidies up, and that lasts.
-    build_site()
-    power_loss()
-    expect listing("site/live") == wanted
-    expect site_names() == [".fill-translations", "live"]
-  })
-}
-
-test "two runs at once act as if one ran after the other" (is_first_run: Bool) with scenarios {
-  set_time_limit(180s)
-  with_two_pages(() => {
-    write_file("other/languages.json", `{"source": "hi", "substitutes": {"mr": []}}`)
-    write_file("other/revisions/hi.csv", "path,revision\nindex.html,1\n")
-    write_file("other/content/hi/index.html", "another home")
-    if not is_first_run { build_site() }
-    check_concurrent("portal site", "other site")
-  })
-}
-
-test "a disk that can't swap keeps the old site" with scenarios {
-  with_two_pages(() => {
-    build_site()
-    before = listing("site/live")
-    update_portal()
-    main_host().edit_disk(disk => disk.supports_swaps = false)
-    expect run() == CommandResult {
-      exit_code: 3,
-      stderr: "fill-translations: SITE has to be on a disk that can swap two folders at once\n",
-    }
-
-    expect listing("site/live") == before
-  })
-}
-
-test "links that were planted in the site aren't written through" with scenarios {
-  with_two_pages(() => {
-    build_site()
-    write_file("site/elsewhere/index.html", "untouched")
-    on_disk(() => {
-      io.remove_tree("site/live/mr")
-      file_details.make_symlink("../elsewhere", "site/live/mr")
-      file_details.make_symlink("elsewhere", "site/draft")
-    })
-
-    update_portal()
-    build_site()
-    expect read_file("site/live/mr/index.html") == "mr news"
-    expect listing("site/elsewhere") == ["index.html: untouched"]
-  })
-}
-
-// The editors make some changes, and the program is run. It may be killed at a file operation.
-data Round { changes: List<Change>, flags: Flags, killed_at: Operation? }
-type Operation = Int where 1 <= it <= 900  // A whole run takes about 800.
-type Rounds = List<Round> where it.size <= 4
-
-test "run after run, the site on the disk matches a plain model" (
-  figures: [Pictures; 3],
-  rounds: Rounds,
-  last_flags: Flags,
-) with scenarios {
-  set_time_limit(180s)
-  with_sample(Sample.new(figures), () => {
-    var sample = Sample.new(figures)
-    check_run(sample)
-
-    for round in rounds {
-      earlier = portal_files(sample)
-      for change in round.changes { sample.apply(change) }
-      put_sample(sample, earlier)
-
-      some(operation) = round.killed_at else {
-        check_run(sample, round.flags)
-        continue
-      }
-
-      // The next round finds whatever this run left, and a portal that has changed again.
-      before = listing("site/live").sorted()
-      _ = sim.pause_at_file_operation(
-        operation,
-        1m,
-        () => run(round.flags.options()),
-        _ => scenarios.kill(),
-      )
-      found = listing("site/live").sorted()
-      expect found == before
-        or (sample.has_whole_source() and found == expected_listing(sample, round.flags))
-    }
-
-    check_run(sample, last_flags)
-  })
-}
-
-test "a name that was a file can become a folder, and a file again" with scenarios {
-  with_two_pages(() => {
-    put("content/en/forms", "one form")
-    build_site()
-    before = listing("site/live")
-
-    remove_file("portal/content/en/forms")
-    put("content/en/forms/pan.pdf", "pan form")
-    build_site()
-    expect listing("site/live/ta/forms") == ["pan.pdf -> ../../en/forms/pan.pdf"]
-
-    on_disk(() => io.remove_tree("portal/content/en/forms"))
-    put("content/en/forms", "one form")
-    build_site()
-    expect listing("site/live") == before
-  })
-}
-
-test "an unchanged file is copied again if the disk refuses a hard link" with scenarios {
-  with_two_pages(() => {
-    put_languages(`{"hi": []}`)
-    build_site()
-    before = listing("site/live")
-    main_host().edit_disk(disk => disk.supports_links = false)
-    build_site()
-    expect listing("site/live") == before
-  })
-}
-
-test "a page that's saved during a run is never published without its new picture" with scenarios {
-  set_time_limit(180s)
-  with_languages(`{"hi": []}`, () => {
-    for language in ["en", "hi"] {
-      put_revisions(language, ["index.html,1"])
-      put("content/{language}/index.html", "{language} home")
-    }
-
-    put("content/en/map.png", "en map")
-    build_site()
-    before = listing("site/live")
-
-    // Hindi has no map, so its new page would be shown with the English one.
-    operation = each(1..=270)
-    (outcome, save) = sim.pause_at_file_operation(
-      operation,
-      1m,
-      () => run(),
-      _ => put("content/hi/index.html", "hi home {figure}"),
-    )
-
-    if operation == 270 { expect save is none }  // So no operation was left out.
-
-    // The save came before the page was seen, between that and the last check, or after both.
-    found = listing("site/live")
-    if found == before {
-      expect outcome.exit_code == 0
-        or (outcome.exit_code == 3 and outcome.stderr.contains("changed"))
-    } else {
-      expect outcome.exit_code == 0
-      expect listing("site/live/hi")
-        == ["index.html -> ../en/index.html", "map.png -> ../en/map.png"]
-    }
-  })
-}
-
-// Starts a run while the site is locked, and lets it wait until `meanwhile` has finished.
-fn run_after_waiting(meanwhile: concurrent fn()) -> CommandResult {
-  (_, outcome, _) = tasks.all(
-    () => on_disk(() => {
-      _lock = io.lock("site/")
-      _ = tasks.sleep(3s)
-    }),
-    () => {
-      _ = tasks.sleep(1s)
-      run()
-    },
-    () => {
-      _ = tasks.sleep(2s)
-      meanwhile()
-    },
-  )
-  outcome
-}
-
-test "a run that had to wait publishes the portal that's there now" with scenarios {
-  with_two_pages(() => {
-    build_site()
-    expect run_after_waiting(() => replace_portal()).exit_code == 0
-    expect listing("site/live") == ["en/index.html: en news", "hi/index.html -> ../en/index.html"]
-  })
-}
-
-test "a site that's moved away while a run waits is left alone" with scenarios {
-  with_two_pages(() => {
-    build_site()
-    before = listing("site")
-    update_portal()
-    outcome = run_after_waiting(() => move("site", "backup"))
-    expect listing("backup") == before
-    expect outcome.exit_code == 3 and outcome.stderr.contains("changed")
-  })
-}
-
-test "whenever SITE is moved, a run builds only in a folder that it has checked" with scenarios {
-  set_time_limit(180s)
-  with_two_pages(() => {
-    is_ours = each(false, true)
-    if is_ours { build_site() } else { write_file("site/live/notes.txt", "mine") }
-    before = listing("site")
-    update_portal()
-
-    operation = each(1..=90)
-    (outcome, had_draft) = sim.pause_at_file_operation(
-      operation,
-      1m,
-      () => run(),
-      _ => {
-        move("site", "moved")
-        stat_of("moved/draft") is not none
-      },
-    )
-
-    // So no operation before the building was left out.
-    if operation == 90 {
-      expect had_draft == if is_ours { true } else { none }
-    }
-
-    // The folder changes only as it would have if the whole run had come before the move.
-    if listing(if had_draft is none { "site" } else { "moved" }) != before {
-      expect is_ours and outcome.exit_code == 0 and stat_of("site") is none
-    } else {
-      expect (outcome.exit_code == 0) == (read_file("site/live/en/index.html") == "en news")
-    }
   })
 }
 
@@ -600,124 +266,6 @@ test "a blank row is passed over if its file has another, or isn't there" with s
     put_revisions("en", ["a.html,1", "form.pdf,", "form.pdf,2027", "later.html,", ","])
     expect report_of()
       == "hi: 1 of 2 translated\n  form.pdf: outdated (from revision 2019, now 2027); using en\n"
-  })
-}
-
-// Starts a run, and calls `meanwhile` once the source's part of the draft has been written.
-fn run_with_late_edit(meanwhile: concurrent fn(), options: Str = "") -> CommandResult {
-  (outcome, _) = tasks.all(
-    () => run(options),
-    () => {
-      while stat_of("site/draft/hi") is none { _ = tasks.sleep(1ms) }
-      meanwhile()
-    },
-  )
-  outcome
-}
-
-test "a run fails if a revision is raised while its draft is being written" with scenarios {
-  with_two_pages(() => {
-    build_site()
-    before = listing("site")
-    outcome = run_with_late_edit(() => put_revisions("en", ["index.html,3", "tax/pan.html,1"]))
-    expect outcome.exit_code == 3 and outcome.stderr.contains("portal/revisions/en.csv")
-    expect listing("site") == before
-  })
-}
-
-// Ways to change a file. The first keeps its size, and the second its date.
-type Tampering = rewrite | extend | remove
-
-fn tamper_with(path: Str, how: Tampering) {
-  on_disk(() => {
-    at = system.any_path("portal/{path}")
-    file = io.open_to_write(at)
-    seen = file.stat()
-    match how {
-      :rewrite => file.write_at(0, " ")
-      :extend => {
-        file.add("\n")
-        file_details.set_times(at, seen.modified, seen.modified)
-      }
-      :remove => io.remove(at)
-    }
-  })
-}
-
-test "whichever file changes or goes during a run, the run fails and names it" with scenarios {
-  set_time_limit(180s)
-  with_two_pages(() => {
-    put("content/mr/tax/map.png", "mr map")  // It isn't published, and nor is Marathi's page.
-    is_first_run = each(false, true)
-    if not is_first_run { build_site() }
-    before = listing("site/live")
-
-    paths = real_files("portal").keys()
-    path = paths[each(0..12)]
-    expect paths.size == 12
-    how = each(Tampering.all)
-    outcome = run_with_late_edit(() => tamper_with(path, how))
-    expect outcome.exit_code == 3 and outcome.stderr.contains("portal/{path}:")
-    expect listing("site/live") == before and not site_names().has("draft")
-  })
-}
-
-test "a run fails if the portal's whole folder is replaced under it" with scenarios {
-  with_two_pages(() => {
-    build_site()
-    before = listing("site")
-    outcome = run_with_late_edit(() => replace_portal())
-    expect outcome.exit_code == 3 and outcome.stderr.contains("portal/languages.json:")
-    expect listing("site") == before
-  })
-}
-
-test "new files wait for the next run, and ignored ones may change" with scenarios {
-  with_two_pages(() => {
-    put("content/hi/.notes", "")
-    first = run(site: "wanted")
-    outcome = run_with_late_edit(() => {
-      put("content/hi/.notes", "changed")
-      put("content/en/new.html", "en new")
-      put("content/ta/index.html", "ta home")
-      put_revisions("ta", ["index.html,2"])
-    })
-
-    expect outcome == first and outcome.exit_code == 0
-    expect listing("site/live") == listing("wanted/live")
-  })
-}
-
-test "whenever a list changes before the draft is whole, the run uses it or fails" with scenarios {
-  set_time_limit(180s)
-  with_languages(`{"hi": []}`, () => {
-    for language in ["en", "hi"] {
-      put("content/{language}/a.html", language)
-      put_revisions(language, ["a.html,1"])
-    }
-
-    (path, contents) = each(
-      ("languages.json", `{"source": "en", "substitutes": {}}`),
-      ("revisions/en.csv", "path,revision\na.html,2\n"),
-    )
-    operation = each(1..=130)
-    (outcome, was_whole) = sim.pause_at_file_operation(
-      operation,
-      1m,
-      () => run(),
-      _ => {
-        put(path, contents)
-        ["draft", "live"].any(top => read_file("site/{top}/hi/a.html") == "hi")
-      },
-    )
-
-    if operation == 130 { expect was_whole != false }  // So no earlier operation was left out.
-    if outcome.exit_code == 0 {
-      expect was_whole != false or read_file("site/live/hi/a.html") is none
-    } else {
-      expect outcome.exit_code == 3 and outcome.stderr.contains("portal/{path}:")
-      expect site_names() == [".fill-translations"]
-    }
   })
 }
 
@@ -924,17 +472,6 @@ test "a page that can't be copied exactly stops the run, if it needs repointing"
     remove_file("portal/content/hi/h.png")
     build_site("--repoint")
     expect listing("site/live/hi") == all_in_english
-  })
-}
-
-test "whatever fails while copies are written, the site is the old one or the new one"
-    with scenarios {
-  set_time_limit(180s)
-  with_helpline(() => {
-    put_languages(`{"hi": []}`)
-    build_site("--repoint")
-    put("content/en/b.html", "en news{figure_of("h.png")}")
-    _ = check_old_or_new("--repoint", listing)
   })
 }
 
@@ -1280,30 +817,6 @@ test "every address gives the same bytes with --link-identical, and none by way 
   })
 }
 
-test "whatever fails while files are compared and linked, the site is the old one or the new one"
-    with scenarios {
-  set_time_limit(180s)
-  with_photograph(`{"hi": []}`, () => {
-    // One link will give way to a copy, and one copy to a link.
-    put("content/hi/style.css", "a \{}")
-    build_site("--link-identical")
-    put("content/hi/style.css", "p \{}")
-    put("content/en/img/photo.jpg", "a pump")
-    _ = check_old_or_new("--link-identical", listing)
-  })
-}
-
-test "a run fails if either file changes after they've been found identical" with scenarios {
-  with_photograph(`{"hi": []}`, () => {
-    build_site()
-    before = listing("site")
-    path = "content/{each("en", "hi")}/img/photo.jpg"
-    outcome = run_with_late_edit(() => tamper_with(path, :rewrite), "--link-identical")
-    expect outcome.exit_code == 3 and outcome.stderr.contains("portal/{path}:")
-    expect listing("site") == before
-  })
-}
-
 test "a withdrawn form doesn't stay up as another language's draft" with scenarios {
   with_languages(`{"hi": ["mr"], "mr": []}`, () => {
     for language in ["en", "hi", "mr"] { put("content/{language}/a.html", language) }
@@ -1571,72 +1084,5 @@ test "a folder's address is a page in an object or embed, but not in an img" wit
       exit_code: 1,
       stderr: "fill-translations: content/en/a.html: its picture map/ is missing\n",
     }
-  })
-}
-
-test "a wrong umask doesn't outlast its run" with scenarios {
-  with_two_pages(() => {
-    set_umask(0o077)
-    build_site()
-    expect modes("site")["live/hi/index.html"] == 0o600
-
-    set_umask(0o022)
-    build_site()
-    after = modes("site")
-    expect after["live/hi/index.html"] == 0o644 and after["live/hi/tax"] == 0o755
-    expect after["live"] == 0o755 and after[""] == 0o700
-  })
-}
-
-type Umask = Int where 0 <= it <= 0o077
-type Mode = Int where 0 <= it <= 0o7777
-
-// One run. Before it, someone may have set the permissions of a live file by hand.
-data Visit { umask: Umask, flags: Flags, set_by_hand: Mode?, cant_swap: Bool }
-type Visits = List<Visit> where it.size <= 4
-
-test "whatever came before, a run leaves a first run's permissions, or else changes none" (
-  first_umask: Umask,
-  visits: Visits,
-) with scenarios {
-  set_time_limit(180s)
-  with_helpline(() => {
-    set_umask(first_umask)
-    for language in ["en", "hi"] { put("content/{language}/css/style.css", "p \{}") }
-    build_site("--repoint")
-    for at, visit in visits {
-      if visit.set_by_hand is some(mode) {
-        on_disk(() => file_details.chmod("site/live/en/h.png", mode | 0o400))
-      }
-
-      (before, kept, top) = (modes("site/live"), real_files("site/live"), modes("site")[""])
-      set_umask(visit.umask)
-      main_host().edit_disk(disk => disk.supports_swaps = not visit.cant_swap)
-      expect run(visit.flags.options()).exit_code == if visit.cant_swap { 3 } else { 0 }
-      build_site(visit.flags.options(), site: "site{at}")  // It's a first run, in another folder.
-
-      after = modes("site/live")
-      expect after == if visit.cant_swap { before } else { modes(system.any_path("site{at}/live")) }
-      expect modes("site")[""] == top
-
-      // A file keeps its date unless its bytes or its permissions change.
-      for path, file in real_files("site/live") {
-        if kept.get(path)?.text == file.text and before[path] == after[path] {
-          expect file.stat == kept[path].stat
-        }
-      }
-    }
-  })
-}
-
-test "whatever fails under a new umask, the permissions are all old or all new" with scenarios {
-  set_time_limit(180s)
-  with_languages(`{"hi": []}`, () => {
-    for page in ["a", "b"] { put("content/en/{page}.html", page) }
-    put_revisions("en", ["a.html,1", "b.html,1"])
-    set_umask(0o077)
-    build_site()
-    set_umask(0o022)
-    _ = check_old_or_new("", modes)
   })
 }

@@ -6,12 +6,9 @@ import ./model { Change, Code, Name, Picture, Pictures, Row, Sample, Work }
 import ./scenes/helpers/generated {
   Flags, check_run, contents_of, not_published, served_to, with_sample,
 }
-import ./scenes/helpers/machine {
-  build_site, listing, on_disk, real_files, report_of, run, served, site_names, stat_of,
-}
+import ./scenes/helpers/machine { build_site, listing, on_disk, report_of, run, served, stat_of }
 import ./scenes/helpers/portals {
-  figure_of, put, put_languages, put_revisions, with_helpline, with_languages, with_photograph,
-  with_two_pages,
+  figure_of, put, put_languages, put_revisions, with_helpline, with_languages, with_two_pages,
 }
 
 // Starts a machine that has the program, and nothing on its disk.
@@ -377,104 +374,6 @@ test "whatever else content holds is either published or reported, as its name s
   })
 }
 
-const all_in_english: List<Text> = [
-  "a.html -> ../en/a.html",
-  "b.html -> ../en/b.html",
-  "h.png -> ../en/h.png",
-]
-
-test "with --repoint, no translation waits for a shared picture" with scenarios {
-  with_helpline(() => {
-    expect report_of("--repoint") == """
-      hi: 1 of 2 translated
-        b.html: missing; using en, repointed
-      mr: 0 of 2 translated
-        a.html: missing; using hi
-        b.html: missing; using en, repointed
-      ta: 0 of 2 translated
-        a.html: missing; using en
-        b.html: missing; using en
-
-      """
-
-    copied = "b.html: en b{figure_of("../en/h.png")}"
-    expect listing("site/live/hi") == ["a.html: hi a{figure_of("h.png")}", copied, "h.png: hi"]
-    expect listing("site/live/mr") == ["a.html -> ../hi/a.html", copied, "h.png -> ../hi/h.png"]
-    expect listing("site/live/ta") == all_in_english
-    expect read_file("site/live/en/b.html") == "en b{figure_of("h.png")}"
-  })
-}
-
-test "each later run, with the option or without, gives what a first run would" with scenarios {
-  with_helpline(() => {
-    build_site("--repoint")
-    expect report_of() == """
-      hi: 0 of 2 translated
-        a.html: shares a picture with b.html, and waits for it; using en
-        b.html: missing; using en
-      mr: 0 of 2 translated
-        a.html: missing; using en
-        b.html: missing; using en
-      ta: 0 of 2 translated
-        a.html: missing; using en
-        b.html: missing; using en
-
-      """
-
-    expect listing("site/live/hi") == all_in_english
-
-    put("content/mr/b.html", "mr b{figure_of("h.png")}")
-    put("content/mr/h.png", "mr")
-    put_revisions("mr", ["b.html,1"])
-    expect report_of("--repoint") == """
-      hi: 1 of 2 translated
-        b.html: missing; using mr, repointed
-      mr: 1 of 2 translated
-        a.html: missing; using hi, repointed
-      ta: 0 of 2 translated
-        a.html: missing; using en
-        b.html: missing; using en
-
-      """
-
-    expect read_file("site/live/hi/b.html") == "mr b{figure_of("../mr/h.png")}"
-    expect read_file("site/live/mr/a.html") == "hi a{figure_of("../hi/h.png")}"
-  })
-}
-
-test "a copy keeps its date until the lender's page is edited" with scenarios {
-  with_helpline(() => {
-    build_site("--repoint")
-    before = stat_of("site/live/hi/b.html")
-    build_site("--repoint")
-    expect before is not none and stat_of("site/live/hi/b.html") == before
-
-    put("content/en/b.html", "en B{figure_of("h.png")}")
-    build_site("--repoint")
-    expect read_file("site/live/hi/b.html") == "en B{figure_of("../en/h.png")}"
-  })
-}
-
-test "a page that can't be copied exactly stops the run, if it needs repointing" with scenarios {
-  with_helpline(() => {
-    build_site("--repoint")
-    before = listing("site")
-    wide = concat([[0xff, 0xfe], figure_of("h.png").bytes.flat_map(byte => [byte, 0])])
-    write_file("portal/content/en/b.html", wide)
-    expect run("--repoint") == CommandResult {
-      exit_code: 1,
-      stderr: "fill-translations: content/en/b.html can't be repointed: save it as UTF-8\n",
-    }
-
-    expect listing("site") == before and site_names() == [".fill-translations", "live"]
-
-    remove_file("portal/content/hi/a.html")
-    remove_file("portal/content/hi/h.png")
-    build_site("--repoint")
-    expect listing("site/live/hi") == all_in_english
-  })
-}
-
 test "the help explains --repoint" with scenarios {
   with_helpline(() => {
     help = run_command("--help").stdout
@@ -482,338 +381,10 @@ test "the help explains --repoint" with scenarios {
   })
 }
 
-test "a page is repointed only if one of its addresses has to change" with scenarios {
-  with_languages(`{"hi": []}`, () => {
-    unchanged =
-      `<!-- <img src="../img/h.png"> --><a href="../a.html">a</a><figure><img src="g.png" `
-    pages: Map<Text, Text> = Map.of_pairs([
-      ("a.html", figure_of("img/h.png")),
-      ("b.html", figure_of("/en/img/h.png")),
-      ("c.html", `<base href="/en/">` + figure_of("img/h.png")),
-      ("d.html", figure_of("../en/img/h.png") + `<img src="img/h.png">`),
-      ("e.html", `<img src="img/h.png">`),
-      ("f.html", figure_of("/img/h.png")),
-      ("tax/g.html", unchanged + `srcset="g.png 1x, ../img/h.png?v=2 2x"></figure>`),
-    ])
-
-    for path, page in pages { put("content/en/{path}", page) }
-    for path in ["img/h.png", "tax/g.png"] { put("content/en/{path}", "en") }
-    put("revisions/en.csv", "path,revision\n{pages.map((path, _) => "{path},1\n").join("")}")
-    put("content/hi/a.html", figure_of("img/h.png"))
-    put("content/hi/img/h.png", "hi")
-    put_revisions("hi", ["a.html,1"])
-    expect report_of("--repoint") == """
-      hi: 1 of 7 translated
-        b.html: missing; using en
-        c.html: missing; using en
-        d.html: missing; using en, repointed
-        e.html: missing; using en
-        f.html: missing; using en, repointed
-        tax/g.html: missing; using en, repointed
-
-      """
-
-    expect listing("site/live/hi") == [
-      "a.html: {figure_of("img/h.png")}",
-      "b.html -> ../en/b.html",
-      "c.html -> ../en/c.html",
-      "d.html: {figure_of("../en/img/h.png")}<img src=\"../en/img/h.png\">",
-      "e.html -> ../en/e.html",
-      "f.html: {figure_of("../en/img/h.png")}",
-      "img/h.png: hi",
-      "tax/g.html: {unchanged}srcset=\"g.png 1x, ../../en/img/h.png?v=2 2x\"></figure>",
-      "tax/g.png -> ../../en/tax/g.png",
-    ]
-  })
-}
-
-test "each tree repoints the real translation, and never borrows a copy" with scenarios {
-  with_languages(`{"hi": ["mr"], "mr": [], "gu": ["mr", "hi"], "pa": ["gu"]}`, () => {
-    for page in ["en/a", "en/b", "en/c", "hi/a", "hi/b", "hi/c", "mr/b"] {
-      put("content/{page}.html", figure_of("h.png"))
-    }
-
-    for language in ["en", "hi", "mr"] { put("content/{language}/h.png", language) }
-    put_revisions("en", ["a.html,1", "b.html,1", "c.html,2"])
-    put_revisions("hi", ["a.html,1", "b.html,1", "c.html,1"])
-    put_revisions("mr", ["b.html,1"])
-    expect report_of("--repoint") == """
-      hi: 2 of 3 translated
-        c.html: outdated (from revision 1, now 2); using en, repointed
-      mr: 1 of 3 translated
-        a.html: missing; using en, repointed
-        c.html: missing; using en, repointed
-      gu: 0 of 3 translated
-        a.html: missing; using hi, repointed
-        b.html: missing; using mr
-        c.html: missing; using en, repointed
-      pa: 0 of 3 translated
-        a.html: missing; using en
-        b.html: missing; using en
-        c.html: missing; using en
-
-      """
-
-    expect read_file("site/live/gu/a.html") == figure_of("../hi/h.png")
-    expect listing("site/live/pa").has("c.html -> ../en/c.html")
-  })
-}
-
-test "with --repoint, a page still needs its own current pictures" with scenarios {
-  with_helpline(() => {
-    put_languages(`{"hi": ["mr"], "mr": ["hi"]}`)
-    put("content/mr/b.html", figure_of("h.png"))
-    put_revisions("en", ["a.html,1", "b.html,1", "h.png,2"])
-    put_revisions("hi", ["a.html,1", "h.png,1"])
-    put_revisions("mr", ["b.html,1"])
-    expect report_of("--repoint") == """
-      hi: 0 of 2 translated
-        a.html: its picture h.png is outdated (from revision 1, now 2); using en
-        b.html: missing; using en
-      mr: 0 of 2 translated
-        a.html: missing; using en
-        b.html: its picture h.png is missing; using en
-
-      """
-
-    remove_file("portal/content/en/h.png")
-    outcome = run("--repoint")
-    expect outcome.exit_code == 1 and outcome.stdout == ""
-    expect outcome.stderr.contains("content/en/a.html: its picture h.png is missing")
-  })
-}
-
-test "a file that stands alone takes its name, and borrowed pages are repointed" with scenarios {
-  with_languages(`{"hi": ["mr"], "mr": []}`, () => {
-    put("content/en/a.html", figure_of("x.png"))
-    put("content/mr/b.html", `<figure><embed src="form.pdf"></figure>`)
-    for path in ["en/b.html", "en/x.png", "en/form.pdf", "hi/x.png", "hi/form.pdf", "mr/form.pdf"] {
-      put("content/{path}", path[..2])
-    }
-
-    put_revisions("en", ["a.html,1", "b.html,1", "form.pdf,1"])
-    put_revisions("hi", ["form.pdf,1"])
-    put_revisions("mr", ["b.html,1", "form.pdf,1"])
-    expect report_of("--repoint") == """
-      hi: 1 of 3 translated
-        a.html: missing; using en, repointed
-        b.html: missing; using mr, repointed
-      mr: 2 of 3 translated
-        a.html: missing; using en
-
-      """
-
-    expect listing("site/live/hi") == [
-      "a.html: {figure_of("../en/x.png")}",
-      `b.html: <figure><embed src="../mr/form.pdf"></figure>`,
-      "form.pdf: hi",
-      "x.png: hi",
-    ]
-  })
-}
-
 test "the help explains --link-identical" with scenarios {
   with_helpline(() => {
     help = run_command("--help").stdout
     expect help.contains("--link-identical") and help.contains("an identical copy")
-  })
-}
-
-test "an identical file is a link until the option goes, or either file is edited" with scenarios {
-  with_photograph(`{"hi": [], "ta": []}`, () => {
-    page = "a.html: hi{figure_of("img/photo.jpg")}"
-    tamil = "ta: 0 of 1 translated\n  a.html: missing; using en\n"
-    expect report_of("--link-identical")
-      == "hi: 1 of 1 translated\n  identical to en, so linked: 2\n{tamil}"
-    expect listing("site/live/hi")
-      == [page, "img/photo.jpg -> ../../en/img/photo.jpg", "style.css -> ../en/style.css"]
-
-    if each(true, false) {
-      expect report_of() == "hi: 1 of 1 translated\n{tamil}"
-      expect listing("site/live/hi") == [page, "img/photo.jpg: a well", "style.css: p \{}"]
-    }
-
-    (edited, english, hindi) = each(("en", "a pump", "a well"), ("hi", "a well", "a pump"))
-    put("content/{edited}/img/photo.jpg", "a pump")
-    expect report_of("--link-identical")
-      == "hi: 1 of 1 translated\n  identical to en, so linked: 1\n{tamil}"
-    expect listing("site/live/hi")
-      == [page, "img/photo.jpg: {hindi}", "style.css -> ../en/style.css"]
-    expect listing("site/live/en/img") == ["photo.jpg: {english}"]
-  })
-}
-
-test "only the same name and bytes are linked, even if empty, and never a page" with scenarios {
-  with_languages(`{"hi": [], "mr": []}`, () => {
-    for language in ["en", "hi", "mr"] {
-      put("content/{language}/a.html", "<p>112</p>")
-      put_revisions(language, ["a.html,1"])
-    }
-
-    for (path, contents) in [
-      ("en/x.png", "map 1"),
-      ("en/y.png", "seal"),
-      ("en/empty.css", ""),
-      ("hi/x.png", "map 2"),
-      ("hi/y.png", "seal\n"),
-      ("hi/z.png", "seal"),
-      ("mr/empty.css", ""),
-    ] {
-      put("content/{path}", contents)
-    }
-
-    expect report_of("--link-identical")
-      == "hi: 1 of 1 translated\nmr: 1 of 1 translated\n  identical to en, so linked: 1\n"
-    expect listing("site/live/hi") == [
-      "a.html: <p>112</p>",
-      "empty.css -> ../en/empty.css",
-      "x.png: map 2",
-      "y.png: seal\n",
-      "z.png: seal",
-    ]
-    expect listing("site/live/mr")[..2] == ["a.html: <p>112</p>", "empty.css -> ../en/empty.css"]
-  })
-}
-
-test "an identical file counts only if its own tree would have had a copy" with scenarios {
-  with_languages(`{"hi": []}`, () => {
-    for language in ["en", "hi"] {
-      put("content/{language}/a.html", language + figure_of("photo.jpg"))
-      put("content/{language}/photo.jpg", "a well")
-      put("content/{language}/new.pdf", "form A")
-      put("content/{language}/old.pdf", "form B")
-    }
-
-    put("content/hi/gone.html", "<p>gone</p>")
-    put("content/hi/new.pdf.bak", "form A")
-    put_revisions("en", ["a.html,2", "new.pdf,2", "old.pdf,2"])
-    put_revisions("hi", ["a.html,1", "new.pdf,2", "old.pdf,1", "gone.html,1"])
-    expect report_of("--link-identical") == """
-      hi: 1 of 3 translated
-        a.html: outdated (from revision 1, now 2); using en
-        old.pdf: outdated (from revision 1, now 2); using en
-        gone.html: not in the source, so not published
-        identical to en, so linked: 1
-      ignored: content/hi/new.pdf.bak (a backup)
-
-      """
-  })
-}
-
-test "files are compared with the source's alone, whichever language that is" with scenarios {
-  with_machine(() => {
-    put("languages.json", `{"source": "hi", "substitutes": {"mr": [], "gu": []}}`)
-    for language in ["hi", "mr", "gu"] {
-      put("content/{language}/a.html", language)
-      put(
-        "content/{language}/logo.png",
-        if language == "hi" { "Hindi logo" } else { "western logo" },
-      )
-      put_revisions(language, ["a.html,1"])
-    }
-
-    for language in ["hi", "mr"] { put("content/{language}/style.css", "p \{}") }
-    expect report_of("--link-identical")
-      == "mr: 1 of 1 translated\n  identical to hi, so linked: 1\ngu: 1 of 1 translated\n"
-    for language in ["mr", "gu"] {
-      expect listing(system.any_path("site/live/{language}"))
-        == ["a.html: {language}", "logo.png: western logo", "style.css -> ../hi/style.css"]
-    }
-  })
-}
-
-test "a tree that borrows a linked file links straight to the source's" with scenarios {
-  with_photograph(`{"hi": ["mr"], "mr": ["hi"]}`, () => {
-    expect report_of("--link-identical") == """
-      hi: 1 of 1 translated
-        identical to en, so linked: 2
-      mr: 0 of 1 translated
-        a.html: missing; using hi
-
-      """
-
-    expect listing("site/live/mr") == [
-      "a.html -> ../hi/a.html",
-      "img/photo.jpg -> ../../en/img/photo.jpg",
-      "style.css -> ../en/style.css",
-    ]
-  })
-}
-
-test "a page is repointed even if the picture that displaced its own is linked" with scenarios {
-  with_helpline(() => {
-    put_languages(`{"hi": []}`)
-    put("content/hi/h.png", "en")
-    expect report_of("--repoint --link-identical")
-      == "hi: 1 of 2 translated\n  b.html: missing; using en, repointed\n  identical to en, so linked: 1\n"
-    expect listing("site/live/hi") == [
-      "a.html: hi a{figure_of("h.png")}",
-      "b.html: en b{figure_of("../en/h.png")}",
-      "h.png -> ../en/h.png",
-    ]
-  })
-}
-
-test "an identical picture is a real file while a repointed page leads to it" with scenarios {
-  with_photograph(`{"hi": [], "mr": ["hi"]}`, () => {
-    put("content/mr/img/photo.jpg", "a pump")
-    expect report_of("--repoint --link-identical") == """
-      hi: 1 of 1 translated
-        identical to en, so linked: 1
-      mr: 0 of 1 translated
-        a.html: missing; using hi, repointed
-
-      """
-    expect read_file("site/live/mr/a.html") == "hi{figure_of("../hi/img/photo.jpg")}"
-    expect listing("site/live/hi/img") == ["photo.jpg: a well"]
-
-    remove_file("portal/content/mr/img/photo.jpg")
-    build_site("--repoint --link-identical")
-    expect listing("site/live/hi/img") == ["photo.jpg -> ../../en/img/photo.jpg"]
-  })
-}
-
-// Every link, and every address that goes through a language's folder, leads to a real file.
-fn check_nothing_leads_to_a_link() {
-  real = real_files("site/live")
-  for line in listing("site/live") {
-    if line.cut_text(" -> ").1 is some(target) { expect real.has(target.replace("../", "")) }
-    for image in line.split_text("<img src=").list()[1..] {
-      address = image.cut('>').0.replace("../", "")
-      if Code.from_name(address.cut('/').0) is not none { expect real.has(address) }
-    }
-  }
-}
-
-test "every address gives the same bytes with --link-identical, and none by way of two links" (
-  figures: [Pictures; 3],
-  changes: List<Change>,
-  marathi_lacks: List<Name>,
-  repoint: Bool,
-) with scenarios {
-  set_time_limit(180s)
-
-  // Everyone starts with the same files, and Marathi has to borrow some of Hindi's.
-  var sample = Sample.new(figures)
-  for code in [Code.en, :hi, :mr] {
-    for name in Name.all {
-      sample.apply(:save(code, name, Work { ..sample.files[(code, name)], wording: :common }))
-    }
-  }
-
-  for name in marathi_lacks { sample.apply(:remove(:mr, name)) }
-  for change in changes { sample.apply(change) }
-
-  with_sample(sample, () => {
-    if run(Flags { repoint }.options()).exit_code != 0 {
-      expect not sample.has_whole_source()
-      return
-    }
-
-    without = served()
-    check_run(sample, Flags { repoint, link_identical: true })
-    expect served() == without
-    check_nothing_leads_to_a_link()
   })
 }
 

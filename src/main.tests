@@ -9,13 +9,14 @@ pub fn with_machine(scene: fn()) { scenarios.run(main, autostart: false, scene) 
 
 test "someone else's folder is left alone" with scenarios {
   with_two_pages(() => {
-    write_file("site/live/notes.txt", "mine")
+    notes = each("notes.txt", "live/notes.txt")
+    write_file("site/{notes}", "mine")
     expect run() == CommandResult {
       exit_code: 2,
       stderr: "fill-translations: site has other files in it: name an empty folder\n",
     }
 
-    expect listing("site") == ["live/notes.txt: mine"]
+    expect listing("site") == ["{notes}: mine"]
   })
 }
 

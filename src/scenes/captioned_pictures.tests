@@ -72,6 +72,31 @@ test "a folder's address is a page in an object or embed, but not in an img" wit
   })
 }
 
+test "a figure may embed a page that isn't there, but not such a picture" with scenarios {
+  with_languages(`{"hi": []}`, () => {
+    for page in ["a", "b", "c"] { put("content/en/{page}.html", "en {page}") }
+    put("content/en/map", "en map")
+    put("content/hi/map/.keep", "")
+
+    frames = `<iframe src="service"></iframe><iframe src="later.html"></iframe>`
+    others = `<object data="later.html"></object><img src="later.htm">`
+    put("content/hi/a.html", "<figure>{frames}{others}</figure>")
+    put("content/hi/b.html", `<figure><iframe src="chart.svg"></iframe></figure>`)
+    put("content/hi/c.html", `<figure><object data="map"></object></figure>`)
+    for language in ["en", "hi"] {
+      put_revisions(language, ["a.html,1", "b.html,1", "c.html,1"])
+    }
+
+    expect report_of() == """
+      hi: 1 of 3 translated
+        b.html: its picture chart.svg is missing; using en
+        c.html: its picture map is missing; using en
+      ignored: content/hi/map/.keep (hidden, or not a plain file)
+
+      """
+  })
+}
+
 // Hindi's current a.html shows its own picture outside a figure, and `captioner` captions it.
 fn check_own_picture_is_published(captioner: Str, report: Str) {
   put("content/en/a.html", "en")

@@ -1,6 +1,6 @@
 // The editors' mistakes stop a run, and leave the site as it was.
 import server/scenarios { CommandResult, read_file, remove_file }
-import ./helpers/machine { build_site, listing, report_of, run }
+import ./helpers/machine { build_site, listing, report_of, run, site_names }
 import ./helpers/portals { put, put_revisions, with_languages, with_two_pages }
 
 test "mistakes in the portal are listed, and the site stays as it was" with scenarios {
@@ -18,6 +18,20 @@ test "mistakes in the portal are listed, and the site stays as it was" with scen
     }
 
     expect read_file("site/live/en/index.html") == "en home"
+  })
+}
+
+test "nothing is published if a name is both a file and a folder" with scenarios {
+  with_languages(`{"hi": []}`, () => {
+    put("content/en/tax/a.html", "en a")
+    put("content/hi/tax", "a file")
+    put_revisions("en", ["tax/a.html,1"])
+    expect run() == CommandResult {
+      exit_code: 1,
+      stderr: "fill-translations: content/hi/tax is a file, but a folder in en\n",
+    }
+
+    expect site_names() == [".fill-translations"]
   })
 }
 

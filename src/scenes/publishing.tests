@@ -7,9 +7,11 @@ import /src/model { Change, Pictures, Sample }
 import ./helpers/generated {
   Flags, check_run, expected_listing, portal_files, put_sample, with_sample,
 }
-import ./helpers/machine { build_site, listing, on_disk, run, served, site_names, stat_of }
+import ./helpers/machine {
+  build_site, listing, on_disk, report_of, run, served, site_names, stat_of,
+}
 import ./helpers/portals {
-  figure, put, put_languages, put_revisions, update_portal, with_two_pages,
+  figure, put, put_languages, put_revisions, update_portal, with_languages, with_two_pages,
 }
 
 test "current translations are copied, and the rest is linked" with scenarios {
@@ -30,6 +32,32 @@ test "current translations are copied, and the rest is linked" with scenarios {
       "ta/tax/pan.html -> ../../en/tax/pan.html",
     ]
   })
+}
+
+test "a list may name its own language, the source or one substitute twice" with scenarios {
+  with_languages(
+    `{"gu": ["gu", "mr", "en", "hi"], "mr": ["hi", "hi"], "hi": [], "pa": ["mr"]}`,
+    () => {
+      for page in ["en/a", "en/b", "hi/a", "hi/b", "mr/a"] {
+        put("content/{page}.html", page.replace("/", " "))
+      }
+
+      for language in ["en", "hi"] { put_revisions(language, ["a.html,1", "b.html,1"]) }
+      put_revisions("mr", ["a.html,1"])
+      expect report_of() == """
+        gu: 0 of 2 translated
+          a.html: missing; using mr
+          b.html: missing; using en
+        mr: 1 of 2 translated
+          b.html: missing; using hi
+        hi: 2 of 2 translated
+        pa: 0 of 2 translated
+          a.html: missing; using mr
+          b.html: missing; using en
+
+        """
+    },
+  )
 }
 
 test "a later run replaces links without writing through them" with scenarios {

@@ -22,6 +22,56 @@ test "the report says what each language lacks" with scenarios {
   })
 }
 
+test "a borrowed file is reported with the first thing that's wrong with it" with scenarios {
+  with_languages(`{"hi": []}`, () => {
+    for page in ["a", "b", "c"] { put("content/en/{page}.html", "en {page}") }
+    for language in ["en", "hi"] { put("content/{language}/form.pdf", "{language} form") }
+    for path in ["a.html", "y.png"] { put("content/hi/{path}", "") }
+    put("content/hi/b.html", `<figure><img src="y.png"><img src="x.png"></figure>`)
+    put("content/hi/c.html", `<figure><embed src="form.pdf"></figure>`)
+    put("content/hi/.notes", "mine")
+    put_revisions("en", ["a.html,1", "b.html,1", "c.html,2", "form.pdf,1"])
+    put_revisions("hi", ["a.html,", "b.html,1", "c.html,1", "form.pdf,1"])
+    expect report_of() == """
+      hi: 0 of 4 translated
+        a.html: not in the revisions file; using en
+        b.html: its picture y.png is empty; using en
+        c.html: outdated (from revision 1, now 2); using en
+        form.pdf: goes with a page that's borrowed; using en
+      ignored: content/hi/.notes (hidden, or not a plain file)
+
+      """
+  })
+}
+
+test "each page in a chain of shared pictures names the next that it waits for" with scenarios {
+  with_languages(`{"hi": ["mr"], "mr": []}`, () => {
+    for language in ["en", "hi", "mr"] {
+      put("content/{language}/a.html", language + `<figure><img src="x.png"></figure>`)
+      put(
+        "content/{language}/b.html",
+        language + `<figure><img src="x.png"><img src="y.png"></figure>`,
+      )
+      for picture in ["x.png", "y.png"] { put("content/{language}/{picture}", language) }
+    }
+
+    for language in ["en", "mr"] {
+      put("content/{language}/c.html", language + `<figure><img src="y.png"></figure>`)
+      put_revisions(language, ["a.html,1", "b.html,1", "c.html,1"])
+    }
+
+    put_revisions("hi", ["a.html,1", "b.html,1"])
+    expect report_of() == """
+      hi: 0 of 3 translated
+        a.html: shares a picture with b.html, and waits for it; using mr
+        b.html: shares a picture with c.html, and waits for it; using mr
+        c.html: missing; using mr
+      mr: 3 of 3 translated
+
+      """
+  })
+}
+
 test "a form is counted in each tree where no published page captions it" with scenarios {
   with_languages(`{"hi": [], "mr": [], "gu": [], "ta": []}`, () => {
     for language in ["en", "mr"] {
@@ -59,6 +109,18 @@ test "a form is counted in each tree where no published page captions it" with s
         form.pdf: missing; using hi
 
       """
+  })
+}
+
+test "a form is counted if the borrowed page only links to it" with scenarios {
+  with_languages(`{"hi": ["mr"], "mr": []}`, () => {
+    put("content/en/a.html", `<figure><embed src="form.pdf"></figure>`)
+    put("content/mr/a.html", `<a href="form.pdf">Form</a>`)
+    for language in ["en", "hi", "mr"] { put("content/{language}/form.pdf", "{language} form") }
+    for language in ["en", "mr"] { put_revisions(language, ["a.html,1", "form.pdf,1"]) }
+    put_revisions("hi", ["form.pdf,1"])
+    expect report_of("--repoint")
+      == "hi: 1 of 2 translated\n  a.html: missing; using mr\nmr: 2 of 2 translated\n"
   })
 }
 

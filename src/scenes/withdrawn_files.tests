@@ -53,6 +53,31 @@ test "a blank row withdraws a file, and a borrowed picture doesn't hide one" wit
   })
 }
 
+test "a row with no file withdraws a form, but the source's blank row doesn't" with scenarios {
+  with_languages(`{"hi": [], "mr": ["hi"]}`, () => {
+    for language in ["en", "hi"] {
+      put("content/{language}/a.html", "{language} a")
+      put("content/{language}/style.css", "p \{}")
+    }
+
+    put("content/hi/form.pdf", "hi draft")
+    put("content/hi/gone.html", "hi gone")
+    put("content/hi/font.woff2", "font")
+    put_revisions("en", ["a.html,1", "font.woff2,"])
+    put_revisions("hi", ["a.html,1"])
+    put_revisions("mr", ["form.pdf,3"])
+    expect report_of("--link-identical") == """
+      hi: 1 of 1 translated
+        form.pdf: {not_published}
+        gone.html: {not_published}
+        identical to en, so linked: 1
+      mr: 0 of 1 translated
+        a.html: missing; using hi
+
+      """
+  })
+}
+
 // What a language has of a file that the source lacks.
 data Holding { has_copy: Bool, row: Row, has_page: Bool, page_captions_it: Bool }
 

@@ -34,7 +34,9 @@ test "other files stand alone, and need a revision only if the source gives them
 
 test "a page that the source has dropped isn't published" { expect ready("gone.html@1") == [] }
 
-test "nor is any other translation of what it has dropped" { expect ready("old-form.pdf@1") == [] }
+test "a listed file that the source no longer has isn't published" {
+  expect ready("old-form.pdf@1") == []
+}
 
 test "any translation's row withdraws a file, even if it's blank or has no file" {
   marathi = each("old.pdf@1", "old.pdf@", "-old.pdf@1", "-old.pdf@")

@@ -26,7 +26,7 @@ test "every way to show a picture counts" {
     == "a.webp b,c.webp d.webp e.webp f.svg g.svg h.png i.mp4 j.png"
 }
 
-test "so does a picture that a script loads later" {
+test "a picture that a script loads later is captioned" {
   expect captioned("<figure><img data-src=a.png data-srcset='b.png 2x'>")
     == ["tax/a.png", "tax/b.png"]
 }

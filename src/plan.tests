@@ -262,7 +262,10 @@ test "whatever figures translations have, the choice matches a plain model" (
   }
 }
 
-test "so does the choice with repointing" (figures: [Pictures; 3], changes: List<Change>) {
+test "with repointing, the choice matches a plain model" (
+  figures: [Pictures; 3],
+  changes: List<Change>,
+) {
   var sample = Sample.new(figures)
   for change in changes {
     sample.apply(change)

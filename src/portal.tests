@@ -122,7 +122,7 @@ test "a file that an editor saves during a run isn't passed off as the one that 
   expect portal.read_with("en", "tax/map.png", _ => {}) fails io.Error { reason: :changed, .. }
 }
 
-test "nor is one that changes while it's being read" {
+test "a file that changes while it's being read isn't passed off as the one that was planned" {
   expect loaded().read_with("en", "tax/map.png", _ => {
     io.open_to_write("portal/content/en/tax/map.png").add("more")
   }) fails io.Error { reason: :changed, .. }

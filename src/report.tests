@@ -72,7 +72,7 @@ test "a page that the source doesn't have is pointed out" {
 
 expect to_text(["a\nb", "हिन्दी"]) == "a\u{fffd}b\nहिन्दी\n"
 
-test "so is a withdrawn file, but not a picture that a translation adds" {
+test "a withdrawn form is pointed out, but not a picture that a translation adds" {
   expect hindi_report("a.html@1", "a.html@1:own.png own.png@1 form.pdf@1")
     == ["hi: 1 of 1 translated", "  form.pdf: not in the source, so not published"]
 }

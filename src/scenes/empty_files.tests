@@ -40,7 +40,7 @@ test "a live page that's emptied gives way, unless the source's is emptied too" 
   })
 }
 
-test "nor is an empty picture or form, but an empty style sheet is" with scenarios {
+test "an empty picture or form isn't published, but an empty style sheet is" with scenarios {
   with_languages(`{"hi": []}`, () => {
     for language in ["en", "hi"] {
       put("content/{language}/a.html", figure_of("m.png"))

@@ -4,6 +4,8 @@
 // There are few languages and names, so that pages often share a picture and lists often loop.
 pub type Code = en | hi | mr | ta
 
+pub const translations: [Code; 3] = [:hi, :mr, :ta]
+
 pub table Name | path: Str       | is_page: Bool | has_revision: Bool {
   a            | "a.html"        | true          | true
   b            | "tax/b.html"    | true          | true
@@ -26,7 +28,7 @@ pub type Wording = first | corrected | common | empty
 
 // What an editor wrote. Only a page shows its pictures.
 pub data Work { wording: Wording = :first, pictures: Pictures = [], has_figure: Bool = true }
-pub type Pictures = List<Picture> where it.size <= 2
+pub type Pictures = List<Picture> where it.size <= 3
 
 // What a language's revisions say of a file, whether or not the language has it.
 pub type Row = labeled | blank | absent
@@ -142,10 +144,10 @@ fn Sample.is_current(self, code: Code, name: Name) -> Bool {
 
 pub fn Sample.is_withdrawn(self, name: Name) -> Bool {
   not @files.has((:en, name))
-    and (name.is_page or [Code.hi, :mr, :ta].any(code => @label(code, name) is not none))
+    and (name.is_page or translations.any(code => @label(code, name) is not none))
 }
 
-fn Sample.is_ready(self, code: Code, name: Name) -> Bool {
+pub fn Sample.is_ready(self, code: Code, name: Name) -> Bool {
   pages = if @files.has((:en, name)) { @names_in(:en) } else { @names_in(code) }
   is_in_a_page = pages.any(page => @captioned(code, page).has(name))
   not @is_withdrawn(name)

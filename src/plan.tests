@@ -1,8 +1,12 @@
-import ./model { Change, Code, Name, Pictures, Sample }
+import ./model { Change, Code, Name, Pictures, Sample, Work, translations }
 import ./samples { editions_of }
 
 // Plans for English and these languages, each given as its code, its substitutes and its files.
-fn planned(english: Str, others: [(Str, Str, Str)], repoint: Bool = false) -> Map<Language, Tree> {
+fn plan_of_files(
+  english: Str,
+  others: [(Str, Str, Str)],
+  repoint: Bool = false,
+) -> Map<Language, Tree> {
   var languages = Languages { source: "en", substitutes: Map() }
   for (language, substitutes, _) in others {
     languages.substitutes[language] = substitutes.words().map(word => copy word)
@@ -17,7 +21,7 @@ fn Tree.shown(self) -> Text {
 }
 
 test "each page comes from the first language on the list that has it current" {
-  trees = planned("a.html@2 b.html@2 c.html@2 d.html@2", [
+  trees = plan_of_files("a.html@2 b.html@2 c.html@2 d.html@2", [
     ("mr", "gu hi", "a.html@2 b.html@1"),
     ("gu", "", "a.html@2 b.html@2 c.html@1"),
     ("hi", "", "a.html@2 b.html@2 c.html@2"),
@@ -28,12 +32,12 @@ test "each page comes from the first language on the list that has it current" {
 }
 
 test "lists that refer to each other still end at a real file" {
-  trees = planned("a.html@1 b.html@1", [("hi", "mr", "a.html@1"), ("mr", "hi", "")])
+  trees = plan_of_files("a.html@1 b.html@1", [("hi", "mr", "a.html@1"), ("mr", "hi", "")])
   expect trees[each("hi", "mr")].shown() == "hi/a.html en/b.html"
 }
 
 test "a page without its picture is borrowed whole, and so is a picture without its page" {
-  trees = planned("a.html@1:x.png x.png", [
+  trees = plan_of_files("a.html@1:x.png x.png", [
     ("mr", "hi", each("a.html@1:x.png", "x.png")),
     ("hi", "", "a.html@1:x.png x.png"),
   ])
@@ -41,7 +45,7 @@ test "a page without its picture is borrowed whole, and so is a picture without 
 }
 
 test "a translation brings pictures and files that the source doesn't have" {
-  trees = planned("a.html@1:x.png x.png", [
+  trees = plan_of_files("a.html@1:x.png x.png", [
     ("mr", "hi", ""),
     ("hi", "", "a.html@1:y.png y.png font.woff2"),
   ])
@@ -49,7 +53,7 @@ test "a translation brings pictures and files that the source doesn't have" {
 }
 
 test "pages that share pictures move together" {
-  trees = planned("a.html@1:x.png b.html@1:x.png,y.png c.html@1:y.png x.png y.png", [
+  trees = plan_of_files("a.html@1:x.png b.html@1:x.png,y.png c.html@1:y.png x.png y.png", [
     ("mr", "hi", "a.html@1:x.png b.html@1:x.png,y.png x.png y.png"),
     ("hi", "", "a.html@1:x.png b.html@1:x.png,y.png c.html@1:y.png x.png y.png"),
   ])
@@ -58,7 +62,7 @@ test "pages that share pictures move together" {
 }
 
 test "a page that's held back isn't lent, since its own tree has only a link" {
-  trees = planned("a.html@1:x.png b.html@1:x.png x.png", [
+  trees = plan_of_files("a.html@1:x.png b.html@1:x.png x.png", [
     ("mr", "hi", "b.html@1:own.png own.png"),
     ("hi", "", "a.html@1:x.png x.png"),
   ])
@@ -66,7 +70,7 @@ test "a page that's held back isn't lent, since its own tree has only a link" {
 }
 
 test "a substitute's page is passed over if its picture's name is taken" {
-  trees = planned("a.html@1 b.html@1", [
+  trees = plan_of_files("a.html@1 b.html@1", [
     ("mr", "hi", "a.html@1:x.png x.png"),
     ("hi", "", "b.html@1:x.png x.png"),
   ])
@@ -79,7 +83,7 @@ fn Tree.copies(self) -> Text {
 }
 
 test "with repointing, no page waits for another, and each is lent" {
-  trees = planned(
+  trees = plan_of_files(
     "a.html@1:x.png b.html@1:x.png,y.png x.png y.png",
     [("mr", "hi", ""), ("hi", "", "a.html@1:x.png x.png")],
     repoint: true,
@@ -90,7 +94,7 @@ test "with repointing, no page waits for another, and each is lent" {
 }
 
 test "with repointing, a substitute's page is used though its picture's name is taken" {
-  trees = planned(
+  trees = plan_of_files(
     "a.html@1 b.html@1",
     [("mr", "hi", "a.html@1:x.png x.png"), ("hi", "", "b.html@1:x.png x.png")],
     repoint: true,
@@ -100,7 +104,7 @@ test "with repointing, a substitute's page is used though its picture's name is 
 }
 
 test "with repointing, a substitute's page that isn't needed brings no picture" {
-  trees = planned(
+  trees = plan_of_files(
     "a.html@1 b.html@1:x.png x.png",
     [("mr", "hi", "a.html@1"), ("hi", "", "a.html@1:x.png x.png")],
     repoint: true,
@@ -109,108 +113,13 @@ test "with repointing, a substitute's page that isn't needed brings no picture" 
 }
 
 test "an anchored picture needs no repointing" {
-  trees = planned(
+  trees = plan_of_files(
     "a.html@1:/x.png b.html@1:/x.png,y.png x.png y.png",
     [("hi", "", "x.png y.png")],
     repoint: true,
   )
   expect trees["hi"].shown() == "en/a.html en/b.html hi/x.png hi/y.png"
   expect trees["hi"].copies() == "b.html:y.png"
-}
-
-// Generated portals are small, so that pages often share a picture and lists often form a loop.
-type Other = hi | mr | ta
-type Page = a | b | c
-type Picture = x | y | z
-type Version = current | outdated | absent
-
-// One language's work. Unless it says otherwise, it has every page current and every picture.
-data Work {
-  substitutes: List<Other>,
-  versions: List<(Page, Version)>,
-  lost_pictures: List<Picture>,
-  figures: List<(Page, Picture)>,
-}
-
-fn Work.version(self, page: Page) -> Version {
-  @versions.first_where(entry => entry.0 == page)?.1 else :current
-}
-
-fn pictures_in(figures: [(Page, Picture)], page: Page) -> List<Picture> {
-  figures.filter(figure => figure.0 == page).map(figure => figure.1)
-}
-
-fn Work.files(self) -> Text {
-  var files = ""
-  for page in Page.all {
-    if @version(page) is :absent { continue }
-    revision = if @version(page) is :current { 2 } else { 1 }
-    pictures = pictures_in(@figures, page).map(picture => picture.name).join(",")
-    files.add("{page.name}.html@{revision}:{pictures} ")
-  }
-
-  files + Picture.all.filter(p => not @lost_pictures.has(p)).map(p => p.name).join(" ")
-}
-
-fn Work.is_ready(self, page: Page) -> Bool {
-  @version(page) is :current and not pictures_in(@figures, page).any(p => @lost_pictures.has(p))
-}
-
-fn source_with(figures: [(Page, Picture)]) -> Work {
-  Work { substitutes: [], versions: [], lost_pictures: [], figures: copy figures }
-}
-
-fn planned_from(source: Work, works: [Work]) -> Map<Language, Tree> {
-  lists = works.map(work => work.substitutes.map(other => other.name).join(" "))
-  files = works.map(work => work.files())
-  planned(source.files(), Other.all.map(o => (o.name, lists[Int(o)][..], files[Int(o)][..])))
-}
-
-// The pages that are tied to this one by a chain of shared pictures.
-fn tied_to(page: Page, figures: [(Page, Picture)]) -> List<Page> {
-  var tied: List<Page> = [page]
-  for _ in Page.all {
-    for (first, picture) in figures {
-      for (second, same) in figures {
-        if picture == same and tied.has(first) { tied.push_unique(second) }
-      }
-    }
-  }
-
-  tied
-}
-
-test "where translations keep the source's figures, the choice matches a plain model" (
-  figures: List<(Page, Picture)>,
-  drawn: [Work; 3],
-) {
-  works = drawn.map(work => Work { ..work, figures })
-  trees = planned_from(source_with(figures), works)
-  for reader in Other.all {
-    for page in Page.all {
-      order = [reader] + works[Int(reader)].substitutes
-      best = order.first_where(o => tied_to(page, figures).all(p => works[Int(o)].is_ready(p)))
-      expect trees[reader.name].origins["{page.name}.html"] == (best?.name else "en")
-    }
-  }
-}
-
-test "whatever figures translations have, the rules hold" (
-  figures: List<(Page, Picture)>,
-  works: [Work; 3],
-) {
-  source = source_with(figures)
-  trees = planned_from(source, works)
-  for _, tree in trees {
-    for path, origin in tree.origins { expect trees[origin].origins[path] == origin }
-    for picture in Picture.all { expect tree.origins.has(picture.name) }
-    for page in Page.all {
-      origin = tree.origins["{page.name}.html"]
-      work = if Other.from_name(origin) is some(other) { works[Int(other)] } else { source }
-      expect work.is_ready(page)
-      for picture in pictures_in(work.figures, page) { expect tree.origins[picture.name] == origin }
-    }
-  }
 }
 
 // One language's files, as `edition_of` takes them.
@@ -232,15 +141,97 @@ fn files_in(sample: Sample, code: Code) -> Text {
     .join(" ")
 }
 
-fn planned_for(sample: Sample, repoint: Bool = false) -> Map<Language, Tree> {
-  others = [Code.hi, :mr, :ta]
-  lists = others.map(code => sample.substitutes[code].map(other => other.name).join(" "))
-  files = others.map(code => files_in(sample, code))
-  planned(
-    files_in(sample, :en),
-    [0, 1, 2].map(at => (others[at].name, lists[at][..], files[at][..])),
-    repoint,
-  )
+fn plan_of_sample(sample: Sample, repoint: Bool = false) -> Map<Language, Tree> {
+  lists = translations.map(code => sample.substitutes[code].map(other => other.name).join(" "))
+  files = translations.map(code => files_in(sample, code))
+  others = [0, 1, 2].map(at => (translations[at].name, lists[at][..], files[at][..]))
+  plan_of_files(files_in(sample, :en), others, repoint)
+}
+
+// The pages that are tied to this one by a chain of the source's shared pictures.
+fn tied_to(page: Name, sample: Sample) -> List<Name> {
+  var tied: List<Name> = [page]
+  for _ in Name.all {
+    in_common = tied.flat_map(other => sample.captioned(:en, other))
+    for other in Name.all {
+      if sample.captioned(:en, other).any(picture => in_common.has(picture)) {
+        tied.push_unique(other)
+      }
+    }
+  }
+
+  tied
+}
+
+// What may become of a translated file, without changing any page's figures.
+type Setback = outdated | lost
+
+test "where translations keep the source's figures, pages that are tied together move as one" (
+  figures: [Pictures; 3],
+  lists: [List<Code>; 3],
+  setbacks: List<(Code, Name, Setback)>,
+) {
+  var sample = Sample.new(figures)
+  sample.apply(:catch_up(:ta))
+  for at, code in translations { sample.apply(:reorder(code, lists[at])) }
+  check_tied_pages(sample)
+
+  for (code, name, setback) in setbacks {
+    if code is :en { continue }
+    match setback {
+      :outdated => sample.made_from[(code, name)] = 0
+      :lost => sample.apply(:remove(code, name))
+    }
+
+    check_tied_pages(sample)
+  }
+}
+
+// Each page comes from the reader's first language that has ready all the pages tied to it.
+fn check_tied_pages(sample: Sample) {
+  trees = plan_of_sample(sample)
+  for reader in translations {
+    order = [reader] + sample.substitutes[reader]
+    for page in Name.all.filter(name => name.is_page) {
+      tied = tied_to(page, sample)
+      best = order.first_where(code => tied.all(other => sample.is_ready(code, other)))
+      expect trees[reader.name].origins[page.path] == (best?.name else "en")
+    }
+  }
+}
+
+test "whatever figures translations have, each tree is complete, direct and of whole units" (
+  figures: [Pictures; 3],
+  their_figures: [[Pictures; 3]; 3],
+  changes: List<Change>,
+) {
+  var sample = Sample.new(figures)
+  sample.apply(:catch_up(:ta))
+  for at, code in translations {
+    for page, pictures in their_figures[at] {
+      sample.apply(:save(code, Name.all[page], Work { pictures }))
+    }
+  }
+
+  check_rules(sample)
+  for change in changes {
+    sample.apply(change)
+    if sample.has_whole_source() { check_rules(sample) }
+  }
+}
+
+fn check_rules(sample: Sample) {
+  trees = plan_of_sample(sample)
+  for _, tree in trees {
+    for path, origin in tree.origins { expect trees[origin].origins[path] == origin }
+    for name in sample.names_in(:en) {
+      origin = Code.from_name(tree.origins[name.path]) else panic("it's no language of the sample")
+      if name.is_page { expect sample.is_ready(origin, name) }
+      for picture in sample.captioned(origin, name) {
+        expect tree.origins[picture.path] == origin.name
+      }
+    }
+  }
 }
 
 fn origins_of(tree: Map<Name, Code>) -> Origins {
@@ -255,7 +246,7 @@ test "whatever figures translations have, the choice matches a plain model" (
   for change in changes {
     sample.apply(change)
     if not sample.has_whole_source() { continue }
-    trees = planned_for(sample)
+    trees = plan_of_sample(sample)
     for reader in Code.all {
       expect trees[reader.name].origins == origins_of(sample.tree(reader))
     }
@@ -270,7 +261,7 @@ test "with repointing, the choice matches a plain model" (
   for change in changes {
     sample.apply(change)
     if not sample.has_whole_source() { continue }
-    trees = planned_for(sample, repoint: true)
+    trees = plan_of_sample(sample, repoint: true)
     for reader in Code.all {
       tree = sample.repointed_tree(reader)
       expect trees[reader.name].origins == origins_of(tree)

@@ -1,6 +1,6 @@
 // What the source no longer has leaves every language.
 import server/scenarios
-import /src/model { Code, Row, Sample, Work }
+import /src/model { Code, Row, Sample, Work, translations }
 import ./helpers/generated { Flags, check_run, contents_of, not_published, served_to, with_sample }
 import ./helpers/machine { listing, report_of, run }
 import ./helpers/portals { figure_of, put, put_revisions, with_languages }
@@ -86,7 +86,6 @@ test "a file that the source lacks is served as an addition or a page's picture,
   flags: Flags,
 ) with scenarios {
   set_time_limit(180s)
-  translations = [Code.hi, :mr, :ta]
   var sample = Sample.new([[], [], []])
   for code in Code.all { sample.apply(:remove(code, :x)) }
   for at, holding in holdings {

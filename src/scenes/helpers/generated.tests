@@ -3,7 +3,7 @@ import io
 import system
 import server/scenarios { remove_file }
 import /src/main { with_machine }
-import /src/model { Code, Name, Sample }
+import /src/model { Code, Name, Sample, translations }
 import ./machine { RealFile, listing, on_disk, real_files, run, site_names }
 import ./portals { put }
 
@@ -106,7 +106,7 @@ pub fn check_run(sample: Sample, flags: Flags = Flags {}) {
   published = real_files("site/live")
   check_dates(published, kept)
   check_none_is_shared(published.values() + supplied.values())
-  for reader in [Code.hi, :mr, :ta] { check_report(outcome.stdout, sample, reader, flags) }
+  for reader in translations { check_report(outcome.stdout, sample, reader, flags) }
 }
 
 fn check_site(sample: Sample, flags: Flags) {

@@ -31,7 +31,7 @@ pub fn Edition.new(take listing: Listing) -> Edition {
   Edition { revisions: listing.revisions, blank_rows: listing.blank }
 }
 
-// Adds a file. Only a page has pictures, and a page that's embedded in another isn't one of them.
+// Adds a file. Only a page has pictures.
 pub fn Edition.add(
   edit self,
   path: Str,
@@ -39,12 +39,12 @@ pub fn Edition.add(
   anchored: [Text] = [],
   is_empty: Bool = false,
 ) {
-  proved require leads_down(path)
+  proved require leads_down(path) and every picture in captioned { not is_page(picture) }
 
   @files.add(path)
   if is_empty { @empty.add(path) }
   if is_page(path) {
-    @captioned[path] = captioned.filter(picture => not is_page(picture))
+    @captioned[path] = captioned
     if not anchored.is_empty() { @anchored[path] = anchored }
   }
 }

@@ -50,7 +50,3 @@ test "a blank row in the source's own revisions withdraws nothing" {
 test "a dropped page takes with it only the pictures that the source doesn't have" {
   expect ready("gone.html@1:own.png,logo.png own.png logo.png") == ["logo.png"]
 }
-
-test "an embedded page isn't a picture" {
-  expect edition_of("a.html:b.html,x.png").files_of("a.html") == ["a.html", "x.png"]
-}

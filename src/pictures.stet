@@ -4,17 +4,25 @@ import system
 import extra/mime
 
 // Paths from the top of the language's folder. One that leads out of it begins with "../".
-pub data Pictures {
-  captioned: Set<Text> = Set(),
-  uncaptioned: Set<Text> = Set(),
-  anchored: Set<Text> = Set(),  // those whose every address is anchored
+pub type Pictures {
+  pub readonly captioned: Set<Text> = Set(),
+  pub readonly uncaptioned: Set<Text> = Set(),
+  pub readonly anchored: Set<Text> = Set(),  // those whose every address is anchored
+}
+  claim every picture in @captioned { not is_page(picture) }
+  claim every picture in @uncaptioned { not is_page(picture) }
+
+pub fn Pictures.new() -> Pictures { Pictures {} }
+
+// Counts as captioned whichever of these the page shows outside a figure.
+pub fn Pictures.caption(edit self, pictures: Set<Text>) {
+  @captioned.add_all(@uncaptioned.intersection(pictures))
 }
 
 // One place where a page names a picture.
 pub data Address {
   picture: Text,
   is_in_figure: Bool,
-  can_be_page: Bool,  // It's in an object or an embed.
   // It goes through the language's folder, as /hi/m.png does, so it leads there from any tree.
   is_anchored: Bool,
   depth: Int,      // how many folders below the top of the site a relative address starts here
@@ -33,8 +41,7 @@ pub fn is_page(path: Str) -> Bool {
 // Returns the pictures of the language's page at `path`, apart from those on other sites. A picture
 // is captioned if it's inside a <figure>. `folders` has the paths that are known to be folders.
 pub fn shown_by(language: Str, path: Str, contents: [u8], folders: Set<Text> = Set()) -> Pictures {
-  addresses = addresses_in(language, path, text_of(contents))
-    .filter(address => not (address.can_be_page and is_folder(address.picture, folders)))
+  addresses = addresses_in(language, path, text_of(contents), folders)
   var found = Pictures {}
   for address in addresses {
     edit kind = if address.is_in_figure { found.captioned } else { found.uncaptioned }
@@ -49,15 +56,17 @@ pub fn shown_by(language: Str, path: Str, contents: [u8], folders: Set<Text> = S
   found
 }
 
-// The top of the language's folder has an empty path.
-fn is_folder(path: Str, folders: Set<Text>) -> Bool {
-  path.is_empty() or path.ends_with("/") or folders.has(path)
-}
-
 pub fn text_of(contents: [u8]) -> Text { mime.decode_web_page_lossy(contents, "text/html") }
 
-// Returns each address in the page's text that may be a picture's.
-pub fn addresses_in(language: Str, path: Str, text: Str) -> List<Address> {
+// Returns each address in the page's text that's a picture's.
+pub fn addresses_in(
+  language: Str,
+  path: Str,
+  text: Str,
+  folders: Set<Text> = Set(),
+) -> List<Address> {
+  claim every address in result { not is_page(address.picture) }
+
   page = Place { names: path.split('/').map(name => copy name) }
   var base: Place? = page, has_base = false, found = List<Address>()
   var tokens = html.tokenizer(text), open_figures = 0, open_templates = 0
@@ -79,11 +88,10 @@ pub fn addresses_in(language: Str, path: Str, text: Str) -> List<Address> {
         local = local_path(value[span.start..span.end]) else continue
         if local.is_empty() { continue }  // An empty address shows nothing.
         (picture, is_anchored) = file_at(resolve(start, local), language)
-        if tag.name == "iframe" and not has_picture_extension(picture) { continue }
+        if is_embedded_page(tag.name, picture, folders) { continue }
         found.push(Address {
           picture,
           is_in_figure: open_figures > 0,
-          can_be_page: tag.name is "object" | "embed",
           is_anchored,
           depth: start.depth(),
           tag_start,
@@ -105,7 +113,21 @@ fn open_after(token: html.Token, element: Str, open: Int) -> Int {
   }
 }
 
-// A frame more often shows a page or a service, whose address needn't name a file at all.
+// Whether the element shows a page at this path. That stands alone, and isn't a picture.
+fn is_embedded_page(element: Str, path: Str, folders: Set<Text>) -> Bool {
+  is_page(path) or match element {
+    // A frame more often shows a page or a service, whose address needn't name a file at all.
+    "iframe" => not has_picture_extension(path)
+    "object" | "embed" => is_folder(path, folders)
+    else => false
+  }
+}
+
+// The top of the language's folder has an empty path.
+fn is_folder(path: Str, folders: Set<Text>) -> Bool {
+  path.is_empty() or path.ends_with("/") or folders.has(path)
+}
+
 fn has_picture_extension(path: Str) -> Bool {
   (_, some(extension)) = path.cut_last('.') else return false
   extension.lower_ascii() is "svg" | "png" | "jpg" | "jpeg" | "gif" | "webp" | "avif" | "pdf"

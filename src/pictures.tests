@@ -177,6 +177,11 @@ test "a frame that shows a page or a service has no picture" {
   expect captioned("<figure><iframe src='{each("chart.html", "maps/", "/embed?of=a.png")}'>") == []
 }
 
+test "an embedded page isn't a picture, whichever element names it" {
+  element = each("<img src=b.html>", "<embed src=b.HTM>", "<object data=b.html></object>")
+  expect captioned("<figure>{element}<img src=x.png>") == ["tax/x.png"]
+}
+
 test "a base element that a browser ignores hides no picture" {
   around = each("template", "svg")
   expect captioned("<{around}><base href=//a.example/></{around}><figure><img src=map.png>")

@@ -227,7 +227,7 @@ fn Portal.read_revisions(edit self, language: Str) -> Listing {
 }
 
 fn Portal.read_pictures(self, language: Str, path: Str, folders: Set<Text>) -> Pictures {
-  if not is_page(path) { return Pictures {} }
+  if not is_page(path) { return Pictures() }
   pictures.shown_by(language, path, @folder.read(content_path(language, path)), folders)
 }
 
@@ -241,8 +241,8 @@ fn extend_captions(edit files: Map<Text, Pictures>, source: Edition) {
   }
 
   for path, edit shown in files {
-    shown.captioned.add_all(shown.uncaptioned.intersection(Set.of(source.pictures_of(path))))
-    shown.captioned.add_all(shown.uncaptioned.intersection(added))
+    shown.caption(Set.of(source.pictures_of(path)))
+    shown.caption(added)
   }
 }
 

@@ -50,6 +50,7 @@ fn after_ascii(bytes: [u8], start: Int, count: Int) -> Int {
 
 // Returns them in the order of the text.
 fn replacements_in(lender: Str, path: Str, text: Str, displaced: Set<Text>) -> List<Replacement> {
+  // A displaced picture is a file, so it doesn't matter which other paths are folders.
   addresses = pictures.addresses_in(lender, path, text)
     .filter(address => displaced.has(address.picture) and not address.is_anchored)
   var replacements = List<Replacement>()

@@ -37,9 +37,12 @@ fn is_code(code: Str) -> Bool {
   not code.is_empty() and code.bytes.all(c => c.is_letter() or c.is_digit() or c is '-' | '_')
 }
 
-// Returns the source, and then the other languages as they were listed.
-pub fn Languages.all(self) -> List<Language> {
-  [@source] + @substitutes.keys().filter(language => language != @source)
+// Returns the source, and then the other languages.
+pub fn Languages.all(self) -> List<Language> { [@source] + @translations() }
+
+// Returns every language but the source, as they were listed.
+pub fn Languages.translations(self) -> List<Language> {
+  @substitutes.keys().filter(language => language != @source)
 }
 
 // Whether a reader of `language` may be shown something in `origin`.

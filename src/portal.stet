@@ -19,7 +19,6 @@ pub type Portal {
   location: Path,
   folder: io.Folder,
   stats: Map<Text, io.Stat> = Map(),  // each file as it was first seen, by its path in the portal
-  source_folders: Set<Text> = Set(),
 }
   // Each language's code is the name of one folder.
   claim every language, _ in @editions { is_name(language) }
@@ -52,7 +51,8 @@ pub fn load(take location: Path) -> Portal {
   }
 
   var portal = Portal { languages: listed, location, folder, stats }
-  for language in portal.languages.all() { portal.read_edition(language) }
+  in_source = portal.read_source()
+  for language in portal.languages.translations() { portal.read_translation(language, in_source) }
   note_withdrawn(edit portal.editions, portal.languages.source)
 
   messages = portal.gaps_in_source() + portal.name_clashes()
@@ -154,41 +154,56 @@ fn read_list(folder: io.Folder, path: Str, edit stats: Map<Text, io.Stat>) -> Li
   file.read_all()
 }
 
-// The source has to be read before the others.
-fn Portal.read_edition(edit self, language: Str) {
+// A language's revisions, and what's in its folder and isn't ignored, by its path from there.
+data Contents { listing: Listing, files: Set<Text> = Set(), folders: Set<Text> = Set() }
+
+fn Portal.read_source(edit self) -> Contents {
+  proved require is_name(@languages.source)
+
+  found = @read_contents(@languages.source)
+  shown = @read_pictures(@languages.source, found.files, found.folders)
+  @add_edition(@languages.source, found, shown)
+  found
+}
+
+fn Portal.read_translation(edit self, language: Str, in_source: Contents) {
   proved require is_name(language)
 
-  // Revisions come first, so that a page which is replaced meanwhile can't pass for a newer one.
-  var edition = Edition.new(@read_revisions(language))
-  found = @list_contents(language)
-  is_source = language == @languages.source
-  if is_source { @source_folders = found.folders }
+  found = @read_contents(language)
+  var shown = @read_pictures(language, found.files, embeddable_folders(found, in_source))
+  extend_captions(edit shown, @source())
+  @add_edition(language, found, shown)
+}
 
-  folders = if is_source { found.folders } else { @folders_for(found) }
-  var files = Map<Text, Pictures>()
-  for path in found.files { files[path] = @read_pictures(language, path, folders) }
-  if not is_source { extend_captions(edit files, @source()) }
+// The folders that a translation's pages can embed: its own and the source's. One that's empty
+// isn't published, so it gives way to the other language's file of that name.
+fn embeddable_folders(translation: Contents, source: Contents) -> Set<Text> {
+  translation.folders.difference(source.files).union(source.folders.difference(translation.files))
+}
+
+fn Portal.add_edition(edit self, language: Str, take found: Contents, shown: Map<Text, Pictures>) {
+  proved require is_name(language) and every path in found.files { leads_down(path) }
+
+  var edition = Edition.new(take found.listing)
   for path in found.files {
-    shown = files[path]
-    anchored = shown.anchored.intersection(shown.captioned)
+    named = shown[path]
+    anchored = named.anchored.intersection(named.captioned)
     is_empty = @stats[content_path(language, path)].size == 0
-    edition.add(path, shown.captioned.keys(), anchored.keys(), is_empty)
+    edition.add(path, named.captioned.keys(), anchored.keys(), is_empty)
   }
 
   @editions[language] = edition
 }
 
-// What's in a language's folder and isn't ignored, by its path from there.
-data Contents { files: Set<Text> = Set(), folders: Set<Text> = Set() }
-
 // Also notes each file's size and date, and what's ignored. A language that has no folder has no
 // files yet.
-fn Portal.list_contents(edit self, language: Str) -> Contents {
+fn Portal.read_contents(edit self, language: Str) -> Contents {
   claim if succeeds {
     every path in result.files { leads_down(path) }
   }
 
-  var found = Contents {}
+  // Revisions come first, so that a page which is replaced meanwhile can't pass for a newer one.
+  var found = Contents { listing: @read_revisions(language) }
   top = "content/{language}"
   if not @folder.exists(top) { return found }
   for entry in @folder.walk(top, path => is_plain(path) and not is_backup(path)) {
@@ -208,13 +223,6 @@ fn Portal.list_contents(edit self, language: Str) -> Contents {
   found
 }
 
-// The folders that a translation's pages can embed: its own and the source's. One that's empty
-// isn't published, so it gives way to the other language's file of that name.
-fn Portal.folders_for(self, translation: Contents) -> Set<Text> {
-  own = translation.folders.difference(@source().files)
-  own.union(@source_folders.difference(translation.files))
-}
-
 fn Portal.read_revisions(edit self, language: Str) -> Listing {
   path = "revisions/{language}.csv"
   bytes = read_list(@folder, path, edit @stats) catch io.Error { reason: :missing, .. } {
@@ -226,9 +234,23 @@ fn Portal.read_revisions(edit self, language: Str) -> Listing {
   }
 }
 
-fn Portal.read_pictures(self, language: Str, path: Str, folders: Set<Text>) -> Pictures {
-  if not is_page(path) { return Pictures() }
-  pictures.shown_by(language, path, @folder.read(content_path(language, path)), folders)
+// Returns what each of the files shows.
+fn Portal.read_pictures(
+  self,
+  language: Str,
+  files: Set<Text>,
+  folders: Set<Text>,
+) -> Map<Text, Pictures> {
+  var shown = Map<Text, Pictures>()
+  for path in files {
+    shown[path] = if is_page(path) {
+      pictures.shown_by(language, path, @folder.read(content_path(language, path)), folders)
+    } else {
+      Pictures()
+    }
+  }
+
+  shown
 }
 
 // Takes all of a translation's files. A picture that one shows outside a figure is captioned too if

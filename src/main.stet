@@ -5,8 +5,9 @@ import io
 import system
 import ./duplicates { OwnFiles }
 import ./languages { Language }
+import ./mistake { Mistakes }
 import ./plan { Tree }
-import ./portal { Mistakes, Portal }
+import ./portal { Portal }
 import ./repoint { CantRepoint }
 import ./report
 import ./site

@@ -1,4 +1,4 @@
-// Paths in a language's folder and in the site.
+// Paths in the portal and in the site.
 
 // One step down. It isn't empty or hidden, so it isn't . or .. either.
 pub spec fn is_name(name: [u8]) -> Bool { name.size > 0 and name[0] != '.' and not name.has('/') }
@@ -19,6 +19,9 @@ pub fn is_plain(path: Str) -> Bool {
 pub fn is_backup(path: Str) -> Bool {
   path.ends_with("~") or path.ends_with(".bak") or path.ends_with(".orig")
 }
+
+// Where a language's file is in the portal.
+pub fn content_path(language: Str, path: Str) -> Text { "content/{language}/{path}" }
 
 pub proof fn parent_leads_down(path: [u8]) {
   require leads_down(path)

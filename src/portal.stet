@@ -1,14 +1,16 @@
-// Reads the editors' folder, and checks that a complete site can be built from it.
+// Reads the editors' folder, and notices if it changes during a run.
 //
 //     languages.json      the source language, and each other language's substitutes
 //     content/hi/…        a language's pages and other files
 //     revisions/hi.csv    the source revision behind each of them
 import io
 import system
+import ./checks { mistakes_in }
+import ./compare { have_same_bytes }
 import ./edition { Edition, knows_withdrawn, note_withdrawn }
 import ./languages { Language, Languages }
-import ./mistake { Mistake }
-import ./names { is_backup, is_name, is_plain, leads_down }
+import ./mistake { Mistake, Mistakes }
+import ./names { content_path, is_backup, is_name, is_plain, leads_down }
 import ./pictures { Pictures, is_page }
 import ./revisions { Listing }
 
@@ -30,9 +32,7 @@ pub table Ignored | reason: Str {
   unlisted        | "not a listed language"
 }
 
-// Everything that's wrong with a portal, so that the editors can mend it all at once.
-pub data Mistakes { messages: List<Text> }
-
+// Fails with the editors' mistakes, unless a complete site can be built from the folder.
 pub fn load(take location: Path) -> Portal {
   // It reads the folder that has that name now.
   claim if succeeds {
@@ -55,7 +55,7 @@ pub fn load(take location: Path) -> Portal {
   for language in portal.languages.translations() { portal.read_translation(language, in_source) }
   note_withdrawn(edit portal.editions, portal.languages.source)
 
-  messages = portal.gaps_in_source() + portal.name_clashes()
+  messages = mistakes_in(portal.editions, portal.languages.source)
   if not messages.is_empty() { fail Mistakes { messages } }
 
   for name in portal.unlisted_folders() { portal.ignored["content/{name}"] = :unlisted }
@@ -109,43 +109,6 @@ pub fn Portal.matches_source(self, language: Str, path: Str) -> Bool {
 fn Portal.check_as_seen(self, file: io.File, path: Str) {
   if file.stat() != @stats[path] { fail file.error(:changed) }
 }
-
-const piece_size = 65_536
-
-fn have_same_bytes(one: io.File, other: io.File) -> Bool {
-  // The answer is right if nothing changes the two files meanwhile.
-  claim never uses files except [files.read]
-  claim every ones: List<u8> {
-    every others: List<u8> {
-      if succeeds and io.holds(one.name, ones) and io.holds(other.name, others) {
-        result == (ones == others)
-      }
-    }
-  }
-
-  size = one.size()
-  if other.size() != size { return false }
-
-  var compared = 0
-  while compared < size {
-    invariant 0 <= compared <= size
-    invariant every ones: List<u8> {
-      every others: List<u8> {
-        if io.holds(one.name, ones) and io.holds(other.name, others) {
-          ones.size == size and others.size == size and ones[..compared] == others[..compared]
-        }
-      }
-    }
-
-    piece = min(piece_size, size - compared)
-    if one.read_exact(compared, piece) != other.read_exact(compared, piece) { return false }
-    compared += piece
-  }
-
-  true
-}
-
-fn content_path(language: Str, path: Str) -> Text { "content/{language}/{path}" }
 
 // The size and date are noted before the reading, so that any later change shows.
 fn read_list(folder: io.Folder, path: Str, edit stats: Map<Text, io.Stat>) -> List<u8> {
@@ -276,53 +239,4 @@ fn Portal.unlisted_folders(self) -> List<Text> {
     )
     .map(entry => copy entry.name)
     .sorted_by(name => system.raw_name_bytes(name))
-}
-
-// The source is every language's last resort, so it has to be whole.
-fn Portal.gaps_in_source(self) -> List<Text> {
-  source = @source()
-  (top, list) = ("content/{@languages.source}", "revisions/{@languages.source}.csv")
-  var gaps = List<Text>()
-  if source.captioned.is_empty() { gaps.push("{top}: the source has no pages") }
-  for path in source.files {
-    if (is_page(path) or source.blank_rows.has(path)) and not source.revisions.has(path) {
-      gaps.push("{list}: {path} has no revision")
-    }
-
-    for picture in source.pictures_of(path) {
-      if not source.files.has(picture) {
-        gaps.push("{top}/{path}: its picture {picture} is missing")
-      }
-    }
-  }
-
-  for path, _ in source.revisions {
-    if not source.files.has(path) { gaps.push("{list}: {path} isn't a file in {top}") }
-  }
-
-  gaps
-}
-
-// Any two languages' files may end up in one tree, where a name can't be both a file and a folder.
-fn Portal.name_clashes(self) -> List<Text> {
-  var folders = Map<Text, Language>()
-  for language, edition in @editions {
-    for path in edition.files {
-      var rest = path[..]
-      while rest.cut_last('/') is (parent, some(_)) and not folders.has(parent) {
-        folders[parent] = language
-        rest = parent
-      }
-    }
-  }
-
-  var clashes = List<Text>()
-  for language, edition in @editions {
-    for path in edition.files {
-      other = folders.get(path) else continue
-      clashes.push("{content_path(language, path)} is a file, but a folder in {other}")
-    }
-  }
-
-  clashes
 }

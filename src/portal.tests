@@ -1,5 +1,6 @@
 import file_details
 import system { FakeDisk }
+import ./compare { piece_size }
 
 const figure = "<figure><img src=map.png></figure>"
 

@@ -45,13 +45,6 @@ pub fn Languages.translations(self) -> List<Language> {
   @substitutes.keys().filter(language => language != @source)
 }
 
-// Whether a reader of `language` may be shown something in `origin`.
-pub spec fn Languages.accepts(self, language: Str, origin: Str) -> Bool {
-  origin == language
-    or origin == @source
-    or (language != @source and @substitutes.has(language) and @substitutes[language].has(origin))
-}
-
 // How far down a reader of `language` puts `origin`. Their own language is 0, and then come those
 // on their list, the source if it isn't listed, and all the others.
 pub spec fn Languages.rank(self, language: Str, origin: Str) -> Int {
@@ -67,7 +60,6 @@ pub spec fn Languages.rank(self, language: Str, origin: Str) -> Int {
 // source has everything, so a substitute that's listed after it is never needed. Other languages'
 // lists aren't followed, which is why lists can refer to each other.
 pub fn Languages.substitutes_for(self, language: Str) -> List<Language> {
-  claim every substitute in result { @accepts(language, substitute) }
   claim every other: Text {
     result.has(other) == (0 < @rank(language, other) < @rank(language, @source))
   }

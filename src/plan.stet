@@ -209,12 +209,7 @@ pub fn trees_for(languages: Languages, editions: Map<Language, Edition>) -> Map<
     pages_lead(tree.origins, reader, languages, editions[languages.source])
   }
 
-  // Nobody is shown a language that isn't their own, the source or on their own list.
-  claim every language, tree in result {
-    every _, origin in tree.origins { languages.accepts(language, origin) }
-  }
-
-  // Nor one that they put below the source.
+  // Nobody is shown a language that isn't their own, or on their own list as far as the source.
   claim every language, tree in result {
     every _, origin in tree.origins {
       languages.rank(language, origin) <= languages.rank(language, languages.source)
@@ -432,9 +427,7 @@ fn origins_for(
       if is_among(path, own[language].units, editions[language]) { origins.get(path) == language }
     }
 
-    invariant every path, origin in origins {
-      languages.accepts(language, origin) and is_lent(path, origin, editions, own)
-    }
+    invariant every path, origin in origins { is_lent(path, origin, editions, own) }
 
     invariant every _, origin in origins { origin == language or substitutes[..at].has(origin) }
     invariant every done in substitutes[..at] {

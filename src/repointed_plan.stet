@@ -113,8 +113,7 @@ pub fn repointed_trees_for(
   // Nobody is shown a language that isn't their own, or on their own list as far as the source.
   claim every language, tree in result {
     editions.has(language) and every _, origin in tree.origins {
-      languages.accepts(language, origin)
-        and languages.rank(language, origin) <= languages.rank(language, languages.source)
+      languages.rank(language, origin) <= languages.rank(language, languages.source)
     }
   }
 
@@ -207,6 +206,12 @@ fn first_ready(
     take_lacking(edit origins, ready[lender], lender, editions[lender])
     proof among_ready(ready[lender], editions[lender], source)
     proof stays_hidden(earlier, origins, ready[lender], lender, editions, source)
+  }
+
+  prove every _, origin in origins {
+    languages.rank(reader, origin) <= languages.rank(reader, languages.source)
+  } by {
+    prove origin == reader or substitutes.has(origin)
   }
 
   spec borrowed = origins

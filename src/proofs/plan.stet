@@ -19,8 +19,7 @@ spec fn is_tree_for(
       if is_among(path, own[language].units, editions[language]) { origins.get(path) == language }
     })
     and every path, origin in origins {
-      languages.accepts(language, origin)
-        and languages.rank(language, origin) <= languages.rank(language, languages.source)
+      languages.rank(language, origin) <= languages.rank(language, languages.source)
         and ((origin == languages.source and editions[origin].files.has(path))
           or is_lent(path, origin, editions, own))
     }

@@ -38,7 +38,6 @@ spec fn is_first_ready(
     })
     and (every path, origin in origins {
       editions.has(origin)
-        and languages.accepts(reader, origin)
         and languages.rank(reader, origin) <= languages.rank(reader, languages.source)
         and ((origin == languages.source and editions[origin].files.has(path))
           or is_in_ready_unit(path, editions[origin], editions[languages.source]))

@@ -2,51 +2,6 @@
 // picture in the lender's folder.
 part of plan
 
-// As it's written, the page would show another language's file for this captioned picture.
-spec fn is_displaced(
-  page: Str,
-  picture: Str,
-  origins: Origins,
-  editions: Map<Language, Edition>,
-) -> Bool {
-  origins.get(page) is some(origin)
-    and editions.has(origin)
-    and editions[origin].captions(page, picture)
-    and origins.get(picture) != origin
-    and not (editions[origin].anchored.get(page) is some(anchored) and anchored.has(picture))
-}
-
-// Every displaced picture is listed under its page, and nothing else is.
-spec fn lists_displaced(
-  listed: Map<Text, List<Text>>,
-  origins: Origins,
-  editions: Map<Language, Edition>,
-) -> Bool {
-  (every page, pictures in listed {
-    pictures.size > 0
-      and every picture in pictures { is_displaced(page, picture, origins, editions) }
-  })
-    and every page, origin in origins {
-      editions.has(origin) and every picture in editions[origin].pictures_of(page) {
-        if is_displaced(page, picture, origins, editions) {
-          listed.has(page) and listed[page].has(picture)
-        }
-      }
-    }
-}
-
-// Whether the reader's tree has this file from `lender`, or from a language that they put above it.
-spec fn is_as_good(
-  path: Str,
-  origins: Origins,
-  reader: Str,
-  lender: Str,
-  languages: Languages,
-) -> Bool {
-  origins.get(path) is some(origin)
-    and languages.rank(reader, origin) <= languages.rank(reader, lender)
-}
-
 // Returns every language's tree. `editions` has an entry for each language.
 pub fn repointed_trees_for(
   languages: Languages,
@@ -300,4 +255,49 @@ fn displaced_in(origins: Origins, editions: Map<Language, Edition>) -> Map<Text,
   }
 
   displaced
+}
+
+// As it's written, the page would show another language's file for this captioned picture.
+spec fn is_displaced(
+  page: Str,
+  picture: Str,
+  origins: Origins,
+  editions: Map<Language, Edition>,
+) -> Bool {
+  origins.get(page) is some(origin)
+    and editions.has(origin)
+    and editions[origin].captions(page, picture)
+    and origins.get(picture) != origin
+    and not (editions[origin].anchored.get(page) is some(anchored) and anchored.has(picture))
+}
+
+// Every displaced picture is listed under its page, and nothing else is.
+spec fn lists_displaced(
+  listed: Map<Text, List<Text>>,
+  origins: Origins,
+  editions: Map<Language, Edition>,
+) -> Bool {
+  (every page, pictures in listed {
+    pictures.size > 0
+      and every picture in pictures { is_displaced(page, picture, origins, editions) }
+  })
+    and every page, origin in origins {
+      editions.has(origin) and every picture in editions[origin].pictures_of(page) {
+        if is_displaced(page, picture, origins, editions) {
+          listed.has(page) and listed[page].has(picture)
+        }
+      }
+    }
+}
+
+// Whether the reader's tree has this file from `lender`, or from a language that they put above it.
+spec fn is_as_good(
+  path: Str,
+  origins: Origins,
+  reader: Str,
+  lender: Str,
+  languages: Languages,
+) -> Bool {
+  origins.get(path) is some(origin)
+    and languages.rank(reader, origin) <= languages.rank(reader, lender)
 }

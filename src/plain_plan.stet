@@ -6,11 +6,7 @@ part of plan
 pub fn trees_for(languages: Languages, editions: Map<Language, Edition>) -> Map<Language, Tree> {
   require editions.has(languages.source) and editions[languages.source].has_its_pictures()
 
-  // Every language has every file of the source.
-  claim every language, _ in editions {
-    result.has(language)
-      and every path in editions[languages.source].files { result[language].origins.has(path) }
-  }
+  claim is_sound(result, languages, editions)
 
   // A page and its captioned pictures come from the same language.
   claim every _, tree in result { keeps_units_whole(tree.origins, editions) }
@@ -18,50 +14,9 @@ pub fn trees_for(languages: Languages, editions: Map<Language, Edition>) -> Map<
   // Every borrowed file is a link.
   claim every _, tree in result { tree.repointed.is_empty() }
 
-  // What's borrowed is a real file in the lender's tree, and not borrowed there too.
-  claim every _, tree in result {
-    every path, origin in tree.origins {
-      result.has(origin) and result[origin].origins.get(path) == origin
-    }
-  }
-
-  // Nobody is shown an outdated translation, or one that wasn't supplied.
-  claim every _, tree in result {
-    every path, origin in tree.origins {
-      editions.has(origin) and editions[origin].has_current(path, editions[languages.source])
-    }
-  }
-
-  // Every translated file belongs to a ready unit, so no page that the source dropped stays up.
-  claim every _, tree in result {
-    every path, origin in tree.origins {
-      origin == languages.source
-        or (editions.has(origin)
-          and is_in_ready_unit(path, editions[origin], editions[languages.source]))
-    }
-  }
-
-  // No reader is sent an empty page, listed file or captioned picture, unless the source's is
-  // empty.
-  claim every _, tree in result {
-    sends_nothing_empty(tree.origins, editions, editions[languages.source])
-  }
-
-  // A withdrawn file is there only as the picture of a page that's there in the same language.
-  claim every _, tree in result {
-    hides_withdrawn(tree.origins, editions, editions[languages.source])
-  }
-
   // A picture that the source captions never gets into a tree ahead of its page.
   claim every reader, tree in result {
     pages_lead(tree.origins, reader, languages, editions[languages.source])
-  }
-
-  // Nobody is shown a language that isn't their own, or on their own list as far as the source.
-  claim every language, tree in result {
-    every _, origin in tree.origins {
-      languages.rank(language, origin) <= languages.rank(language, languages.source)
-    }
   }
 
   // A reader gets their own language wherever it's ready,

@@ -17,12 +17,78 @@ pub data Tree {
   repointed: Map<Text, List<Text>> = Map(),
 }
 
+// The rules that both plans keep.
+spec fn is_sound(
+  trees: Map<Language, Tree>,
+  languages: Languages,
+  editions: Map<Language, Edition>,
+) -> Bool {
+  editions.has(languages.source)
+    and (every language, _ in editions { trees.has(language) })
+    and every reader, tree in trees {
+      editions.has(reader)
+        and is_complete(tree.origins, editions[languages.source])
+        and borrows_only_real_files(tree.origins, trees)
+        and keeps_to_its_list(reader, tree.origins, languages)
+        and sends_nothing_outdated(tree.origins, editions, editions[languages.source])
+        and sends_only_ready_units(tree.origins, languages, editions)
+        and sends_nothing_empty(tree.origins, editions, editions[languages.source])
+        and hides_withdrawn(tree.origins, editions, editions[languages.source])
+    }
+}
+
+// The tree has every file of the source.
+spec fn is_complete(origins: Origins, source: Edition) -> Bool {
+  every path in source.files { origins.has(path) }
+}
+
+// What's borrowed is a real file in the lender's tree, and neither a link nor a copy there.
+spec fn borrows_only_real_files(origins: Origins, trees: Map<Language, Tree>) -> Bool {
+  every path, origin in origins {
+    trees.has(origin)
+      and trees[origin].origins.get(path) == origin
+      and not trees[origin].repointed.has(path)
+  }
+}
+
+// Nobody is shown a language that isn't their own, or on their own list as far as the source.
+spec fn keeps_to_its_list(reader: Str, origins: Origins, languages: Languages) -> Bool {
+  every _, origin in origins {
+    languages.rank(reader, origin) <= languages.rank(reader, languages.source)
+  }
+}
+
+// Nobody is shown an outdated translation, or one that wasn't supplied.
+spec fn sends_nothing_outdated(
+  origins: Origins,
+  editions: Map<Language, Edition>,
+  source: Edition,
+) -> Bool {
+  every path, origin in origins {
+    editions.has(origin) and editions[origin].has_current(path, source)
+  }
+}
+
+// Every translated file belongs to a ready unit, so no page that the source dropped stays up.
+spec fn sends_only_ready_units(
+  origins: Origins,
+  languages: Languages,
+  editions: Map<Language, Edition>,
+) -> Bool {
+  editions.has(languages.source) and every path, origin in origins {
+    origin == languages.source
+      or (editions.has(origin)
+        and is_in_ready_unit(path, editions[origin], editions[languages.source]))
+  }
+}
+
 spec fn is_in_ready_unit(path: Str, edition: Edition, source: Edition) -> Bool {
   any unit in edition.files {
     edition.has_ready(unit, source) and edition.paths_in(unit).has(path)
   }
 }
 
+// No reader is sent an empty page, listed file or captioned picture, unless the source's is empty.
 spec fn sends_nothing_empty(
   origins: Origins,
   editions: Map<Language, Edition>,
@@ -39,6 +105,7 @@ spec fn sends_nothing_empty(
   }
 }
 
+// A withdrawn file is there only as the picture of a page that's there in the same language.
 spec fn hides_withdrawn(
   origins: Origins,
   editions: Map<Language, Edition>,

@@ -9,11 +9,7 @@ pub fn repointed_trees_for(
 ) -> Map<Language, Tree> {
   require editions.has(languages.source) and editions[languages.source].has_its_pictures()
 
-  // Every language has every file of the source.
-  claim every language, _ in editions {
-    result.has(language)
-      and every path in editions[languages.source].files { result[language].origins.has(path) }
-  }
+  claim is_sound(result, languages, editions)
 
   // A page is repointed for just those captioned pictures that would be another language's.
   claim every _, tree in result { lists_displaced(tree.repointed, tree.origins, editions) }
@@ -26,49 +22,6 @@ pub fn repointed_trees_for(
         and every picture in editions[origin].pictures_of(page) {
           result[origin].origins.get(picture) == origin
         }
-    }
-  }
-
-  // What's borrowed is a real file in the lender's tree, and neither a link nor a copy there.
-  claim every _, tree in result {
-    every path, origin in tree.origins {
-      result.has(origin)
-        and result[origin].origins.get(path) == origin
-        and not result[origin].repointed.has(path)
-    }
-  }
-
-  // Nobody is shown an outdated translation, or one that wasn't supplied.
-  claim every _, tree in result {
-    every path, origin in tree.origins {
-      editions.has(origin) and editions[origin].has_current(path, editions[languages.source])
-    }
-  }
-
-  // Every translated file belongs to a ready unit, so no page that the source dropped stays up.
-  claim every _, tree in result {
-    every path, origin in tree.origins {
-      origin == languages.source
-        or (editions.has(origin)
-          and is_in_ready_unit(path, editions[origin], editions[languages.source]))
-    }
-  }
-
-  // No reader is sent an empty page, listed file or captioned picture, unless the source's is
-  // empty.
-  claim every _, tree in result {
-    sends_nothing_empty(tree.origins, editions, editions[languages.source])
-  }
-
-  // A withdrawn file is there only as the picture of a page that's there in the same language.
-  claim every _, tree in result {
-    hides_withdrawn(tree.origins, editions, editions[languages.source])
-  }
-
-  // Nobody is shown a language that isn't their own, or on their own list as far as the source.
-  claim every language, tree in result {
-    editions.has(language) and every _, origin in tree.origins {
-      languages.rank(language, origin) <= languages.rank(language, languages.source)
     }
   }
 

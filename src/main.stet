@@ -3,7 +3,7 @@
 import cli
 import io
 import system
-import ./duplicates { OwnFiles }
+import ./duplicates
 import ./languages { Language }
 import ./mistake { Mistakes }
 import ./plan { Tree }
@@ -78,16 +78,17 @@ fn build(portal_path: Path, site_path: Path, repoints: Bool, links_identical: Bo
   // Even the portal's folder may have been replaced during the wait.
   output = site.open(site_path)
   supplied = portal.load(portal_path)
-  trees = plan_for(supplied, repoints)
-  if not links_identical {
-    output.publish(trees, supplied)
-    return whole_report(supplied, trees, OwnFiles())
+  var trees = plan_for(supplied, repoints)
+  linked = if links_identical { duplicates.find(trees, supplied) } else { none }
+
+  // A linked file is still its language's own, so the report goes by the plan before it's linked.
+  text = report.of_run(supplied, trees, linked)
+  if linked is some(files) {
+    trees = duplicates.link(trees, files, supplied.languages.source)
   }
 
-  // A linked file is still its language's own, so the report goes by the first plan.
-  linked = duplicates.find(trees, supplied)
-  output.publish(duplicates.link(trees, linked, supplied.languages.source), supplied)
-  whole_report(supplied, trees, linked)
+  output.publish(trees, supplied)
+  text
 }
 
 fn plan_for(supplied: Portal, repoints: Bool) -> Map<Language, Tree> {
@@ -98,21 +99,6 @@ fn plan_for(supplied: Portal, repoints: Bool) -> Map<Language, Tree> {
   } else {
     plan.trees_for(supplied.languages, supplied.editions)
   }
-}
-
-fn whole_report(supplied: Portal, trees: Map<Language, Tree>, linked: OwnFiles) -> Text {
-  var lines = List<Text>()
-  for language, _ in supplied.editions {
-    if language == supplied.languages.source { continue }
-    lines.append(report.describe(language, trees[language], supplied.editions, supplied.source()))
-    count = linked.count(((owner, _)) => owner == language)
-    if count > 0 {
-      lines.push("  identical to {supplied.languages.source}, so linked: {count}")
-    }
-  }
-
-  lines.append(supplied.ignored.map((path, why) => "ignored: {path} ({why.reason})"))
-  report.to_text(lines)
 }
 
 fn stop(exit_code: u8, messages: [Text]) -> u8 {

@@ -1,12 +1,31 @@
 // Tells the editors what each language still lacks, and why.
 import printf
+import ./duplicates { OwnFiles }
 import ./edition { Edition, Flaw, is_orphan }
 import ./languages { Language, Languages }
 import ./pictures { is_page }
 import ./plan { Tree }
+import ./portal { Portal }
+
+// Returns the whole report. `linked` has the files that --link-identical found, if it was given.
+pub fn of_run(supplied: Portal, trees: Map<Language, Tree>, linked: OwnFiles?) -> Text {
+  var lines = List<Text>()
+  for language in supplied.languages.translations() {
+    lines.append(describe(language, trees[language], supplied.editions, supplied.source()))
+    if linked is some(files) {
+      count = files.count(((owner, _)) => owner == language)
+      if count > 0 {
+        lines.push("  identical to {supplied.languages.source}, so linked: {count}")
+      }
+    }
+  }
+
+  lines.append(supplied.ignored.map((path, why) => "ignored: {path} ({why.reason})"))
+  to_text(lines)
+}
 
 // Returns a heading for one language, and a line for each thing that it borrows or can't publish.
-pub fn describe(
+fn describe(
   language: Str,
   tree: Tree,
   editions: Map<Language, Edition>,
@@ -141,6 +160,6 @@ fn explain(flaw: Flaw) -> Text {
 }
 
 // Joins the lines, so that no name can break one or take over the terminal.
-pub fn to_text(lines: [Text]) -> Text {
+fn to_text(lines: [Text]) -> Text {
   lines.map(line => "{printf.replace_control_chars(line)}\n").join("")
 }

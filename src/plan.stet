@@ -18,7 +18,7 @@ pub data Tree {
 }
 
 // The rules that both plans keep.
-spec fn is_sound(
+pub spec fn is_sound(
   trees: Map<Language, Tree>,
   languages: Languages,
   editions: Map<Language, Edition>,

@@ -1,4 +1,6 @@
 // Tells the editors what each language still lacks, and why.
+part proofs/report
+
 import printf
 import ./duplicates { OwnFiles }
 import ./edition { Edition, Flaw, is_orphan }
@@ -54,14 +56,7 @@ fn describe(
 // Whatever the source lists needs translating. A picture that the source captions counts as part of
 // a page, if one of this tree's pages captions it too.
 fn counted_in(tree: Tree, editions: Map<Language, Edition>, source: Edition) -> List<Text> {
-  claim every path: Text {
-    result.has(path)
-      == (source.revisions.has(path)
-        and not ((any _, pictures in source.captioned { pictures.has(path) })
-          and any page, origin in tree.origins {
-            editions.has(origin) and editions[origin].captions(page, path)
-          }))
-  }
+  claim every path: Text { result.has(path) == is_counted(path, tree, editions, source) }
 
   var in_tree = Set<Text>()
   for path, origin in tree.origins {
@@ -80,60 +75,17 @@ fn counted_in(tree: Tree, editions: Map<Language, Edition>, source: Edition) -> 
   source.revisions.keys().filter(path => not (in_source.has(path) and in_tree.has(path)))
 }
 
-// With either plan, a language that has all that's counted borrows nothing that the source lists.
-pub proof fn complete_means_nothing_borrowed(
-  languages: Languages,
+spec fn is_counted(
+  path: Str,
+  tree: Tree,
   editions: Map<Language, Edition>,
-  reader: Text,
-) {
-  require editions.has(languages.source) and editions[languages.source].has_its_pictures()
-  require editions.has(reader) and every path in editions[languages.source].files {
-    if is_page(path) { editions[languages.source].revisions.has(path) }
-  }
-
-  claim if plan.trees_for(languages, editions) returns trees
-      and counted_in(trees[reader], editions, editions[languages.source]) returns counted {
-    hides_no_borrowing(counted, reader, trees[reader], editions[languages.source])
-  }
-
-  claim if plan.repointed_trees_for(languages, editions) returns trees
-      and counted_in(trees[reader], editions, editions[languages.source]) returns counted {
-    hides_no_borrowing(counted, reader, trees[reader], editions[languages.source])
-  }
-
-  // Each page is counted, and a language's own page has its own pictures.
-  source = editions[languages.source]
-  if plan.trees_for(languages, editions) returns trees
-      and counted_in(trees[reader], editions, source) returns counted {
-    prove every page, origin in trees[reader].origins {
-      if editions[origin].captioned.has(page) { source.files.has(page) and counted.has(page) }
-    }
-
-    prove every page, origin in trees[reader].origins {
-      every picture in editions[origin].pictures_of(page) {
-        if origin == reader { trees[reader].origins.get(picture) == reader }
-      }
-    }
-  }
-
-  if plan.repointed_trees_for(languages, editions) returns trees
-      and counted_in(trees[reader], editions, source) returns counted {
-    prove every page, origin in trees[reader].origins {
-      if editions[origin].captioned.has(page) { source.files.has(page) and counted.has(page) }
-    }
-
-    prove every page, origin in trees[reader].origins {
-      every picture in editions[origin].pictures_of(page) {
-        if origin == reader { trees[reader].origins.get(picture) == reader }
-      }
-    }
-  }
-}
-
-spec fn hides_no_borrowing(counted: [Text], reader: Str, tree: Tree, source: Edition) -> Bool {
-  if every path in counted { tree.origins.get(path) == reader } {
-    every path, _ in source.revisions { tree.origins.get(path) == reader }
-  }
+  source: Edition,
+) -> Bool {
+  source.revisions.has(path)
+    and not ((any _, pictures in source.captioned { pictures.has(path) })
+      and any page, origin in tree.origins {
+        editions.has(origin) and editions[origin].captions(page, path)
+      })
 }
 
 fn why_borrowed(unit: Str, tree: Tree, edition: Edition, source: Edition) -> Text {

@@ -15,7 +15,8 @@ fn gaps_in_source(source: Edition, language: Str) -> List<Text> {
   var gaps = List<Text>()
   if source.captioned.is_empty() { gaps.push("{top}: the source has no pages") }
   for path in source.files {
-    if (is_page(path) or source.blank_rows.has(path)) and not source.revisions.has(path) {
+    if (is_page(path) or source.listing.blank.has(path))
+        and not source.listing.revisions.has(path) {
       gaps.push("{list}: {path} has no revision")
     }
 
@@ -26,7 +27,7 @@ fn gaps_in_source(source: Edition, language: Str) -> List<Text> {
     }
   }
 
-  for path, _ in source.revisions {
+  for path, _ in source.listing.revisions {
     if not source.files.has(path) { gaps.push("{list}: {path} isn't a file in {top}") }
   }
 

@@ -2,12 +2,11 @@
 import ./languages { Language }
 import ./names { leads_down }
 import ./pictures { is_page }
-import ./revisions { Listing, Revisions }
+import ./revisions { Listing }
 
 // Every path here starts at the top of the language's folder.
 pub type Edition {
-  pub readonly revisions: Revisions,
-  pub readonly blank_rows: Set<Text>,  // the paths that are listed with a blank revision
+  pub readonly listing: Listing,
   pub readonly files: Set<Text> = Set(),
   pub readonly empty: Set<Text> = Set(),                  // the files that have no bytes
   pub readonly captioned: Map<Text, List<Text>> = Map(),  // each page's captioned pictures
@@ -24,12 +23,13 @@ pub type Edition {
   // No file's path leads out of the language's folder.
   claim every path in @files { leads_down(path) }
 
-// Why a file can't be published.
-pub type Flaw = missing | no_revision | outdated(has: Text, current: Text) | empty
+// Why a unit can't be published. The problem is with one of its pictures, or else with its first
+// file.
+pub data Flaw { problem: Problem, picture: Text? = none }
 
-pub fn Edition.new(take listing: Listing) -> Edition {
-  Edition { revisions: listing.revisions, blank_rows: listing.blank }
-}
+pub type Problem = missing | no_revision | outdated(has: Text, current: Text) | empty
+
+pub fn Edition.new(take listing: Listing) -> Edition { Edition { listing } }
 
 // Adds a file. Only a page has pictures.
 pub fn Edition.add(
@@ -75,17 +75,36 @@ pub spec fn Edition.captions(self, page: Str, picture: Str) -> Bool {
   @captioned.get(page) is some(pictures) and pictures.has(picture)
 }
 
-// A file that has no revision in the source, such as a logo, can't be outdated. It may be empty
-// too, unless it's a page or a captioned picture.
-pub fn Edition.flaw_in(self, path: Str, source: Edition, is_captioned: Bool = false) -> Flaw? {
+// Returns the first thing that's wrong with a unit's files.
+pub fn Edition.flaw_in(self, unit: Str, source: Edition) -> Flaw? {
+  claim (result is none) == @has_whole(unit, source)
+
+  if @problem_with(unit, source) is some(problem)
+      and not (problem is :empty and may_be_empty(unit, source)) {
+    return Flaw { problem }
+  }
+
+  for picture in @pictures_of(unit) {
+    if @problem_with(picture, source) is some(problem) { return Flaw { problem, picture } }
+  }
+
+  none
+}
+
+// A file that has no revision in the source, such as a logo, can't be outdated.
+fn Edition.problem_with(self, path: Str, source: Edition) -> Problem? {
   if not @files.has(path) { return :missing }
-  if source.revisions.get(path) is some(current) {
-    has = @revisions.get(path) else return :no_revision
+  if source.listing.revisions.get(path) is some(current) {
+    has = @listing.revisions.get(path) else return :no_revision
     if has != current { return :outdated(has, current) }
   }
 
-  if not @empty.has(path) or source.empty.has(path) { return none }
-  if is_captioned or is_page(path) or source.revisions.has(path) { :empty } else { none }
+  if @empty.has(path) and not source.empty.has(path) { :empty } else { none }
+}
+
+// A file that stands alone and needs no translating, such as a style sheet, needs no bytes either.
+fn may_be_empty(unit: Str, source: Edition) -> Bool {
+  not is_page(unit) and not source.listing.revisions.has(unit)
 }
 
 // The file has bytes, or else the source's has none either.
@@ -97,11 +116,21 @@ pub spec fn Edition.has_content(self, path: Str, source: Edition) -> Bool {
 // listed file also has content.
 pub spec fn Edition.has_current(self, path: Str, source: Edition) -> Bool {
   @files.has(path)
-    and (not source.revisions.has(path) or @revisions.get(path) == source.revisions.get(path))
-    and (@has_content(path, source) or not (is_page(path) or source.revisions.has(path)))
+    and (not source.listing.revisions.has(path)
+      or @listing.revisions.get(path) == source.listing.revisions.get(path))
+    and (@has_content(path, source) or not (is_page(path) or source.listing.revisions.has(path)))
 }
 
-spec fn Edition.has_row(self, path: Str) -> Bool { @revisions.has(path) or @blank_rows.has(path) }
+// All of the unit's files are here and current, and its pictures have content.
+pub spec fn Edition.has_whole(self, unit: Str, source: Edition) -> Bool {
+  @has_current(unit, source) and every picture in @pictures_of(unit) {
+    @has_current(picture, source) and @has_content(picture, source)
+  }
+}
+
+spec fn Edition.has_row(self, path: Str) -> Bool {
+  @listing.revisions.has(path) or @listing.blank.has(path)
+}
 
 // The source's withdrawn files are just those that it lacks and that some translation has a row
 // for.
@@ -128,8 +157,8 @@ pub fn note_withdrawn(edit editions: Map<Language, Edition>, source: Str) {
     }
 
     if language == source { continue }
-    named.extend(edition.revisions.keys())
-    named.add_all(edition.blank_rows)
+    named.extend(edition.listing.revisions.keys())
+    named.add_all(edition.listing.blank)
   }
 
   editions[source].withdrawn = named.difference(editions[source].files)
@@ -151,10 +180,7 @@ pub spec fn Edition.is_tied_to_page(self, path: Str, source: Edition) -> Bool {
 
 // The unit is whole and current, isn't part of a page, and isn't something that the source dropped.
 pub spec fn Edition.has_ready(self, unit: Str, source: Edition) -> Bool {
-  @has_current(unit, source)
-    and (every picture in @pictures_of(unit) {
-      @has_current(picture, source) and @has_content(picture, source)
-    })
+  @has_whole(unit, source)
     and not @is_tied_to_page(unit, source)
     and (source.files.has(unit) or not (is_page(unit) or source.withdrawn.has(unit)))
 }
@@ -169,10 +195,7 @@ pub fn Edition.ready_units(self, source: Edition) -> List<Text> {
 
   in_pages = @tied_to_pages(source)
   @files.keys().filter(unit => {
-    not in_pages.has(unit)
-      and not is_orphan(unit, source)
-      and @flaw_in(unit, source) is none
-      and @pictures_of(unit).all(picture => @flaw_in(picture, source, is_captioned: true) is none)
+    not in_pages.has(unit) and not is_orphan(unit, source) and @flaw_in(unit, source) is none
   })
 }
 

@@ -11,10 +11,19 @@ fn ready(files: Str, marathi: Str = "") -> List<Text> {
 
 test "a translation has to be of the current revision" {
   expect edition_of("a.html@2").flaw_in("a.html", english()) is none
-  expect edition_of("").flaw_in("a.html", english()) == :missing
-  expect edition_of("a.html").flaw_in("a.html", english()) == :no_revision
-  expect edition_of("a.html@1").flaw_in("a.html", english()) == :outdated("1", "2")
-  expect edition_of("a.html@3").flaw_in("a.html", english()) == :outdated("3", "2")
+  expect edition_of("").flaw_in("a.html", english()) == Flaw { problem: :missing }
+  expect edition_of("a.html").flaw_in("a.html", english()) == Flaw { problem: :no_revision }
+  expect edition_of("a.html@1").flaw_in("a.html", english())
+    == Flaw { problem: :outdated("1", "2") }
+  expect edition_of("a.html@3").flaw_in("a.html", english())
+    == Flaw { problem: :outdated("3", "2") }
+}
+
+test "a page's own flaw comes first, and then its pictures' in their order" {
+  expect edition_of("a.html@1:x.png").flaw_in("a.html", english())
+    == Flaw { problem: :outdated("1", "2") }
+  expect edition_of("a.html@2:map.png,y.png,x.png map.png !y.png").flaw_in("a.html", english())
+    == Flaw { problem: :empty, picture: "y.png" }
 }
 
 test "a page is ready only with all of its captioned pictures" {

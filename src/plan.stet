@@ -96,9 +96,10 @@ spec fn sends_nothing_empty(
 ) -> Bool {
   every path, origin in origins {
     editions.has(origin)
-      and (if editions[origin].empty.has(path) and (is_page(path) or source.revisions.has(path)) {
-        source.empty.has(path)
-      })
+      and (if editions[origin].empty.has(path)
+          and (is_page(path) or source.listing.revisions.has(path)) {
+            source.empty.has(path)
+          })
       and every picture in editions[origin].pictures_of(path) {
         if editions[origin].empty.has(picture) { source.empty.has(picture) }
       }

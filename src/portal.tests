@@ -28,7 +28,7 @@ test "the source's files, pictures and revisions are read" {
   portal = loaded()
   expect portal.source().files.keys() == ["tax/map.png", "tax/pan.html"]
   expect portal.source().pictures_of("tax/pan.html") == ["tax/map.png"]
-  expect portal.source().revisions["tax/pan.html"] == "2"
+  expect portal.source().listing.revisions["tax/pan.html"] == "2"
 }
 
 test "a language that nobody has started has no files" {

@@ -3,7 +3,7 @@ part proofs/report
 
 import printf
 import ./duplicates { OwnFiles }
-import ./edition { Edition, Flaw, is_orphan }
+import ./edition { Edition, Problem, is_orphan }
 import ./languages { Language, Languages }
 import ./pictures { is_page }
 import ./plan { Tree }
@@ -72,7 +72,7 @@ fn counted_in(tree: Tree, editions: Map<Language, Edition>, source: Edition) -> 
   }
 
   in_source = source.all_captioned()
-  source.revisions.keys().filter(path => not (in_source.has(path) and in_tree.has(path)))
+  source.listing.revisions.keys().filter(path => not (in_source.has(path) and in_tree.has(path)))
 }
 
 spec fn is_counted(
@@ -81,7 +81,7 @@ spec fn is_counted(
   editions: Map<Language, Edition>,
   source: Edition,
 ) -> Bool {
-  source.revisions.has(path)
+  source.listing.revisions.has(path)
     and not ((any _, pictures in source.captioned { pictures.has(path) })
       and any page, origin in tree.origins {
         editions.has(origin) and editions[origin].captions(page, path)
@@ -89,10 +89,9 @@ spec fn is_counted(
 }
 
 fn why_borrowed(unit: Str, tree: Tree, edition: Edition, source: Edition) -> Text {
-  if edition.flaw_in(unit, source) is some(flaw) { return explain(flaw) }
-  for picture in edition.pictures_of(unit) {
-    flaw = edition.flaw_in(picture, source, is_captioned: true) else continue
-    return "its picture {picture} is {explain(flaw)}"
+  if edition.flaw_in(unit, source) is some(flaw) {
+    picture = flaw.picture else return explain(flaw.problem)
+    return "its picture {picture} is {explain(flaw.problem)}"
   }
 
   if tree.held_back.get(unit) is some(page) {
@@ -102,8 +101,8 @@ fn why_borrowed(unit: Str, tree: Tree, edition: Edition, source: Edition) -> Tex
   "goes with a page that's borrowed"  // The language's own page captions it, and isn't used.
 }
 
-fn explain(flaw: Flaw) -> Text {
-  match flaw {
+fn explain(problem: Problem) -> Text {
+  match problem {
     :missing => "missing"
     :no_revision => "not in the revisions file"
     :outdated(has, current) => "outdated (from revision {has}, now {current})"

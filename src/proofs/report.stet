@@ -31,13 +31,13 @@ pub proof fn complete_means_nothing_borrowed(
 
 spec fn lists_its_pages(source: Edition) -> Bool {
   every path in source.files {
-    if is_page(path) { source.revisions.has(path) }
+    if is_page(path) { source.listing.revisions.has(path) }
   }
 }
 
 spec fn hides_no_borrowing(counted: [Text], reader: Str, tree: Tree, source: Edition) -> Bool {
   if every path in counted { tree.origins.get(path) == reader } {
-    every path, _ in source.revisions { tree.origins.get(path) == reader }
+    every path, _ in source.listing.revisions { tree.origins.get(path) == reader }
   }
 }
 
@@ -58,10 +58,10 @@ proof fn counts_all_it_borrows(
 
   spec tree = trees[reader]
   spec source = editions[languages.source]
-  claim if every path, _ in source.revisions {
+  claim if every path, _ in source.listing.revisions {
     if is_counted(path, tree, editions, source) { tree.origins.get(path) == reader }
   } {
-    every path, _ in source.revisions { tree.origins.get(path) == reader }
+    every path, _ in source.listing.revisions { tree.origins.get(path) == reader }
   }
 
   // Each page is counted, so whatever isn't counted is a picture of one that is.

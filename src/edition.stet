@@ -1,5 +1,5 @@
 // What the editors have supplied in one language, and which of it is fit to publish.
-import ./languages { Language }
+import ./languages { Language, Languages }
 import ./names { leads_down }
 import ./pictures { is_page }
 import ./revisions { Listing }
@@ -12,8 +12,6 @@ pub type Edition {
   pub readonly captioned: Map<Text, List<Text>> = Map(),  // each page's captioned pictures
   // Those that a page addresses only through this language's folder, for the pages that have any.
   pub readonly anchored: Map<Text, List<Text>> = Map(),
-  // In the source, the files that it lacks and that some translation's revisions name.
-  pub readonly withdrawn: Set<Text> = Set(),
 }
   // Only pages have pictures, and no picture is a page.
   claim every page, pictures in @captioned {
@@ -128,83 +126,101 @@ pub spec fn Edition.has_whole(self, unit: Str, source: Edition) -> Bool {
   }
 }
 
-spec fn Edition.has_row(self, path: Str) -> Bool {
-  @listing.revisions.has(path) or @listing.blank.has(path)
-}
+// Whether a file translates something that the source no longer has. A page does if the source
+// lacks it. Any other file may be a language's own addition, such as a font, unless some
+// translation's revisions name it.
+pub fn is_withdrawn(path: Str, languages: Languages, editions: Map<Language, Edition>) -> Bool {
+  claim result == counts_as_withdrawn(path, languages, editions)
 
-// The source's withdrawn files are just those that it lacks and that some translation has a row
-// for.
-pub spec fn knows_withdrawn(editions: Map<Language, Edition>, source: Str) -> Bool {
-  editions.has(source) and every path: Text {
-    editions[source].withdrawn.has(path)
-      == (not editions[source].files.has(path)
-        and any language, edition in editions { language != source and edition.has_row(path) })
-  }
-}
-
-// Tells the source which files it has withdrawn. One language's row is enough to show that a file
-// was a translation, so this needs them all.
-pub fn note_withdrawn(edit editions: Map<Language, Edition>, source: Str) {
-  claim knows_withdrawn(editions, source)
-  claim every language: Text { editions.has(language) == (old editions).has(language) }
-
-  var named = Set<Text>()
-  for language, edition in editions {
-    invariant every path: Text {
-      named.has(path) == any done, its_edition in editions {
-        not _rest.has(done) and done != source and its_edition.has_row(path)
-      }
-    }
-
-    if language == source { continue }
-    named.extend(edition.listing.revisions.keys())
-    named.add_all(edition.listing.blank)
-  }
-
-  editions[source].withdrawn = named.difference(editions[source].files)
-}
-
-// Whether a file translates something that the source doesn't have, or no longer has. Any other
-// file may be a language's own addition, such as a font.
-pub fn is_orphan(path: Str, source: Edition) -> Bool {
-  (is_page(path) or source.withdrawn.has(path)) and not source.files.has(path)
-}
-
-// A captioned picture goes only where its page does, unless the source has dropped the page and
-// kept the picture.
-pub spec fn Edition.is_tied_to_page(self, path: Str, source: Edition) -> Bool {
-  any page, pictures in @captioned {
-    pictures.has(path) and (source.files.has(page) or not source.files.has(path))
-  }
-}
-
-// The unit is whole and current, isn't part of a page, and isn't something that the source dropped.
-pub spec fn Edition.has_ready(self, unit: Str, source: Edition) -> Bool {
-  @has_whole(unit, source)
-    and not @is_tied_to_page(unit, source)
-    and (source.files.has(unit) or not (is_page(unit) or source.withdrawn.has(unit)))
-}
-
-// Returns the units that are whole and current.
-pub fn Edition.ready_units(self, source: Edition) -> List<Text> {
-  claim every unit in result {
-    every path in @paths_in(unit) { @has_current(path, source) }
-  }
-
-  claim every unit: Text { result.has(unit) == @has_ready(unit, source) }
-
-  in_pages = @tied_to_pages(source)
-  @files.keys().filter(unit => {
-    not in_pages.has(unit) and not is_orphan(unit, source) and @flaw_in(unit, source) is none
+  if editions[languages.source].files.has(path) { return false }
+  is_page(path) or editions.any((language, edition) => {
+    language != languages.source and edition.listing.has_row(path)
   })
 }
 
-fn Edition.tied_to_pages(self, source: Edition) -> Set<Text> {
-  claim every path: Text { result.has(path) == @is_tied_to_page(path, source) }
+// The same, for claims.
+pub spec fn counts_as_withdrawn(
+  path: Str,
+  languages: Languages,
+  editions: Map<Language, Edition>,
+) -> Bool {
+  opaque
 
+  claim if editions.get(languages.source) is some(source) {
+    if source.files.has(path) { not result } else if is_page(path) { result }
+  }
+
+  editions.has(languages.source)
+    and not editions[languages.source].files.has(path)
+    and (is_page(path) or any language, edition in editions {
+      language != languages.source
+        and (edition.listing.revisions.has(path) or edition.listing.blank.has(path))
+    })
+}
+
+// A captioned picture goes only where its page does, unless the source has withdrawn the page and
+// kept the picture.
+pub spec fn Edition.is_tied_to_page(
+  self,
+  path: Str,
+  languages: Languages,
+  editions: Map<Language, Edition>,
+) -> Bool {
+  editions.has(languages.source) and any page, pictures in @captioned {
+    pictures.has(path)
+      and not (counts_as_withdrawn(page, languages, editions)
+        and editions[languages.source].files.has(path))
+  }
+}
+
+// The unit is whole and current, isn't part of a page, and isn't withdrawn.
+pub spec fn Edition.has_ready(
+  self,
+  unit: Str,
+  languages: Languages,
+  editions: Map<Language, Edition>,
+) -> Bool {
+  editions.has(languages.source)
+    and @has_whole(unit, editions[languages.source])
+    and not @is_tied_to_page(unit, languages, editions)
+    and not counts_as_withdrawn(unit, languages, editions)
+}
+
+// Returns the units that are fit to publish.
+pub fn Edition.ready_units(
+  self,
+  languages: Languages,
+  editions: Map<Language, Edition>,
+) -> List<Text> {
+  claim every unit in result {
+    every path in @paths_in(unit) { @has_current(path, editions[languages.source]) }
+  }
+
+  claim every unit: Text { result.has(unit) == @has_ready(unit, languages, editions) }
+
+  source = editions[languages.source]
+  in_pages = @tied_to_pages(languages, editions)
+  @files.keys().filter(unit => {
+    not in_pages.has(unit)
+      and not is_withdrawn(unit, languages, editions)
+      and @flaw_in(unit, source) is none
+  })
+}
+
+fn Edition.tied_to_pages(
+  self,
+  languages: Languages,
+  editions: Map<Language, Edition>,
+) -> Set<Text> {
+  claim every path: Text {
+    result.has(path) == @is_tied_to_page(path, languages, editions)
+  }
+
+  source = editions[languages.source]
   var tied = Set<Text>()
   for page, pictures in @captioned {
-    tied.extend(pictures.filter(path => source.files.has(page) or not source.files.has(path)))
+    is_page_withdrawn = is_withdrawn(page, languages, editions)
+    tied.extend(pictures.filter(path => not (is_page_withdrawn and source.files.has(path))))
   }
 
   tied

@@ -4,9 +4,11 @@ const english_files = "a.html@2:map.png map.png form.pdf@5 logo.png"
 
 fn english() -> Edition { edition_of(english_files) }
 
+fn from_english() -> Languages { Languages { source: "en", substitutes: Map() } }
+
 fn ready(files: Str, marathi: Str = "") -> List<Text> {
   editions = editions_of(english_files, [("hi", files), ("mr", marathi)])
-  editions["hi"].ready_units(editions["en"])
+  editions["hi"].ready_units(from_english(), editions)
 }
 
 test "a translation has to be of the current revision" {
@@ -41,7 +43,7 @@ test "other files stand alone, and need a revision only if the source gives them
   expect ready("form.pdf logo.png@1") == ["logo.png"]
 }
 
-test "a page that the source has dropped isn't published" { expect ready("gone.html@1") == [] }
+test "a page that the source no longer has isn't published" { expect ready("gone.html@1") == [] }
 
 test "a listed file that the source no longer has isn't published" {
   expect ready("old-form.pdf@1") == []
@@ -53,9 +55,10 @@ test "any translation's row withdraws a file, even if it's blank or has no file"
 }
 
 test "a blank row in the source's own revisions withdraws nothing" {
-  expect editions_of("a.html@1 -font.woff2@", [("hi", "font.woff2")])["en"].withdrawn.is_empty()
+  editions = editions_of("a.html@1 -font.woff2@", [("hi", "font.woff2")])
+  expect not is_withdrawn("font.woff2", from_english(), editions)
 }
 
-test "a dropped page takes with it only the pictures that the source doesn't have" {
+test "a withdrawn page takes with it only the pictures that the source doesn't have" {
   expect ready("gone.html@1:own.png,logo.png own.png logo.png") == ["logo.png"]
 }

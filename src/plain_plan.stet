@@ -22,7 +22,7 @@ pub fn trees_for(languages: Languages, editions: Map<Language, Edition>) -> Map<
   // A reader gets their own language wherever it's ready,
   claim every language, tree in result {
     editions.has(language)
-      and uses_its_own(language, tree.origins, editions[language], editions[languages.source])
+      and uses_its_own(language, tree.origins, editions[language], languages, editions)
   }
 
   // and otherwise the first substitute on their list that can supply it.
@@ -48,10 +48,13 @@ pub fn trees_for(languages: Languages, editions: Map<Language, Edition>) -> Map<
         }
     }
 
-    invariant every done, chosen in own { is_own_choice(chosen.units, editions[done], source) }
-    invariant every _, chosen in own { has_none_withdrawn(chosen.units, source) }
+    invariant every done, chosen in own {
+      is_own_choice(chosen.units, editions[done], languages, editions)
+    }
 
-    own[language] = choose_own(edition, source)
+    invariant every _, chosen in own { has_none_withdrawn(chosen.units, languages, editions) }
+
+    own[language] = choose_own(edition, languages, editions)
   }
 
   var trees = Map<Language, Tree>()
@@ -66,7 +69,7 @@ pub fn trees_for(languages: Languages, editions: Map<Language, Edition>) -> Map<
     }
 
     invariant every done, tree in trees { pages_lead(tree.origins, done, languages, source) }
-    invariant every _, tree in trees { hides_withdrawn(tree.origins, editions, source) }
+    invariant every _, tree in trees { hides_withdrawn(tree.origins, languages, editions) }
 
     origins = origins_for(language, languages, editions, own)
     trees[language] = Tree { origins, held_back: chosen.held_back }
@@ -76,7 +79,8 @@ pub fn trees_for(languages: Languages, editions: Map<Language, Edition>) -> Map<
     every path, origin in tree.origins {
       trees.has(origin)
         and trees[origin].origins.get(path) == origin
-        and (origin == languages.source or is_in_ready_unit(path, editions[origin], source))
+        and (origin == languages.source
+          or is_in_ready_unit(path, editions[origin], languages, editions))
     }
   } by {
     prove own.has(origin)
@@ -93,7 +97,7 @@ pub fn trees_for(languages: Languages, editions: Map<Language, Edition>) -> Map<
   }
 
   prove every language, tree in trees {
-    uses_its_own(language, tree.origins, editions[language], source)
+    uses_its_own(language, tree.origins, editions[language], languages, editions)
   } by {
     own_comes_first(language, tree.origins, languages, editions, own)
   }
@@ -112,15 +116,16 @@ pub fn trees_for(languages: Languages, editions: Map<Language, Edition>) -> Map<
 }
 
 // Chooses the units that a language keeps as real files.
-fn choose_own(edition: Edition, source: Edition) -> Choice {
-  claim fits(result.units, edition, source, Origins())
+fn choose_own(edition: Edition, languages: Languages, editions: Map<Language, Edition>) -> Choice {
+  claim fits(result.units, edition, editions[languages.source], Origins())
   claim every unit in result.units {
-    every path in edition.paths_in(unit) { edition.has_current(path, source) }
+    every path in edition.paths_in(unit) { edition.has_current(path, editions[languages.source]) }
   }
 
-  claim is_own_choice(result.units, edition, source) and has_none_withdrawn(result.units, source)
+  claim is_own_choice(result.units, edition, languages, editions)
+    and has_none_withdrawn(result.units, languages, editions)
 
-  choose(edition.ready_units(source), edition, source, Origins())
+  choose(edition.ready_units(languages, editions), edition, editions[languages.source], Origins())
 }
 
 // Fills one tree with the language's own units, then each substitute's, and then the source's.
@@ -139,18 +144,16 @@ fn origins_for(
     editions[languages.source],
     Origins(),
   )
-  proved require every _, chosen in own {
-    has_none_withdrawn(chosen.units, editions[languages.source])
-  }
+  proved require every _, chosen in own { has_none_withdrawn(chosen.units, languages, editions) }
 
   claim is_tree_for(language, result, languages, editions, own)
   claim is_best_for(language, result, languages, editions, own)
   claim pages_lead(result, language, languages, editions[languages.source])
-  claim hides_withdrawn(result, editions, editions[languages.source])
+  claim hides_withdrawn(result, languages, editions)
 
   source = editions[languages.source]
   var origins = Origins()
-  place(edit origins, own[language].units, language, editions, source)
+  place(edit origins, own[language].units, language, languages, editions)
   substitutes = languages.substitutes_for(language)
   for at, lender in substitutes {
     invariant keeps_units_whole(origins, editions) and leaves_room_for(origins, source)
@@ -167,7 +170,7 @@ fn origins_for(
     }
 
     invariant pages_lead(origins, language, languages, source)
-    invariant hides_withdrawn(origins, editions, source)
+    invariant hides_withdrawn(origins, languages, editions)
 
     spec earlier = origins
     prove every _, origin in origins {
@@ -185,7 +188,7 @@ fn origins_for(
 
   spec borrowed = origins
   fill_gaps(edit origins, source.files, languages.source)
-  proof stays_hidden(borrowed, origins, [], languages.source, editions, source)
+  proof stays_hidden(borrowed, origins, [], languages.source, languages, editions)
   prove every done in substitutes {
     takes_all_it_can(own[done].units, done, origins, language, languages, editions)
   } by {
@@ -221,14 +224,14 @@ fn borrow(
   }
 
   claim takes_all_it_can(offered, lender, origins, reader, languages, editions)
-  claim if hides_withdrawn(old origins, editions, editions[languages.source])
-      and has_none_withdrawn(offered, editions[languages.source]) {
-    hides_withdrawn(origins, editions, editions[languages.source])
+  claim if hides_withdrawn(old origins, languages, editions)
+      and has_none_withdrawn(offered, languages, editions) {
+    hides_withdrawn(origins, languages, editions)
   }
 
   source = editions[languages.source]
   borrowed = choose(offered, editions[lender], source, origins)
-  place(edit origins, borrowed.units, lender, editions, source)
+  place(edit origins, borrowed.units, lender, languages, editions)
   prove every path: Text {
     is_from_better(path, origins, reader, lender, languages) == (old origins).has(path)
   }
@@ -246,12 +249,15 @@ fn place(
   edit origins: Origins,
   units: [Text],
   language: Str,
+  languages: Languages,
   editions: Map<Language, Edition>,
-  source: Edition,
 ) {
-  proved require editions.has(language) and fits(units, editions[language], source, origins)
-  proved require keeps_units_whole(origins, editions) and leaves_room_for(origins, source)
-  claim keeps_units_whole(origins, editions) and leaves_room_for(origins, source)
+  proved require editions.has(languages.source) and editions.has(language)
+  proved require fits(units, editions[language], editions[languages.source], origins)
+  proved require keeps_units_whole(origins, editions)
+    and leaves_room_for(origins, editions[languages.source])
+  claim keeps_units_whole(origins, editions)
+    and leaves_room_for(origins, editions[languages.source])
   claim every path: Text {
     if is_among(path, units, editions[language]) {
       origins.get(path) == language
@@ -260,8 +266,9 @@ fn place(
     }
   }
 
-  claim if hides_withdrawn(old origins, editions, source) and has_none_withdrawn(units, source) {
-    hides_withdrawn(origins, editions, source)
+  claim if hides_withdrawn(old origins, languages, editions)
+      and has_none_withdrawn(units, languages, editions) {
+    hides_withdrawn(origins, languages, editions)
   }
 
   for at, unit in units {
@@ -277,10 +284,11 @@ fn place(
   }
 
   prove every unit in units { origins.has(unit) }
-  prove if hides_withdrawn(old origins, editions, source) and has_none_withdrawn(units, source) {
-    hides_withdrawn(origins, editions, source)
+  prove if hides_withdrawn(old origins, languages, editions)
+      and has_none_withdrawn(units, languages, editions) {
+    hides_withdrawn(origins, languages, editions)
   } by {
-    stays_hidden(old origins, origins, units, language, editions, source)
+    stays_hidden(old origins, origins, units, language, languages, editions)
   }
 }
 
@@ -362,11 +370,17 @@ spec fn is_free(
 
 // The tree has every group of the language's own ready units that shares no picture with a page
 // outside the group.
-spec fn uses_its_own(language: Str, origins: Origins, edition: Edition, source: Edition) -> Bool {
+spec fn uses_its_own(
+  language: Str,
+  origins: Origins,
+  edition: Edition,
+  languages: Languages,
+  editions: Map<Language, Edition>,
+) -> Bool {
   opaque
-  every group: List<Text> {
-    if (every unit in group { edition.has_ready(unit, source) })
-        and fits(group, edition, source, Origins()) {
+  editions.has(languages.source) and every group: List<Text> {
+    if (every unit in group { edition.has_ready(unit, languages, editions) })
+        and fits(group, edition, editions[languages.source], Origins()) {
       every unit in group { origins.get(unit) == language }
     }
   }
@@ -385,8 +399,7 @@ spec fn borrows_all_it_can(
   opaque
   every group: List<Text> {
     if is_free(group, lender, origins, reader, languages, editions) and every unit in group {
-      editions[lender].has_ready(unit, editions[languages.source])
-        and lenders_origins.get(unit) == lender
+      editions[lender].has_ready(unit, languages, editions) and lenders_origins.get(unit) == lender
     } {
       every unit in group { origins.get(unit) == lender }
     }
@@ -406,7 +419,7 @@ pub proof fn nobody_gets_a_worse_language(
   require editions.has(languages.source) and editions[languages.source].has_its_pictures()
   require editions.has(reader) and editions.has(lender)
   require is_ordinary(page, editions[lender], editions[languages.source])
-  require editions[lender].has_ready(page, editions[languages.source])
+  require editions[lender].has_ready(page, languages, editions)
   claim if trees_for(languages, editions) returns trees {
     trees[reader].origins.get(page) is some(origin)
       and languages.rank(reader, origin) <= languages.rank(reader, lender)
@@ -459,8 +472,8 @@ pub proof fn only_a_page_of_the_site_holds_a_file_back(
   if trees_for(languages, editions) returns trees {
     source = editions[languages.source]
     group: [Text] = [file]
-    prove editions[reader].has_ready(file, source)
+    prove editions[reader].has_ready(file, languages, editions)
     prove fits(group, editions[reader], source, Origins())
-    prove uses_its_own(reader, trees[reader].origins, editions[reader], source)
+    prove uses_its_own(reader, trees[reader].origins, editions[reader], languages, editions)
   }
 }

@@ -3,7 +3,7 @@
 part plain_plan, repointed_plan, proofs/plan, proofs/plain_plan, proofs/repointed_plan
 
 import ./choice { Choice, Origins, choose, fits }
-import ./edition { Edition }
+import ./edition { Edition, counts_as_withdrawn }
 import ./languages { Language, Languages }
 import ./pictures { is_page }
 
@@ -33,7 +33,7 @@ pub spec fn is_sound(
         and sends_nothing_outdated(tree.origins, editions, editions[languages.source])
         and sends_only_ready_units(tree.origins, languages, editions)
         and sends_nothing_empty(tree.origins, editions, editions[languages.source])
-        and hides_withdrawn(tree.origins, editions, editions[languages.source])
+        and hides_withdrawn(tree.origins, languages, editions)
     }
 }
 
@@ -69,22 +69,26 @@ spec fn sends_nothing_outdated(
   }
 }
 
-// Every translated file belongs to a ready unit, so no page that the source dropped stays up.
+// Every translated file belongs to a ready unit, so no withdrawn page stays up.
 spec fn sends_only_ready_units(
   origins: Origins,
   languages: Languages,
   editions: Map<Language, Edition>,
 ) -> Bool {
-  editions.has(languages.source) and every path, origin in origins {
+  every path, origin in origins {
     origin == languages.source
-      or (editions.has(origin)
-        and is_in_ready_unit(path, editions[origin], editions[languages.source]))
+      or (editions.has(origin) and is_in_ready_unit(path, editions[origin], languages, editions))
   }
 }
 
-spec fn is_in_ready_unit(path: Str, edition: Edition, source: Edition) -> Bool {
+spec fn is_in_ready_unit(
+  path: Str,
+  edition: Edition,
+  languages: Languages,
+  editions: Map<Language, Edition>,
+) -> Bool {
   any unit in edition.files {
-    edition.has_ready(unit, source) and edition.paths_in(unit).has(path)
+    edition.has_ready(unit, languages, editions) and edition.paths_in(unit).has(path)
   }
 }
 
@@ -109,12 +113,12 @@ spec fn sends_nothing_empty(
 // A withdrawn file is there only as the picture of a page that's there in the same language.
 spec fn hides_withdrawn(
   origins: Origins,
+  languages: Languages,
   editions: Map<Language, Edition>,
-  source: Edition,
 ) -> Bool {
   opaque
   every path, origin in origins {
-    if source.withdrawn.has(path) and not source.files.has(path) {
+    if counts_as_withdrawn(path, languages, editions) {
       editions.has(origin) and any page, its_origin in origins {
         its_origin == origin and editions[origin].captions(page, path)
       }

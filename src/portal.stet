@@ -7,7 +7,7 @@ import io
 import system
 import ./checks { mistakes_in }
 import ./compare { have_same_bytes }
-import ./edition { Edition, knows_withdrawn, note_withdrawn }
+import ./edition { Edition }
 import ./languages { Language, Languages }
 import ./mistake { Mistake, Mistakes }
 import ./names { content_path, is_backup, is_name, is_plain, leads_down }
@@ -39,9 +39,6 @@ pub fn load(take location: Path) -> Portal {
     any io.Folder.open_to_read(_) returned opened { result.is_in(opened) }
   }
 
-  // Every language's revisions have a say in what's withdrawn.
-  claim if succeeds { knows_withdrawn(result.editions, result.languages.source) }
-
   folder = io.Folder.open_to_read(location)
   var stats = Map<Text, io.Stat>()
   listed = languages.parse(
@@ -53,7 +50,6 @@ pub fn load(take location: Path) -> Portal {
   var portal = Portal { languages: listed, location, folder, stats }
   in_source = portal.read_source()
   for language in portal.languages.translations() { portal.read_translation(language, in_source) }
-  note_withdrawn(edit portal.editions, portal.languages.source)
 
   messages = mistakes_in(portal.editions, portal.languages.source)
   if not messages.is_empty() { fail Mistakes { messages } }

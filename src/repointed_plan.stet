@@ -30,20 +30,19 @@ pub fn repointed_trees_for(
   claim every reader, tree in result {
     every lender, edition in editions {
       every unit in editions[languages.source].files {
-        if edition.has_ready(unit, editions[languages.source]) {
+        if edition.has_ready(unit, languages, editions) {
           is_as_good(unit, tree.origins, reader, lender, languages)
         }
       }
     }
   }
 
-  source = editions[languages.source]
   var ready = Map<Language, List<Text>>()
   for language, edition in editions {
     invariant every done, _ in editions { _rest.has(done) or ready.has(done) }
-    invariant lists_ready(ready, editions, source)
+    invariant lists_ready(ready, languages, editions)
 
-    ready[language] = edition.ready_units(source)
+    ready[language] = edition.ready_units(languages, editions)
   }
 
   var trees = Map<Language, Tree>()
@@ -52,7 +51,7 @@ pub fn repointed_trees_for(
     invariant every done, tree in trees { is_first_ready(done, tree.origins, languages, editions) }
 
     invariant every _, tree in trees { lists_displaced(tree.repointed, tree.origins, editions) }
-    invariant every _, tree in trees { hides_withdrawn(tree.origins, editions, source) }
+    invariant every _, tree in trees { hides_withdrawn(tree.origins, languages, editions) }
 
     origins = first_ready(language, languages, editions, ready)
     trees[language] = Tree { origins, held_back: Map(), repointed: displaced_in(origins, editions) }
@@ -78,25 +77,27 @@ fn first_ready(
   ready: Map<Language, List<Text>>,
 ) -> Origins {
   proved require editions.has(languages.source) and editions.has(reader)
-  proved require lists_ready(ready, editions, editions[languages.source])
+  proved require lists_ready(ready, languages, editions)
   claim is_first_ready(reader, result, languages, editions)
-  claim hides_withdrawn(result, editions, editions[languages.source])
+  claim hides_withdrawn(result, languages, editions)
 
   source = editions[languages.source]
   var origins = Origins()
   take_lacking(edit origins, ready[reader], reader, editions[reader])
-  proof among_ready(ready[reader], editions[reader], source)
-  proof stays_hidden(Origins(), origins, ready[reader], reader, editions, source)
+  proof among_ready(ready[reader], editions[reader], languages, editions)
+  proof stays_hidden(Origins(), origins, ready[reader], reader, languages, editions)
   substitutes = languages.substitutes_for(reader)
   for at, lender in substitutes {
     invariant every path: Text {
-      if is_in_ready_unit(path, editions[reader], source) { origins.get(path) == reader }
+      if is_in_ready_unit(path, editions[reader], languages, editions) {
+        origins.get(path) == reader
+      }
     }
 
     invariant every path, origin in origins {
       (origin == reader or substitutes[..at].has(origin))
         and editions.has(origin)
-        and is_in_ready_unit(path, editions[origin], source)
+        and is_in_ready_unit(path, editions[origin], languages, editions)
     }
 
     invariant every done in substitutes[..at] {
@@ -104,7 +105,7 @@ fn first_ready(
         and every unit in ready[done] { is_as_good(unit, origins, reader, done, languages) }
     }
 
-    invariant hides_withdrawn(origins, editions, source)
+    invariant hides_withdrawn(origins, languages, editions)
 
     spec earlier = origins
     prove every _, origin in origins {
@@ -112,8 +113,8 @@ fn first_ready(
     }
 
     take_lacking(edit origins, ready[lender], lender, editions[lender])
-    proof among_ready(ready[lender], editions[lender], source)
-    proof stays_hidden(earlier, origins, ready[lender], lender, editions, source)
+    proof among_ready(ready[lender], editions[lender], languages, editions)
+    proof stays_hidden(earlier, origins, ready[lender], lender, languages, editions)
   }
 
   prove every _, origin in origins {
@@ -124,14 +125,16 @@ fn first_ready(
 
   spec borrowed = origins
   fill_gaps(edit origins, source.files, languages.source)
-  proof stays_hidden(borrowed, origins, [], languages.source, editions, source)
+  proof stays_hidden(borrowed, origins, [], languages.source, languages, editions)
   prove every lender, edition in editions {
     every unit in source.files {
-      if edition.has_ready(unit, source) { is_as_good(unit, origins, reader, lender, languages) }
+      if edition.has_ready(unit, languages, editions) {
+        is_as_good(unit, origins, reader, lender, languages)
+      }
     }
   } by {
     if lender == reader {
-      prove is_in_ready_unit(unit, edition, source)
+      prove is_in_ready_unit(unit, edition, languages, editions)
     } else if substitutes.has(lender) {
       prove ready[lender].has(unit)
     } else {

@@ -3,7 +3,7 @@ part proofs/report
 
 import printf
 import ./duplicates { OwnFiles }
-import ./edition { Edition, Problem, is_orphan }
+import ./edition { Edition, Problem, is_withdrawn }
 import ./languages { Language, Languages }
 import ./pictures { is_page }
 import ./plan { Tree }
@@ -13,7 +13,7 @@ import ./portal { Portal }
 pub fn of_run(supplied: Portal, trees: Map<Language, Tree>, linked: OwnFiles?) -> Text {
   var lines = List<Text>()
   for language in supplied.languages.translations() {
-    lines.append(describe(language, trees[language], supplied.editions, supplied.source()))
+    lines.append(describe(language, trees[language], supplied.languages, supplied.editions))
     if linked is some(files) {
       count = files.count(((owner, _)) => owner == language)
       if count > 0 {
@@ -30,10 +30,11 @@ pub fn of_run(supplied: Portal, trees: Map<Language, Tree>, linked: OwnFiles?) -
 fn describe(
   language: Str,
   tree: Tree,
+  languages: Languages,
   editions: Map<Language, Edition>,
-  source: Edition,
 ) -> List<Text> {
   edition = editions[language]
+  source = editions[languages.source]
   needed = counted_in(tree, editions, source).sorted()
   borrowed = needed.filter(path => tree.origins[path] != language)
 
@@ -45,7 +46,7 @@ fn describe(
   }
 
   for path in edition.files {
-    if is_orphan(path, source) and tree.origins.get(path) != language {
+    if tree.origins.get(path) != language and is_withdrawn(path, languages, editions) {
       lines.push("  {path}: not in the source, so not published")
     }
   }

@@ -3,7 +3,7 @@ import ./samples { editions_of }
 fn hindi_report(english: Str, hindi: Str) -> List<Text> {
   languages = Languages { source: "en", substitutes: Map() }
   editions = editions_of(english, [("hi", hindi)])
-  describe("hi", plan.trees_for(languages, editions)["hi"], editions, editions["en"])
+  describe("hi", plan.trees_for(languages, editions)["hi"], languages, editions)
 }
 
 test "each borrowed page has its reason" {
@@ -77,7 +77,7 @@ test "a withdrawn form is pointed out, but not a picture that a translation adds
     == ["hi: 1 of 1 translated", "  form.pdf: not in the source, so not published"]
 }
 
-test "a page that the source dropped doesn't hold back a file that the source kept" {
+test "a withdrawn page doesn't hold back a file that the source kept" {
   expect hindi_report("a.html@1 map.png@1", "a.html@1 gone.html@1:map.png map.png@1")
     == ["hi: 2 of 2 translated", "  gone.html: not in the source, so not published"]
 }
@@ -88,7 +88,7 @@ test "a form that waits for a page is named, if the borrowed page doesn't captio
     ("hi", "form.pdf@1"),
     ("mr", "a.html@1 form.pdf@1"),
   ])
-  expect describe("hi", plan.trees_for(languages, editions)["hi"], editions, editions["en"]) == [
+  expect describe("hi", plan.trees_for(languages, editions)["hi"], languages, editions) == [
     "hi: 0 of 2 translated",
     "  a.html: missing; using mr",
     "  form.pdf: shares a picture with a.html, and waits for it; using mr",

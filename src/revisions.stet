@@ -9,6 +9,8 @@ pub type Revisions = Map<Text, Text>
 // What a revisions file says. `blank` has the path in each row that gives no revision.
 pub data Listing { revisions: Revisions = Revisions(), blank: Set<Text> = Set() }
 
+pub fn Listing.has_row(self, path: Str) -> Bool { @revisions.has(path) or @blank.has(path) }
+
 data Row { path: Text, revision: Text }
 
 Row is csv.Csv

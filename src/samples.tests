@@ -1,5 +1,5 @@
 // A short way to write editions in tests.
-import ./edition { Edition, note_withdrawn }
+import ./edition { Edition }
 import ./languages { Language }
 import ./revisions { Listing }
 
@@ -32,6 +32,5 @@ pub fn editions_of(english: Str, others: [(Str, Str)]) -> Map<Language, Edition>
   var editions = Map<Language, Edition>()
   editions["en"] = edition_of(english)
   for (language, files) in others { editions[language] = edition_of(files) }
-  note_withdrawn(edit editions, "en")
   editions
 }

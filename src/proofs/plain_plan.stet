@@ -34,14 +34,21 @@ spec fn is_lent(
 }
 
 // The units are all ready, and include every group of ready units that fits an empty tree.
-spec fn is_own_choice(units: [Text], edition: Edition, source: Edition) -> Bool {
+spec fn is_own_choice(
+  units: [Text],
+  edition: Edition,
+  languages: Languages,
+  editions: Map<Language, Edition>,
+) -> Bool {
   opaque
-  (every unit in units { edition.has_ready(unit, source) }) and every group: List<Text> {
-    if (every unit in group { edition.has_ready(unit, source) })
-        and fits(group, edition, source, Origins()) {
-      every unit in group { units.has(unit) }
+  editions.has(languages.source)
+    and (every unit in units { edition.has_ready(unit, languages, editions) })
+    and every group: List<Text> {
+      if (every unit in group { edition.has_ready(unit, languages, editions) })
+          and fits(group, edition, editions[languages.source], Origins()) {
+        every unit in group { units.has(unit) }
+      }
     }
-  }
 }
 
 // The tree has all of the lender's `offered` units that nothing stands in the way of.
@@ -115,8 +122,8 @@ proof fn own_comes_first(
   own: Map<Language, Choice>,
 ) {
   require is_tree_for(language, origins, languages, editions, own)
-  require is_own_choice(own[language].units, editions[language], editions[languages.source])
-  claim uses_its_own(language, origins, editions[language], editions[languages.source])
+  require is_own_choice(own[language].units, editions[language], languages, editions)
+  claim uses_its_own(language, origins, editions[language], languages, editions)
 }
 
 // A ready unit isn't a chosen page's picture, so if the lender's tree has it, it was chosen and is
@@ -132,18 +139,18 @@ proof fn lends_all_it_uses(
 ) {
   require is_tree_for(lender, lenders_origins, languages, editions, own)
     and lender != languages.source
-  require is_own_choice(own[lender].units, editions[lender], editions[languages.source])
+  require is_own_choice(own[lender].units, editions[lender], languages, editions)
   require takes_all_it_can(own[lender].units, lender, origins, reader, languages, editions)
   claim borrows_all_it_can(reader, origins, lender, lenders_origins, languages, editions)
 
   prove every page in own[lender].units {
     every picture in editions[lender].pictures_of(page) {
-      editions[lender].is_tied_to_page(picture, editions[languages.source])
+      editions[lender].is_tied_to_page(picture, languages, editions)
     }
   }
 
   prove every unit, origin in lenders_origins {
-    if origin == lender and editions[lender].has_ready(unit, editions[languages.source]) {
+    if origin == lender and editions[lender].has_ready(unit, languages, editions) {
       own[lender].units.has(unit)
     }
   }
@@ -161,8 +168,7 @@ proof fn lender_has_it(
 ) {
   require is_tree_for(reader, origins, languages, editions, own) and origins.get(path) == lender
   require is_tree_for(lender, lenders_origins, languages, editions, own)
-  require is_own_choice(own[lender].units, editions[lender], editions[languages.source])
+  require is_own_choice(own[lender].units, editions[lender], languages, editions)
   claim lenders_origins.get(path) == lender
-  claim lender == languages.source
-    or is_in_ready_unit(path, editions[lender], editions[languages.source])
+  claim lender == languages.source or is_in_ready_unit(path, editions[lender], languages, editions)
 }

@@ -5,8 +5,12 @@ spec fn is_among(path: Str, units: [Text], edition: Edition) -> Bool {
   any unit in units { edition.paths_in(unit).has(path) }
 }
 
-spec fn has_none_withdrawn(units: [Text], source: Edition) -> Bool {
-  every unit in units { source.files.has(unit) or not source.withdrawn.has(unit) }
+spec fn has_none_withdrawn(
+  units: [Text],
+  languages: Languages,
+  editions: Map<Language, Edition>,
+) -> Bool {
+  every unit in units { not counts_as_withdrawn(unit, languages, editions) }
 }
 
 // The tree has the file along with one of the lender's units that it's part of.
@@ -28,16 +32,18 @@ proof fn stays_hidden(
   origins: Origins,
   units: [Text],
   lender: Str,
+  languages: Languages,
   editions: Map<Language, Edition>,
-  source: Edition,
 ) {
-  require hides_withdrawn(earlier, editions, source) and has_none_withdrawn(units, source)
+  require editions.has(languages.source)
+  require hides_withdrawn(earlier, languages, editions)
+    and has_none_withdrawn(units, languages, editions)
   require editions.has(lender) and every path, origin in earlier { origins.get(path) == origin }
   require every path, _ in origins {
     earlier.has(path)
-      or source.files.has(path)
+      or editions[languages.source].files.has(path)
       or came_with_unit(path, units, lender, origins, editions[lender])
   }
 
-  claim hides_withdrawn(origins, editions, source)
+  claim hides_withdrawn(origins, languages, editions)
 }

@@ -4,20 +4,28 @@ part of plan
 
 spec fn lists_ready(
   ready: Map<Language, List<Text>>,
+  languages: Languages,
   editions: Map<Language, Edition>,
-  source: Edition,
 ) -> Bool {
   every language, units in ready {
     editions.has(language) and every unit: Text {
-      units.has(unit) == editions[language].has_ready(unit, source)
+      units.has(unit) == editions[language].has_ready(unit, languages, editions)
     }
   }
 }
 
-proof fn among_ready(units: [Text], edition: Edition, source: Edition) {
-  require every unit: Text { units.has(unit) == edition.has_ready(unit, source) }
+proof fn among_ready(
+  units: [Text],
+  edition: Edition,
+  languages: Languages,
+  editions: Map<Language, Edition>,
+) {
+  require every unit: Text {
+    units.has(unit) == edition.has_ready(unit, languages, editions)
+  }
+
   claim every path: Text {
-    is_among(path, units, edition) == is_in_ready_unit(path, edition, source)
+    is_among(path, units, edition) == is_in_ready_unit(path, edition, languages, editions)
   }
 }
 
@@ -32,7 +40,7 @@ spec fn is_first_ready(
     and editions.has(reader)
     and (every path in editions[languages.source].files { origins.has(path) })
     and (every path: Text {
-      if is_in_ready_unit(path, editions[reader], editions[languages.source]) {
+      if is_in_ready_unit(path, editions[reader], languages, editions) {
         origins.get(path) == reader
       }
     })
@@ -40,11 +48,11 @@ spec fn is_first_ready(
       editions.has(origin)
         and languages.rank(reader, origin) <= languages.rank(reader, languages.source)
         and ((origin == languages.source and editions[origin].files.has(path))
-          or is_in_ready_unit(path, editions[origin], editions[languages.source]))
+          or is_in_ready_unit(path, editions[origin], languages, editions))
     })
     and every lender, edition in editions {
       every unit in editions[languages.source].files {
-        if edition.has_ready(unit, editions[languages.source]) {
+        if edition.has_ready(unit, languages, editions) {
           is_as_good(unit, origins, reader, lender, languages)
         }
       }

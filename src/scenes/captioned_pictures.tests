@@ -127,7 +127,7 @@ test "a current page keeps a picture that only an outdated page captions" with s
   })
 }
 
-test "a current page keeps a picture that only a dropped page captions" with scenarios {
+test "a current page keeps a picture that only a withdrawn page captions" with scenarios {
   with_languages(`{"hi": ["mr"], "mr": ["hi"]}`, () => {
     put_revisions("en", ["a.html,1"])
     put_revisions("hi", ["a.html,1", "gone.html,1", "own.png,1"])
@@ -145,7 +145,7 @@ test "a current page keeps a picture that only a dropped page captions" with sce
 }
 
 // What becomes of a page after Hindi has translated it.
-type Fate = current | outdated | dropped
+type Fate = current | outdated | withdrawn
 
 test "wherever a Hindi page is published, so are the pictures that Hindi added to it" (
   pages: [(Fate, Pictures, Bool); 3],
@@ -161,7 +161,7 @@ test "wherever a Hindi page is published, so are the pictures that Hindi added t
     match fate {
       :current => {}
       :outdated => sample.apply(:revise(Name.all[at]))
-      :dropped => sample.apply(:remove(:en, Name.all[at]))
+      :withdrawn => sample.apply(:remove(:en, Name.all[at]))
     }
   }
 

@@ -116,7 +116,7 @@ test "a translation that equals what was borrowed still replaces the link" with 
   })
 }
 
-test "a page or a language that's dropped leaves the site" with scenarios {
+test "a withdrawn page, or a language that's no longer listed, leaves the site" with scenarios {
   with_two_pages(() => {
     build_site()
     remove_file("portal/content/en/index.html")

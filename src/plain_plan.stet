@@ -71,6 +71,9 @@ pub fn trees_for(languages: Languages, editions: Map<Language, Edition>) -> Map<
     invariant every done, tree in trees { pages_lead(tree.origins, done, languages, source) }
     invariant every _, tree in trees { hides_withdrawn(tree.origins, languages, editions) }
 
+    // The prover can find this one, but only by a long search.
+    invariant every _, tree in trees { tree.repointed.is_empty() }
+
     origins = origins_for(language, languages, editions, own)
     trees[language] = Tree { origins, held_back: chosen.held_back }
   }

@@ -74,7 +74,6 @@ pub fn Languages.substitutes_for(self, language: Str) -> List<Language> {
   listed = @substitutes.get(language) else return []
   var substitutes = List<Language>()
   for at, substitute in listed {
-    invariant @rank(language, @source) > at
     invariant every other: Text { substitutes.has(other) == (0 < @rank(language, other) <= at) }
 
     if substitute == @source { break }

@@ -22,15 +22,15 @@
 
 ### Languages
 - Each language that's listed gets a tree. There needn't be twelve.
-- A language doesn't inherit its substitutes' substitutes. Those that are listed after the source are
-  never used, and one that's listed twice counts where it's first listed.
+- A language doesn't inherit its substitutes' substitutes. Those that are listed after the source
+  are never used, and one that's listed twice counts where it's first listed.
 - A language with no folder or no revisions file has no current pages yet. One that can't be read
   stops the run, and so does a link in its place.
 
 ### What's current, and what's withdrawn
 - A page is a file that ends in .html or .htm. Other files stand alone, unless a page captions them.
-- A file that the source's revisions don't list, such as a logo or a style sheet, is never outdated
-  or reported as lacking. Each tree gets the first one along its order.
+- A file that the source's revisions don't list is never reported as lacking. Each tree gets the
+  first one along its order.
 - A blank row in the source's revisions is passed over if another row gives that file a revision, or
   if it names no file of the source. A translation with no revision, or a blank one, isn't current.
 - Only a page, a file that the source lists, or a picture that the translation's page captions has
@@ -38,9 +38,9 @@
   only a withdrawn page captions.
 - A translation may caption pictures that the source doesn't have. Languages that borrow from it get
   those, and its other additions too.
-- A file is *withdrawn* if the source lacks it, and it's a page or any listed translation's revisions
-  name it, even one that has no such file. It's neither published nor lent, except as a picture that
-  a published page captions.
+- A file is *withdrawn* if the source lacks it, and it's a page or any listed translation's
+  revisions name it, even one that has no such file. It's neither published nor lent, except as a
+  picture that a published page captions.
 - A withdrawn page takes with it only the pictures that the source doesn't have.
 
 ### Captioned pictures
@@ -97,8 +97,8 @@
 - A translation that waits for a shared picture is reported with the page that it waits for.
 - It names a withdrawn file for each language whose own copy is left out, even if a borrowed picture
   takes that name.
-- If a tree borrows a file that `--link-identical` has linked, the report still names the lender, and
-  counts the file only there.
+- If a tree borrows a file that `--link-identical` has linked, the report still names the lender,
+  and counts the file only there.
 
 ### Runs
 - These stop the run with 1: a damaged list, an unknown substitute, a source with no pages, a source
